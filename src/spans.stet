@@ -1,0 +1,88 @@
+// Sets of positions along a line, kept as whole-number intervals. Sharing a line and breaking it
+// both come down to these exact operations.
+
+// The positions from `start` up to, but not including, `end`.
+pub data Span { start: Int, end: Int } where start < end
+
+pub spec fn covers(spans: [Span], at: Int) -> Bool {
+  any span in spans { span.start <= at < span.end }
+}
+
+spec fn are_apart(spans: [Span]) -> Bool {
+  every j in 0..spans.size {
+    every i in 0..j { spans[i].end < spans[j].start }
+  }
+}
+
+pub type Spans { pub readonly list: List<Span> = [] }
+  // The spans are in order and never touch, so adding up their lengths counts nothing twice.
+  claim are_apart(@list)
+
+pub spec fn Spans.has(self, at: Int) -> Bool { covers(@list, at) }
+
+pub fn Spans.empty() -> Spans {
+  claim every at: Int { not result.has(at) }
+
+  Spans {}
+}
+
+pub fn Spans.of(span: Span) -> Spans {
+  claim every at: Int { result.has(at) == (span.start <= at < span.end) }
+
+  Spans { list: [span] }
+}
+
+pub fn Spans.is_empty(self) -> Bool { @list.is_empty() }
+
+fn Spans.without_span(self, cut: Span) -> Spans {
+  claim every at: Int {
+    result.has(at) == (@has(at) and not (cut.start <= at < cut.end))
+  }
+
+  var kept = List<Span>()
+  for index, span in @list {
+    invariant are_apart(kept)
+    invariant every done in kept {
+      every i in index..@list.size { done.end < @list[i].start }
+    }
+
+    invariant every at: Int {
+      covers(kept, at) == (covers(@list[..index], at) and not (cut.start <= at < cut.end))
+    }
+
+    if span.start < cut.start { kept.push(Span { ..span, end: min(span.end, cut.start) }) }
+    if cut.end < span.end { kept.push(Span { ..span, start: max(span.start, cut.end) }) }
+  }
+
+  Spans { list: kept }
+}
+
+pub fn Spans.without(self, other: Spans) -> Spans {
+  claim every at: Int { result.has(at) == (@has(at) and not other.has(at)) }
+
+  var kept = self
+  for index, cut in other.list {
+    invariant every at: Int {
+      kept.has(at) == (@has(at) and not covers(other.list[..index], at))
+    }
+
+    kept = kept.without_span(cut)
+  }
+
+  kept
+}
+
+pub fn Spans.intersection(self, other: Spans) -> Spans {
+  claim every at: Int { result.has(at) == (@has(at) and other.has(at)) }
+
+  @without(@without(other))
+}
+
+const everywhere = Span { start: Int.min_value(), end: Int.max_value() }
+
+pub fn Spans.union(self, other: Spans) -> Spans {
+  claim every at: Int { result.has(at) == (@has(at) or other.has(at)) }
+
+  whole = Spans.of(everywhere)
+  whole.without(whole.without(self).without(other))
+}
