@@ -1,0 +1,21 @@
+// What the contractor asks for: a hall, and the courts to mark in it. Lengths are in millimeters.
+import ./colors { Color }
+import ./shapes { Mark, Point }
+
+pub type Marks = List<Mark> where it.size > 0
+pub type Courts = List<Court> where it.size > 0
+
+pub data Court {
+  name: Text,
+  color: Color,
+  priority: Int,  // The higher number wins. Between equals, the court that's listed first does.
+  margin: Size,
+  marks: Marks,  // These give the middle of each line, in the court's own coordinates.
+}
+
+pub data Hall {
+  size: Point,  // The southwest corner is the origin.
+  line_width: Size = 50,
+  spacing: Size = 300,  // Lines that run side by side are confusing if they're closer than this.
+  courts: Courts,
+}
