@@ -1,0 +1,105 @@
+// Where courts may lie in a hall. A Layout can't be made with a margin that's outside the walls.
+import ./halls { Court, Hall }
+import ./shapes { Bounds, Mark, Placement, Point, Turn, origin }
+
+// How far the middle of a line has to be from a wall. Even with no margin, its paint needs room.
+pub fn clearance(hall: Hall, court: Court) -> Int {
+  claim result >= court.margin and 2 * result >= hall.line_width
+  claim result == court.margin or 2 * result <= hall.line_width + 1
+
+  max(court.margin, hall.line_width.ceil_div(2))
+}
+
+fn is_clear_of_walls(bounds: Bounds, hall_size: Point, gap: Int) -> Bool {
+  gap <= bounds.low.x
+    and bounds.high.x <= hall_size.x - gap
+    and gap <= bounds.low.y
+    and bounds.high.y <= hall_size.y - gap
+}
+
+fn fits(hall: Hall, court: Court, placement: Placement) -> Bool {
+  gap = clearance(hall, court)
+  court.marks.all(mark => is_clear_of_walls(mark.placed(placement).bounds(), hall.size, gap))
+}
+
+fn turned_bounds(mark: Mark, turn: Turn) -> Bounds {
+  mark.placed(Placement { turn, shift: origin }).bounds()
+}
+
+// The bounds of a court that's been turned but not shifted.
+pub fn outline(court: Court, turn: Turn) -> Bounds {
+  claim every mark in court.marks {
+    part = turned_bounds(mark, turn)
+    result.low.x <= part.low.x
+      and result.low.y <= part.low.y
+      and part.high.x <= result.high.x
+      and part.high.y <= result.high.y
+  }
+
+  claim any mark in court.marks { turned_bounds(mark, turn).low.x == result.low.x }
+  claim any mark in court.marks { turned_bounds(mark, turn).low.y == result.low.y }
+  claim any mark in court.marks { turned_bounds(mark, turn).high.x == result.high.x }
+  claim any mark in court.marks { turned_bounds(mark, turn).high.y == result.high.y }
+
+  var bounds = turned_bounds(court.marks[0], turn)
+  for mark in court.marks { bounds = bounds.joined(turned_bounds(mark, turn)) }
+  bounds
+}
+
+// All the shifts with which a turned court fits, or none if it's too large.
+pub fn allowed_shifts(hall: Hall, court: Court, turn: Turn) -> Bounds? {
+  claim every shift: Point {
+    (result is some(shifts) and shifts.has(shift)) == every mark in court.marks {
+      part = turned_bounds(mark, turn)
+      room = clearance(hall, court)
+      room <= part.low.x + shift.x
+        and part.high.x + shift.x <= hall.size.x - room
+        and room <= part.low.y + shift.y
+        and part.high.y + shift.y <= hall.size.y - room
+    }
+  }
+
+  gap = clearance(hall, court)
+  corner = Point { x: gap, y: gap }
+  bounds = outline(court, turn)
+  low = corner.minus(bounds.low)
+  high = hall.size.minus(corner).minus(bounds.high)
+  if low.x <= high.x and low.y <= high.y { Bounds { low, high } } else { none }
+}
+
+pub data PlacedCourt { court: Court, placement: Placement, marks: List<Mark> }
+
+pub type Layout { pub readonly hall: Hall, pub readonly courts: List<PlacedCourt> }
+  // Every court is there, and has only been turned and shifted, in one piece.
+  claim @courts.map(placed => placed.court) == @hall.courts
+  claim every placed in @courts {
+    placed.marks == placed.court.marks.map(mark => mark.placed(placed.placement))
+  }
+  // Every safety margin is inside the walls.
+  claim every placed in @courts {
+    every mark in placed.marks {
+      bounds = mark.bounds()
+      bounds.low.x - placed.court.margin >= 0
+        and bounds.low.y - placed.court.margin >= 0
+        and bounds.high.x + placed.court.margin <= @hall.size.x
+        and bounds.high.y + placed.court.margin <= @hall.size.y
+    }
+  }
+
+// Takes a placement for each court. Returns none if any of them doesn't fit.
+pub fn Layout.of(hall: Hall, placements: [Placement]) -> Layout? {
+  require placements.size == hall.courts.size
+
+  var courts = List<PlacedCourt>()
+  for index, court in hall.courts {
+    placement = placements[index]
+    if not fits(hall, court, placement) { return none }
+    courts.push(PlacedCourt {
+      court,
+      placement,
+      marks: court.marks.map(mark => mark.placed(placement)),
+    })
+  }
+
+  Layout { hall, courts }
+}

@@ -1,0 +1,38 @@
+import ./description
+
+type Offset = Int where -3 <= it <= 3
+
+fn hall_with(size: Str, margin: Str, marks: Str) -> Hall {
+  description.parse("hall {size}\ncourt A\ncolor red\npriority 1\nmargin {margin}\n{marks}")
+}
+
+fn turns_that_fit(size: Str, margin: Str, marks: Str) -> Text {
+  hall = hall_with(size, margin, marks)
+  Turn.all
+    .filter(turn => allowed_shifts(hall, hall.courts[0], turn) is not none)
+    .map(turn => turn.name)
+    .join(" ")
+}
+
+test turns_that_fit {
+  "32 19", "2", "rectangle 0 0 28 15"       => "unturned half"
+  "19 32", "2", "rectangle 0 0 28 15"       => "left right"
+  "32 18.999", "2", "rectangle 0 0 28 15"   => ""
+  "28 15", "0", "rectangle 0 0 28 15"       => ""
+  "28.05 15.05", "0", "rectangle 0 0 28 15" => "unturned half"
+  "12 7", "1", "arc 0 0 5 0 180"            => "unturned half"
+  "12 6.999", "1", "arc 0 0 5 0 180"        => ""
+}
+
+test "a layout is made with just the allowed shifts" (
+  turn: Turn,
+  x: Offset,
+  y: Offset,
+  is_high: Bool,
+) {
+  hall = hall_with("12 12", "1", "line -1 2 3 4\narc 1 1 3 100 280")
+  shifts = allowed_shifts(hall, hall.courts[0], turn) else panic("it fits")
+  shift = Point { x, y }.plus(if is_high { shifts.high } else { shifts.low })
+  is_inside = if is_high { x <= 0 and y <= 0 } else { x >= 0 and y >= 0 }
+  expect (Layout.of(hall, [Placement { turn, shift }]) is not none) == is_inside
+}
