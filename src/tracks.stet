@@ -1,0 +1,100 @@
+// A track is the endless straight line, or the whole circle, that a mark lies on. Each has just one
+// spelling in whole numbers, so marks share paint exactly where their tracks are equal and their
+// spans overlap.
+import ./shapes { Mark, Point, Radius, Vector, degree, full_turn }
+import ./spans { Span, Spans }
+
+// The heading is the shortest whole step along the line that goes east, or else north. A point's
+// position is its dot product with the heading, and `offset` is their cross product. So on a line
+// that's square to the walls, positions are millimeters, and on any other they're finer.
+pub data Straight { heading: Point, offset: Int }
+
+// A point's position is its angle.
+pub data Circle { center: Point, radius: Radius }
+
+pub type Track = straight(Straight) | circle(Circle)
+
+// An unbroken part of a track. On a circle, its span may go on past a full turn.
+pub data Stretch { track: Track, span: Span }
+
+fn heading_between(from: Point, to: Point) -> Point {
+  step = to.minus(from)
+  sign = if (step.x, step.y) > (0, 0) { 1 } else { -1 }
+  divisor = sign * step.x.gcd(step.y)
+  Point { x: step.x / divisor, y: step.y / divisor }
+}
+
+pub fn Stretch.of(mark: Mark) -> Stretch {
+  match mark {
+    :line(line) => {
+      heading = heading_between(line.from, line.to)
+      offset = heading.x * line.from.y - heading.y * line.from.x
+      from = heading.x * line.from.x + heading.y * line.from.y
+      to = heading.x * line.to.x + heading.y * line.to.y
+      Stretch {
+        track: :straight(Straight { heading, offset }),
+        span: Span { start: min(from, to), end: max(from, to) },
+      }
+    }
+    :arc(arc) => Stretch {
+      track: :circle(Circle { center: arc.center, radius: arc.radius }),
+      span: Span { start: arc.start, end: arc.start + arc.sweep },
+    }
+  }
+}
+
+pub fn Track.point_at(self, position: F64) -> Vector {
+  match self {
+    :straight(line) => {
+      heading = line.heading.vector()
+      (heading.scale(position) + heading.perpendicular().scale(F64(line.offset))).scale(
+        1.0 / heading.length_squared()
+      )
+    }
+    :circle(circle) => circle.center.vector() + shapes.direction(position).scale(F64(circle.radius))
+  }
+}
+
+// The millimeters from one position to the next.
+pub fn Track.step_length(self) -> F64 {
+  match self {
+    :straight(line) => 1.0 / line.heading.vector().length()
+    :circle(circle) => (F64(circle.radius) / F64(degree)).to_radians()
+  }
+}
+
+pub fn Stretch.start(self) -> Vector { @track.point_at(F64(@span.start)) }
+pub fn Stretch.end(self) -> Vector { @track.point_at(F64(@span.end)) }
+pub fn Stretch.middle(self) -> Vector { @track.point_at(F64(@span.start + @span.end) / 2.0) }
+
+// To the nearest millimeter.
+pub fn Stretch.length(self) -> Int {
+  shapes.round_nearest(F64(@span.end - @span.start) * @track.step_length())
+}
+
+pub fn Stretch.is_whole_circle(self) -> Bool {
+  @track is :circle(_) and @span.end - @span.start == full_turn
+}
+
+// On a circle, these are all within the first turn, so that each point has just one position.
+pub fn Stretch.positions(self) -> Spans {
+  if @track is :straight(_) { return Spans.of(@span) }
+  start = @span.start.floor_mod(full_turn)
+  end = start + @span.end - @span.start
+  if end <= full_turn { return Spans.of(Span { start, end }) }
+  Spans.of(Span { start, end: full_turn }).union(Spans.of(Span { start: 0, end: end - full_turn }))
+}
+
+// The reverse of `positions`, which makes one stretch of an arc that passes due east.
+pub fn Track.stretches(self, positions: Spans) -> List<Stretch> {
+  var spans = positions.list
+  if self is :circle(_)
+      and spans is [first, .., last]
+      and first.start == 0
+      and last.end == full_turn {
+    spans[spans.size - 1] = Span { start: last.start, end: full_turn + first.end }
+    _ = spans.remove(0)
+  }
+
+  spans.map(span => Stretch { track: self, span })
+}
