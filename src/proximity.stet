@@ -1,0 +1,125 @@
+// Finds where one stretch comes close to another.
+//
+// The ground that's within some distance of a stretch is bounded by a curve on either side and a
+// circle around each end. A track can only enter or leave it at one of those edges, so the track is
+// cut wherever it meets one, and each piece is judged by its middle.
+import ./shapes { Vector, degree, full_turn, tolerance }
+import ./spans { Span, Spans }
+import ./tracks { Circle, Straight, Stretch }
+
+type Edge =
+  // The points whose dot product with the unit normal is `level`.
+  | line(normal: Vector, level: F64)
+  | ring(center: Vector, radius: F64)
+
+fn from_radians(radians: F64) -> F64 { radians.to_degrees() * F64(degree) }
+fn angle_of(vector: Vector) -> F64 { from_radians(vector.y.atan2(vector.x)) }
+
+// The same angle, in the turn that begins at the start of the span.
+fn angle_after(span: Span, angle: F64) -> F64 {
+  F64(span.start) + (angle - F64(span.start)).floor_mod(F64(full_turn))
+}
+
+fn distance_to(stretch: Stretch, point: Vector) -> F64 {
+  position = match stretch.track {
+    :straight(line) => line.heading.vector().dot(point)
+    :circle(circle) => angle_after(stretch.span, angle_of(point - circle.center.vector()))
+  }
+
+  if F64(stretch.span.start) <= position <= F64(stretch.span.end) {
+    (stretch.track.point_at(position) - point).length()
+  } else {
+    min((stretch.start() - point).length(), (stretch.end() - point).length())
+  }
+}
+
+fn edges_around(stretch: Stretch, distance: F64) -> [Edge; 4] {
+  sides: [Edge; 2] = match stretch.track {
+    :straight(line) => {
+      normal = line.heading.vector().perpendicular().scale(stretch.track.step_length())
+      level = normal.dot(stretch.start())
+      [:line(normal, level - distance), :line(normal, level + distance)]
+    }
+    :circle(circle) => {
+      center = circle.center.vector()
+      radius = F64(circle.radius)
+      [:ring(center, radius - distance), :ring(center, radius + distance)]
+    }
+  }
+
+  [sides[0], sides[1], :ring(stretch.start(), distance), :ring(stretch.end(), distance)]
+}
+
+// Both of these give the nearest approach to an edge that's missed. A spare cut does no harm, and
+// without it a piece could be judged at the one point where it touches an edge.
+fn cut_straight(line: Straight, edge: Edge, cut: fn(F64)) {
+  heading = line.heading.vector()
+  across = heading.perpendicular()
+  match edge {
+    :line(normal, level) => if normal.dot(heading) != 0.0 {
+      cut(
+        (level * heading.length_squared() - normal.dot(across) * F64(line.offset))
+          / normal.dot(heading)
+      )
+    }
+    :ring(center, radius) => {
+      miss = across.dot(center) - F64(line.offset)
+      half_chord = max(radius * radius * heading.length_squared() - miss * miss, 0.0).sqrt()
+      cut(heading.dot(center) - half_chord)
+      cut(heading.dot(center) + half_chord)
+    }
+  }
+}
+
+fn cut_circle(circle: Circle, edge: Edge, cut: fn(F64)) {
+  own_radius = F64(circle.radius)
+  (toward, cosine) = match edge {
+    :line(normal, level) => (normal, (level - normal.dot(circle.center.vector())) / own_radius)
+    :ring(center, radius) => {
+      between = center - circle.center.vector()
+      if between.length() < tolerance { return }
+      squares = own_radius * own_radius + between.length_squared() - radius * radius
+      (between, squares / (2.0 * own_radius * between.length()))
+    }
+  }
+
+  spread = from_radians(cosine.clamp(-1.0, 1.0).acos())
+  cut(angle_of(toward) - spread)
+  cut(angle_of(toward) + spread)
+}
+
+// The stretch's ends, and every position between them at which it meets an edge, in order.
+fn cuts(stretch: Stretch, edges: [Edge]) -> List<F64> {
+  var found = List<F64>()
+  for edge in edges {
+    match stretch.track {
+      :straight(line) => cut_straight(line, edge, position => found.push(position))
+      :circle(circle) =>
+        cut_circle(circle, edge, angle => found.push(angle_after(stretch.span, angle)))
+    }
+  }
+
+  start = F64(stretch.span.start)
+  end = F64(stretch.span.end)
+  found.retain(position => start < position < end)
+  found.extend([start, end])
+  found.sort_by(position => position)
+  found
+}
+
+// The positions on `stretch` that are less than `distance` from `other`, rounded outward.
+pub fn positions_near(stretch: Stretch, other: Stretch, distance: Int) -> Spans {
+  positions = cuts(stretch, edges_around(other, F64(distance)))
+  var near = Spans.empty()
+  for index in 1..positions.size {
+    middle = stretch.track.point_at((positions[index - 1] + positions[index]) / 2.0)
+    if distance_to(other, middle) >= F64(distance) - tolerance { continue }
+    start = shapes.round_down(positions[index - 1])
+    end = shapes.round_up(positions[index])
+    if start < end {
+      near = near.union(Stretch { ..stretch, span: Span { start, end } }.positions())
+    }
+  }
+
+  near
+}

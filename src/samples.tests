@@ -1,0 +1,62 @@
+// Generated marks for tests, and plain geometry to judge them by, which doesn't use tracks.
+import vectors { vec2 }
+import ./shapes { Arc, Mark, Point, Segment, Vector }
+
+// A coarse grid, so that marks often touch, overlap or run side by side.
+pub type Grid = Int where 0 <= it <= 6
+pub type Eighths = Int where 0 <= it <= 7
+
+pub type Sketch =
+  | east(x: Grid, y: Grid, length: Grid)
+  | north(x: Grid, y: Grid, length: Grid)
+  | slanted(x: Grid, y: Grid, run: Grid, rise: Grid)
+  | arc(x: Grid, y: Grid, radius: Grid, start: Eighths, sweep: Eighths)
+
+pub fn line(x1: Int, y1: Int, x2: Int, y2: Int) -> Mark {
+  :line(Segment { from: Point { x: x1, y: y1 }, to: Point { x: x2, y: y2 } })
+}
+
+// Takes its angles in degrees.
+pub fn arc(x: Int, y: Int, radius: Int, start: Int, sweep: Int) -> Mark {
+  :arc(Arc { center: Point { x, y }, radius, start: start * 1000, sweep: sweep * 1000 })
+}
+
+// `unit` is the size of the grid's squares.
+pub fn Sketch.mark(self, unit: Int) -> Mark {
+  match self {
+    :east(x, y, length) => line(x * unit, y * unit, (x + length + 1) * unit, y * unit)
+    :north(x, y, length) => line(x * unit, (y + length + 1) * unit, x * unit, y * unit)
+    :slanted(x, y, run, rise) =>
+      line(x * unit, y * unit, (x + run + 1) * unit, (y + rise - 3) * unit)
+    :arc(x, y, radius, start, sweep) =>
+      arc(x * unit, y * unit, (radius + 1) * unit, start * 45, (sweep + 1) * 45)
+  }
+}
+
+// The point that's a fraction of the way along a mark.
+pub fn point_along(mark: Mark, fraction: F64) -> Vector {
+  match mark {
+    :line(segment) => segment.from.vector().mix(segment.to.vector(), fraction)
+    :arc(curve) => {
+      radians = ((F64(curve.start) + F64(curve.sweep) * fraction) / 1000.0).to_radians()
+      curve.center.vector() + vec2(radians.cos(), radians.sin()).scale(F64(curve.radius))
+    }
+  }
+}
+
+pub fn distance_to_mark(mark: Mark, point: Vector) -> F64 {
+  fraction = match mark {
+    :line(segment) => {
+      along = segment.to.minus(segment.from).vector()
+      (point - segment.from.vector()).dot(along) / along.length_squared()
+    }
+    :arc(curve) => {
+      outward = point - curve.center.vector()
+      angle = outward.y.atan2(outward.x).to_degrees() * 1000.0
+      (angle - F64(curve.start)).floor_mod(360_000.0) / F64(curve.sweep)
+    }
+  }
+
+  [0.0, fraction.clamp(0.0, 1.0), 1.0].map(at => (point_along(mark, at) - point).length()).min()
+    else panic("there are three")
+}
