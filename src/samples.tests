@@ -1,6 +1,9 @@
-// Generated marks for tests, and plain geometry to judge them by, which doesn't use tracks.
+// Marks and courts for tests, and plain geometry to judge them by, which doesn't use tracks.
 import vectors { vec2 }
-import ./shapes { Arc, Mark, Point, Segment, Vector }
+import ./colors { Color }
+import ./halls { Court, Hall }
+import ./layouts { Layout }
+import ./shapes { Arc, Mark, Placement, Point, Segment, Vector }
 
 // A coarse grid, so that marks often touch, overlap or run side by side.
 pub type Grid = Int where 0 <= it <= 6
@@ -59,4 +62,28 @@ pub fn distance_to_mark(mark: Mark, point: Vector) -> F64 {
 
   [0.0, fraction.clamp(0.0, 1.0), 1.0].map(at => (point_along(mark, at) - point).length()).min()
     else panic("there are three")
+}
+
+pub fn color(name: Str) -> Color { Color.parse(name) else panic("it's a color") }
+
+// A court that's named after its color.
+pub fn court(color_name: Str, priority: Int, marks: [Mark]) -> Court {
+  Court { name: color_name, color: color(color_name), priority, margin: 0, marks: copy marks }
+}
+
+// Lays the courts as they're described, with their origin in the middle of a 20 m square hall.
+pub fn overlaid(courts: [Court]) -> Layout {
+  hall = Hall { size: Point { x: 20_000, y: 20_000 }, courts: copy courts }
+  middle = Placement { turn: :unturned, shift: Point { x: 10_000, y: 10_000 } }
+  Layout.of(hall, courts.map(_ => middle)) else panic("the courts are small enough")
+}
+
+pub type Paint = red | blue | green
+pub type Rank = Int where 1 <= it <= 3
+pub type Sketches = List<Sketch> where 1 <= it.size <= 4
+pub data CourtSketch { paint: Paint, priority: Rank, marks: Sketches }
+pub type CourtSketches = List<CourtSketch> where 1 <= it.size <= 4
+
+pub fn CourtSketch.court(self, unit: Int) -> Court {
+  court(@paint.name, @priority, @marks.map(sketch => sketch.mark(unit)))
 }

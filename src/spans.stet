@@ -60,7 +60,7 @@ fn Spans.without_span(self, cut: Span) -> Spans {
 pub fn Spans.without(self, other: Spans) -> Spans {
   claim every at: Int { result.has(at) == (@has(at) and not other.has(at)) }
 
-  var kept = self
+  var kept = copy self
   for index, cut in other.list {
     invariant every at: Int {
       kept.has(at) == (@has(at) and not covers(other.list[..index], at))

@@ -98,3 +98,21 @@ pub fn Track.stretches(self, positions: Spans) -> List<Stretch> {
 
   spans.map(span => Stretch { track: self, span })
 }
+
+// All that one court has on one track.
+pub data Line { track: Track, positions: Spans }
+
+pub fn Line.stretches(self) -> List<Stretch> { @track.stretches(@positions) }
+pub fn Line.length(self) -> Int { @stretches().sum(stretch => stretch.length()) }
+
+// Joins the marks that are on the same track, so that one that's described twice counts once.
+pub fn lines_of(marks: [Mark]) -> List<Line> {
+  var by_track = Map<Track, Spans>()
+  for mark in marks {
+    stretch = Stretch.of(mark)
+    edit positions = by_track.get_or_insert(stretch.track, Spans.empty())
+    positions = positions.union(stretch.positions())
+  }
+
+  by_track.map((track, positions) => Line { track, positions })
+}

@@ -1,0 +1,131 @@
+import ./halls { Court }
+import ./samples { CourtSketches, arc, color, court, distance_to_mark, line, overlaid }
+import ./shapes { Vector }
+
+// The lengths of a color's runs of paint.
+fn run_lengths(courts: [Court], name: Str) -> List<Int> {
+  Floor.of(overlaid(courts)).runs(color(name)).map(run => run.length())
+}
+
+test "the higher priority runs through a crossing, wherever it's listed" {
+  low = court("red", 1, [line(0, 0, 1000, 0)])
+  high = court("blue", 2, [line(400, -500, 400, 500)])
+  courts = each([low, high], [high, low])
+  expect run_lengths(courts, "blue") == [1000] and run_lengths(courts, "red") == [350, 550]
+}
+
+test "between equal priorities, the first court wins" {
+  courts = [court("red", 1, [line(0, 0, 1000, 0)]), court("blue", 1, [line(400, -500, 400, 500)])]
+  expect run_lengths(courts, "red") == [1000] and run_lengths(courts, "blue") == [450, 450]
+}
+
+test "lines of one color don't break each other" {
+  courts = [court("red", 1, [line(0, 0, 1000, 0)]), court("red", 2, [line(400, -500, 400, 500)])]
+  expect run_lengths(courts, "red") == [1000, 1000]
+}
+
+test "a shared stretch is painted once, and the lower line carries on from its ends" {
+  courts = [
+    court("red", 1, [line(0, 0, 3000, 4000)]),
+    court("blue", 2, [line(900, 1200, 300, 400)]),
+  ]
+  expect run_lengths(courts, "blue") == [1000] and run_lengths(courts, "red") == [500, 3500]
+}
+
+test "arcs are shared too" {
+  courts = [court("red", 1, [arc(0, 0, 1000, 0, 360)]), court("blue", 2, [arc(0, 0, 1000, 90, 90)])]
+  expect run_lengths(courts, "blue") == [1571] and run_lengths(courts, "red") == [4712]
+}
+
+test "a shared stretch has the priority of its highest court" {
+  courts = [
+    court("red", 1, [line(0, 0, 1000, 0)]),
+    court("green", 2, [line(400, -500, 400, 500)]),
+    court("blue", 3, [line(0, 0, 1000, 0)]),
+  ]
+  expect run_lengths(courts, "blue") == [1000] and run_lengths(courts, "green") == [450, 450]
+  expect Floor.of(overlaid(courts)).colors() == [color("blue"), color("green")]
+}
+
+test "circles that only touch share nothing" {
+  courts = [
+    court("red", 1, [arc(350, 420, 490, 0, 360)]),
+    court("red", 2, [arc(140, 140, 140, 0, 360)]),
+  ]
+  expect run_lengths(courts, "red") == [880, 3079]
+}
+
+test "a line that's described twice is painted once" {
+  expect run_lengths([court("red", 1, [line(0, 0, 900, 0), line(1000, 0, 0, 0)])], "red") == [1000]
+}
+
+fn is_on(marks: [shapes.Mark], point: Vector) -> Bool {
+  marks.any(mark => distance_to_mark(mark, point) < 0.000_001)
+}
+
+fn is_on_run(run: Stretch, point: Vector) -> Bool {
+  if run.track is :circle(circle) {
+    start = run.span.start % shapes.full_turn
+    sweep = run.span.end - run.span.start
+    return is_on(
+      [:arc(shapes.Arc { center: circle.center, radius: circle.radius, start, sweep })],
+      point,
+    )
+  }
+
+  along = run.end() - run.start()
+  fraction = ((point - run.start()).dot(along) / along.length_squared()).clamp(0.0, 1.0)
+  (run.start().mix(run.end(), fraction) - point).length() < 0.000_001
+}
+
+// Whether something follows a mark for half a millimeter from a point, rather than just touching
+// it.
+fn follows(mark: shapes.Mark, fraction: F64, has: fn(Vector) -> Bool) -> Bool {
+  step = 0.5 / F64(Stretch.of(mark).length())
+  has(samples.point_along(mark, fraction))
+    and [-step, step].any(offset => has(samples.point_along(mark, fraction + offset)))
+}
+
+test "a floor agrees with looking at points along each court" (sketches: CourtSketches) {
+  layout = overlaid(sketches.map(sketch => sketch.court(70)))
+  floor = Floor.of(layout)
+  for index, placed in layout.courts {
+    var higher = List<layouts.PlacedCourt>()
+    for at, other in layout.courts {
+      if (other.court.priority, -at) > (placed.court.priority, -index) { higher.push(other) }
+    }
+
+    runs = floor.markings
+      .filter(marking => marking.wanted.court == index)
+      .flat_map(marking => marking.runs())
+    for run in runs { expect is_on(placed.marks, run.middle()) }
+    for mark in placed.marks {
+      for step in 0..40 {
+        fraction = (F64(step) + 0.3183) / 40.0
+        point = samples.point_along(mark, fraction)
+        is_covered = runs.any(run => follows(mark, fraction, at => is_on_run(run, at)))
+        if higher.any(other => follows(mark, fraction, at => is_on(other.marks, at))) {
+          expect not is_covered
+        } else if not is_covered {
+          expect higher.any(
+            other => other.court.color != placed.court.color
+              and other.marks.any(near => distance_to_mark(near, point) < 51.0)
+          )
+        }
+      }
+    }
+  }
+}
+
+test "no color is painted over another" (sketches: CourtSketches) {
+  floor = Floor.of(overlaid(sketches.map(sketch => sketch.court(70))))
+  for first in floor.colors() {
+    for second in floor.colors().filter(other => other != first) {
+      for run in floor.runs(first) {
+        for other in floor.runs(second).filter(other => other.track != run.track) {
+          expect proximity.positions_near(run, other, 49).is_empty()
+        }
+      }
+    }
+  }
+}
