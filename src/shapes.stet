@@ -22,6 +22,8 @@ pub const origin = Point { x: 0, y: 0 }
 
 pub fn Point.plus(self, other: Point) -> Point { Point { x: @x + other.x, y: @y + other.y } }
 pub fn Point.minus(self, other: Point) -> Point { Point { x: @x - other.x, y: @y - other.y } }
+pub fn Point.dot(self, other: Point) -> Int { @x * other.x + @y * other.y }
+pub fn Point.cross(self, other: Point) -> Int { @x * other.y - @y * other.x }
 pub fn Point.vector(self) -> Vector { vec2(F64(@x), F64(@y)) }
 
 // The unit vector at an angle.

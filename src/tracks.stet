@@ -28,9 +28,9 @@ pub fn Stretch.of(mark: Mark) -> Stretch {
   match mark {
     :line(line) => {
       heading = heading_between(line.from, line.to)
-      offset = heading.x * line.from.y - heading.y * line.from.x
-      from = heading.x * line.from.x + heading.y * line.from.y
-      to = heading.x * line.to.x + heading.y * line.to.y
+      offset = heading.cross(line.from)
+      from = heading.dot(line.from)
+      to = heading.dot(line.to)
       Stretch {
         track: :straight(Straight { heading, offset }),
         span: Span { start: min(from, to), end: max(from, to) },
@@ -39,6 +39,22 @@ pub fn Stretch.of(mark: Mark) -> Stretch {
     :arc(arc) => Stretch {
       track: :circle(Circle { center: arc.center, radius: arc.radius }),
       span: Span { start: arc.start, end: arc.start + arc.sweep },
+    }
+  }
+}
+
+pub fn Stretch.shifted(self, shift: Point) -> Stretch {
+  match @track {
+    :straight(line) => {
+      along = line.heading.dot(shift)
+      Stretch {
+        track: :straight(Straight { ..line, offset: line.offset + line.heading.cross(shift) }),
+        span: Span { start: @span.start + along, end: @span.end + along },
+      }
+    }
+    :circle(circle) => Stretch {
+      ..self,
+      track: :circle(Circle { ..circle, center: circle.center.plus(shift) }),
     }
   }
 }
