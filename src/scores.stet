@@ -11,10 +11,13 @@ const confusion_cost = 3.0
 // This is added where the lines are so close that their paint would overlap, and one is left out.
 const overlap_cost = 30.0
 
-// A mark, with what's needed to compare it quickly.
+// A stretch, with what's needed to compare it quickly.
 pub data Part { stretch: Stretch, bounds: Bounds }
 
-pub fn Part.of(mark: Mark) -> Part { Part { stretch: Stretch.of(mark), bounds: mark.bounds() } }
+pub fn parts_of(marks: [Mark]) -> List<Part> {
+  stretches = tracks.lines_of(marks).flat_map(line => line.stretches())
+  stretches.map(stretch => Part { stretch, bounds: stretch.bounds() })
+}
 
 pub fn Part.shifted(self, shift: Point) -> Part {
   Part { stretch: @stretch.shifted(shift), bounds: @bounds.shifted(shift) }

@@ -1,7 +1,7 @@
 import ./samples { Grid, Sketch, arc, court, line }
 
 fn usual_hall() -> Hall { samples.overlaid([court("red", 1, [line(0, 0, 1, 0)])]).hall }
-fn score(a: Mark, b: Mark) -> Int { of_courts(usual_hall(), [Part.of(a)], [Part.of(b)]) }
+fn score(a: Mark, b: Mark) -> Int { of_courts(usual_hall(), parts_of([a]), parts_of([b])) }
 fn score_at_gap(gap: Int) -> Int { score(line(0, 0, 1000, 0), line(0, gap, 5000, gap)) }
 
 test score_at_gap {
@@ -20,11 +20,13 @@ test "sharing a circle saves its length, and following one closely costs more" {
 test "the pairs that are ruled out would have scored nothing" (a: Sketch, b: Sketch) {
   first = a.mark(each(40, 400))
   second = b.mark(250)
-  expect score(first, second) == of_stretches(usual_hall(), Stretch.of(first), Stretch.of(second))
+  expect score(first, second)
+    == of_stretches(usual_hall(), parts_of([first])[0].stretch, parts_of([second])[0].stretch)
 }
 
 test "shifting a part is the same as shifting its mark" (sketch: Sketch, x: Grid, y: Grid) {
   shift = Point { x, y: -y }
   moved = sketch.mark(70).placed(shapes.Placement { turn: :unturned, shift })
-  expect Part.of(sketch.mark(70)).shifted(shift) == Part.of(moved)
+  expect parts_of([sketch.mark(70)])[0].shifted(shift) == parts_of([moved])[0]
+  expect parts_of([moved])[0].bounds == moved.bounds()
 }

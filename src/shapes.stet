@@ -43,6 +43,10 @@ pub fn round_down(value: F64) -> Int {
 pub fn round_up(value: F64) -> Int { -round_down(-value) }
 pub fn round_nearest(value: F64) -> Int { round_down(value + 0.5) }
 
+pub fn Point.nearest(vector: Vector) -> Point {
+  Point { x: round_nearest(vector.x), y: round_nearest(vector.y) }
+}
+
 // A rectangle that's square to the walls, including its edges.
 pub data Bounds { low: Point, high: Point }
 
@@ -62,6 +66,10 @@ pub fn Bounds.joined(self, other: Bounds) -> Bounds {
 
 pub fn Bounds.shifted(self, shift: Point) -> Bounds {
   Bounds { low: @low.plus(shift), high: @high.plus(shift) }
+}
+
+pub fn Bounds.middle(self) -> Point {
+  Point { x: (@low.x + @high.x).floor_div(2), y: (@low.y + @high.y).floor_div(2) }
 }
 
 pub fn Bounds.has(self, point: Point) -> Bool {

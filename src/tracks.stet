@@ -1,7 +1,7 @@
 // A track is the endless straight line, or the whole circle, that a mark lies on. Each has just one
 // spelling in whole numbers, so marks share paint exactly where their tracks are equal and their
 // spans overlap.
-import ./shapes { Mark, Point, Radius, Vector, degree, full_turn }
+import ./shapes { Arc, Bounds, Mark, Point, Radius, Vector, degree, full_turn }
 import ./spans { Span, Spans }
 
 // The heading is the shortest whole step along the line that goes east, or else north. A point's
@@ -86,6 +86,14 @@ pub fn Stretch.middle(self) -> Vector { @track.point_at(F64(@span.start + @span.
 // To the nearest millimeter.
 pub fn Stretch.length(self) -> Int {
   shapes.round_nearest(F64(@span.end - @span.start) * @track.step_length())
+}
+
+pub fn Stretch.bounds(self) -> Bounds {
+  :circle(circle) =
+    @track else return Bounds.between(Point.nearest(@start()), Point.nearest(@end()))
+  start = @span.start.floor_mod(full_turn)
+  sweep = @span.end - @span.start
+  Mark.arc(Arc { center: circle.center, radius: circle.radius, start, sweep }).bounds()
 }
 
 pub fn Stretch.is_whole_circle(self) -> Bool {

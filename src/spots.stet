@@ -1,0 +1,120 @@
+// The places that the search tries for a court, and what each costs beside the other courts.
+//
+// Only the courts' positions relative to each other affect the cost. So one court may go anywhere
+// that would fit once the others had slid as a group, and `centered` does that sliding afterward.
+import ./halls { Hall }
+import ./layouts
+import ./scores { Part }
+import ./shapes { Bounds, Placement, Point, Turn, origin }
+
+// A court that's been turned but not shifted. `court` is its place in the description.
+pub data Pose { court: Size, turn: Turn, parts: List<Part>, outline: Bounds, allowed: Bounds }
+
+fn Pose.looks_like(self, other: Pose) -> Bool {
+  shift = other.outline.low.minus(@outline.low)
+  Set.of(@parts.map(part => part.stretch.shifted(shift)))
+    == Set.of(other.parts.map(part => part.stretch))
+}
+
+// The turns with which a court fits the hall, apart from any that looks like an earlier one.
+pub fn poses_of(hall: Hall, index: Size) -> List<Pose> {
+  court = hall.courts[index]
+  var poses = List<Pose>()
+  for turn in Turn.all {
+    allowed = layouts.allowed_shifts(hall, court, turn) else continue
+    parts = scores.parts_of(court.marks.map(mark => mark.placed(Placement { turn, shift: origin })))
+    pose = Pose { court: index, turn, parts, outline: layouts.outline(court, turn), allowed }
+    if not poses.any(earlier => earlier.looks_like(pose)) { poses.push(pose) }
+  }
+
+  poses
+}
+
+pub data Spot {
+  court: Size,
+  placement: Placement,
+  parts: List<Part>,
+  middle: Point,
+  slack: Bounds,  // The further shifts with which it fits the hall.
+}
+
+pub fn Pose.at(self, shift: Point) -> Spot {
+  unshifted = Spot {
+    court: @court,
+    placement: Placement { turn: @turn, shift: origin },
+    parts: @parts,
+    middle: @outline.middle(),
+    slack: @allowed,
+  }
+
+  unshifted.shifted(shift)
+}
+
+pub fn Spot.shifted(self, shift: Point) -> Spot {
+  Spot {
+    court: @court,
+    placement: Placement { ..@placement, shift: @placement.shift.plus(shift) },
+    parts: @parts.map(part => part.shifted(shift)),
+    middle: @middle.plus(shift),
+    slack: @slack.shifted(origin.minus(shift)),
+  }
+}
+
+// The further shifts with which all of these courts fit.
+fn group_slack(spots: [Spot]) -> Bounds {
+  require spots.size > 0
+
+  var slack = spots[0].slack
+  for spot in spots {
+    slack.low = Point {
+      x: max(slack.low.x, spot.slack.low.x),
+      y: max(slack.low.y, spot.slack.low.y),
+    }
+
+    slack.high = Point {
+      x: min(slack.high.x, spot.slack.high.x),
+      y: min(slack.high.y, spot.slack.high.y),
+    }
+  }
+
+  slack
+}
+
+// The shifts with which a pose can join the others.
+pub fn Pose.reach(self, others: [Spot]) -> Bounds {
+  if others.is_empty() { return @allowed }
+  slack = group_slack(others)
+  Bounds { low: @allowed.low.minus(slack.high), high: @allowed.high.minus(slack.low) }
+}
+
+// Slides the courts as a group, to leave equal room on opposite sides.
+pub fn centered(spots: [Spot]) -> List<Spot> {
+  shift = group_slack(spots).middle()
+  spots.map(spot => spot.shifted(shift))
+}
+
+// A millimeter of score counts as much as a meter between two courts' middles. That distance is
+// there to settle ties, in favor of a symmetrical floor.
+pub const score_weight = 1000
+
+fn pair_cost(hall: Hall, a: Spot, b: Spot) -> Int {
+  // The score of two curves depends a little on their order, which mustn't look like a gain.
+  score = if a.court < b.court {
+    scores.of_courts(hall, a.parts, b.parts)
+  } else {
+    scores.of_courts(hall, b.parts, a.parts)
+  }
+
+  apart = a.middle.minus(b.middle)
+  score_weight * score + apart.x.abs() + apart.y.abs()
+}
+
+pub fn Spot.cost(self, hall: Hall, others: [Spot]) -> Int {
+  others.sum(other => pair_cost(hall, self, other))
+}
+
+pub fn total_cost(hall: Hall, spots: [Spot]) -> Int {
+  var total = 0
+  for index, spot in spots { total += spot.cost(hall, spots[..index]) }
+  total
+}

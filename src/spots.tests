@@ -1,0 +1,34 @@
+import ./layouts { Layout }
+import ./samples { CourtSketch, arc, court, line }
+
+type Corner = Int where 0 <= it <= 3
+
+fn turns_to_try(marks: [shapes.Mark]) -> List<Turn> {
+  poses_of(samples.overlaid([court("red", 1, marks)]).hall, 0).map(pose => pose.turn)
+}
+
+test "a symmetrical court has fewer turns to try" {
+  expect turns_to_try([arc(5, 5, 900, 0, 360)]) == [:unturned]
+  expect turns_to_try([line(0, 0, 900, 0)]) == [:unturned, :left]
+  expect turns_to_try([arc(5, 5, 900, 0, 90)]) == Turn.all
+}
+
+test "courts fit once they're centered, even from the edge of their reach" (
+  sketches: [CourtSketch; 3],
+  corners: [Corner; 3],
+) {
+  hall = Hall {
+    size: Point { x: 9001, y: 8000 },
+    courts: sketches.map(sketch => sketch.court(300)),
+  }
+
+  var spots = List<Spot>()
+  for index, corner in corners {
+    pose = poses_of(hall, index).last() else panic("each court fits")
+    Bounds { low, high } = pose.reach(spots)
+    spots.push(pose.at(Point { x: [low.x, high.x][corner % 2], y: [low.y, high.y][corner / 2] }))
+  }
+
+  expect Layout.of(hall, centered(spots).map(spot => spot.placement)) is not none
+  expect total_cost(hall, centered(spots).reversed()) == total_cost(hall, spots)
+}
