@@ -7,6 +7,10 @@ import ./tracks { Stretch }
 // that distance. Anything longer looks more like running alongside than like crossing.
 const longest_crossing = 4
 
+pub fn are_parallel(a: Stretch, b: Stretch) -> Bool {
+  a.track is :straight(first) and b.track is :straight(second) and first.heading == second.heading
+}
+
 // The distance between two straight lines with the same heading. It's none for any other pair.
 pub fn gap(a: Stretch, b: Stretch) -> F64? {
   (:straight(first), :straight(second)) = (a.track, b.track) else return none

@@ -80,11 +80,11 @@ fn group_slack(spots: [Spot]) -> Bounds {
   slack
 }
 
-// The shifts with which a pose can join the others.
-pub fn Pose.reach(self, others: [Spot]) -> Bounds {
-  if others.is_empty() { return @allowed }
-  slack = group_slack(others)
-  Bounds { low: @allowed.low.minus(slack.high), high: @allowed.high.minus(slack.low) }
+// The further shifts with which a court can join the others.
+pub fn Spot.reach(self, others: [Spot]) -> Bounds {
+  if others.is_empty() { return @slack }
+  group = group_slack(others)
+  Bounds { low: @slack.low.minus(group.high), high: @slack.high.minus(group.low) }
 }
 
 // Slides the courts as a group, to leave equal room on opposite sides.

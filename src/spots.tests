@@ -25,7 +25,7 @@ test "courts fit once they're centered, even from the edge of their reach" (
   var spots = List<Spot>()
   for index, corner in corners {
     pose = poses_of(hall, index).last() else panic("each court fits")
-    Bounds { low, high } = pose.reach(spots)
+    Bounds { low, high } = pose.at(origin).reach(spots)
     spots.push(pose.at(Point { x: [low.x, high.x][corner % 2], y: [low.y, high.y][corner / 2] }))
   }
 
