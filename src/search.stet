@@ -1,0 +1,61 @@
+// Looks for a layout that shares a lot of paint and has few near-parallels. It proposes, and
+// `Layout.of` checks the walls. The same description always gives the same layout.
+import parallel
+import random { Rng }
+import ./halls { Hall }
+import ./layouts { Layout }
+import ./moves
+import ./spots { Pose, Spot }
+
+// Independent searches, which get stuck in different places. The number is fixed so that the result
+// doesn't depend on the machine.
+const search_count = 8
+
+pub data TooLarge { court: Size }
+
+// Adds the missing courts in a random order, each where it suits those that are there already.
+fn completed(hall: Hall, poses: [List<Pose>], take laid: List<Spot>, edit rng: Rng) -> List<Spot> {
+  var missing = poses.filter(turns => not laid.any(spot => spot.court == turns[0].court))
+  rng.shuffle(edit missing)
+  for turns in missing { laid.push(moves.fresh_spot(hall, turns, laid, edit rng)) }
+  spots.centered(laid)
+}
+
+// Nudges each court in turn, until that stops helping.
+fn polish(hall: Hall, edit laid: List<Spot>, edit rng: Rng) {
+  loop {
+    before = spots.total_cost(hall, laid)
+    for _ in 0..laid.size {
+      spot = laid.remove(0)
+      laid.push(moves.nudged(hall, spot, laid, edit rng))
+    }
+
+    if spots.total_cost(hall, laid) >= before { return }
+  }
+}
+
+// Each round lifts some of the courts and lays them again, and is kept unless it costs more.
+fn one_search(hall: Hall, poses: [List<Pose>], rounds: Size, take rng: Rng) -> List<Spot> {
+  var best = completed(hall, poses, [], edit rng)
+  for _ in 0..rounds {
+    kept = rng.sample(best, rng.below(best.size))
+    trial = completed(hall, poses, kept, edit rng)
+    if spots.total_cost(hall, trial) <= spots.total_cost(hall, best) { best = trial }
+  }
+
+  polish(hall, edit best, edit rng)
+  spots.centered(best)
+}
+
+pub fn find_layout(hall: Hall, rounds: Size) -> Layout {
+  claim if succeeds { result.hall == hall }
+
+  poses = List.filled_by(hall.courts.size, index => spots.poses_of(hall, index))
+  if poses.find_where(turns => turns.is_empty()) is some(court) { fail TooLarge { court } }
+
+  found =
+    parallel.filled_by(search_count, seed => one_search(hall, poses, rounds, random.new(seed)))
+  best = found.min_by(laid => spots.total_cost(hall, laid)) else panic("there was a search")
+  placements = best.sorted_by(spot => spot.court).map(spot => spot.placement)
+  Layout.of(hall, placements) else panic("the search keeps every court inside the walls")
+}

@@ -1,0 +1,73 @@
+import ./description
+import ./floors { Floor }
+import ./samples { CourtSketches }
+import ./halls
+import ./shapes { Point }
+import ./tracks
+
+fn laid_out(size: Str, courts: [Str]) -> Layout {
+  var text = "hall {size}"
+  for index, marks in courts {
+    text.add("\ncourt {index}\ncolor #00000{index}\npriority {-index}\nmargin 1\n{marks}")
+  }
+
+  find_layout(description.parse(text), 3)
+}
+
+fn shared_length(layout: Layout) -> Int {
+  Floor.of(layout).markings.sum(marking => {
+    marking.wanted.line.length()
+      - tracks.Line { track: marking.track(), positions: marking.owned }.length()
+  })
+}
+
+test "a lone court goes in the middle, and only turns if it has to" {
+  expect laid_out("20 20", ["rectangle 0 0 10 6"]).courts[0].placement
+    == shapes.Placement { turn: :unturned, shift: Point { x: 5000, y: 7000 } }
+  expect laid_out("8 20", ["rectangle 0 0 10 6"]).courts[0].placement.turn == :left
+}
+
+test "a small court shares a corner of a large one" {
+  expect shared_length(laid_out("22 12", ["rectangle 0 0 20 10", "rectangle 0 0 6 4"])) == 10_000
+}
+
+test "courts of one width share three sides, even if one has to turn" {
+  expect shared_length(laid_out("30 30", ["rectangle 0 0 18 9", "rectangle 0 0 9 14"])) == 37_000
+}
+
+test "a long near-parallel isn't worth a shared line" {
+  layout = laid_out("22 12.6", ["rectangle 0 0 20 10", "rectangle 0 0 20 9.9"])
+  gap = layout.courts[0].placement.shift.y - layout.courts[1].placement.shift.y
+  expect gap == 300 or gap == -400
+}
+
+test "a court that can't fit is named" {
+  expect laid_out("12 12", ["circle 0 0 5", "circle 0 0 5.001"]) fails TooLarge { court: 1 }
+}
+
+type Side = Int where 2000 <= it <= 9000
+type Margin = Int where 0 <= it <= 500
+
+test "any courts that fit are laid inside the walls" (
+  sketches: CourtSketches,
+  x: Side,
+  y: Side,
+  margin: Margin,
+) {
+  courts = sketches.map(sketch => halls.Court { ..sketch.court(300), margin })
+  hall = Hall { size: Point { x, y }, courts }
+  layout = find_layout(hall, 1) catch e {
+    expect shapes.Turn.all.all(turn => layouts.allowed_shifts(hall, courts[e.court], turn) is none)
+    return
+  }
+
+  room = F64(margin) - 0.001
+  for placed in layout.courts {
+    for mark in placed.marks {
+      for step in 0..=24 {
+        point = samples.point_along(mark, F64(step) / 24.0)
+        expect room <= point.x <= F64(x) - room and room <= point.y <= F64(y) - room
+      }
+    }
+  }
+}
