@@ -15,6 +15,7 @@ pub data Marking {
 }
 
 pub fn Marking.track(self) -> tracks.Track { @wanted.line.track }
+pub fn Marking.owned_stretches(self) -> List<Stretch> { @track().stretches(@owned) }
 pub fn Marking.runs(self) -> List<Stretch> { @track().stretches(@paint) }
 pub fn Marking.breaks(self) -> List<Stretch> { @track().stretches(@owned.without(@paint)) }
 
@@ -22,7 +23,7 @@ pub fn Marking.breaks(self) -> List<Stretch> { @track().stretches(@owned.without
 // apart means that their paint can't overlap, and leaves half a width bare at a square crossing.
 pub fn too_close(line: Line, higher: Marking, line_width: Int) -> Spans {
   var near = Spans.empty()
-  for other in higher.track().stretches(higher.owned) {
+  for other in higher.owned_stretches() {
     for stretch in line.stretches() {
       near = near.union(proximity.positions_near(stretch, other, line_width))
     }

@@ -1,0 +1,63 @@
+// What the contractor should know about a painted floor. Courts are given by their place in the
+// description.
+import ./floors { Floor }
+import ./parallels
+import ./tracks { Stretch }
+
+// A stretch of one court's line, and the higher court that it has to do with.
+pub data Finding { court: Size, other: Size, stretch: Stretch }
+
+// The stretches that a court leaves to a higher court to paint.
+pub fn shared_stretches(floor: Floor) -> List<Finding> {
+  var found = List<Finding>()
+  for index, lower in floor.markings {
+    for higher in floor.markings[..index] {
+      if higher.track() != lower.track() { continue }
+      for stretch in lower.track()
+          .stretches(lower.wanted.line.positions.intersection(higher.owned)) {
+        found.push(Finding { court: lower.wanted.court, other: higher.wanted.court, stretch })
+      }
+    }
+  }
+
+  found
+}
+
+// A court's own lines are as its sport wants them, so only those of two courts are compared.
+pub fn near_parallels(floor: Floor, spacing: Int) -> List<Finding> {
+  var found = List<Finding>()
+  for index, lower in floor.markings {
+    for higher in floor.markings[..index] {
+      if higher.wanted.court == lower.wanted.court { continue }
+      for own in lower.owned_stretches() {
+        for other in higher.owned_stretches() {
+          for stretch in parallels.alongside(own, other, spacing) {
+            found.push(Finding { court: lower.wanted.court, other: higher.wanted.court, stretch })
+          }
+        }
+      }
+    }
+  }
+
+  found
+}
+
+// A square crossing breaks a line for two widths, and players can still follow it across this many.
+const longest_harmless_break = 10
+
+pub data Loss { court: Size, stretch: Stretch }
+
+// The breaks that are long, or that swallow a whole mark.
+pub fn losses(floor: Floor) -> List<Loss> {
+  var found = List<Loss>()
+  for marking in floor.markings {
+    for stretch in marking.breaks() {
+      is_long = stretch.length() > longest_harmless_break * floor.line_width
+      if is_long or marking.owned_stretches().has(stretch) {
+        found.push(Loss { court: marking.wanted.court, stretch })
+      }
+    }
+  }
+
+  found
+}

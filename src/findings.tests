@@ -1,0 +1,47 @@
+import ./samples { CourtSketches, court, line, overlaid }
+
+fn lengths(found: [Finding]) -> List<(Int, Int, Int)> {
+  found.map(finding => (Int(finding.court), Int(finding.other), finding.stretch.length()))
+}
+
+test "a stretch that three courts share belongs to the highest" {
+  floor = Floor.of(overlaid([
+    court("red", 1, [line(0, 0, 3000, 0)]),
+    court("green", 2, [line(0, 0, 2000, 0)]),
+    court("blue", 3, [line(0, 0, 500, 0)]),
+  ]))
+  expect lengths(shared_stretches(floor)) == [(1, 2, 500), (0, 2, 500), (0, 1, 1500)]
+}
+
+test "only near-parallels between two courts are reported" {
+  floor = Floor.of(overlaid([
+    court("red", 2, [line(0, 0, 3000, 0), line(0, -200, 3000, -200)]),
+    court("blue", 1, [line(1000, 200, 5000, 200)]),
+  ]))
+  expect lengths(near_parallels(floor, 300)) == [(1, 0, 2000)]
+}
+
+test "a line that's left out under another is a loss, but a crossing isn't" {
+  floor = Floor.of(overlaid([
+    court("red", 2, [line(0, 0, 3000, 0)]),
+    court("blue", 1, [line(1000, 30, 5000, 30), line(200, -900, 200, 900), line(500, 9, 600, 9)]),
+  ]))
+  expect losses(floor).map(loss => loss.stretch.length()) == [2040, 100]
+}
+
+test "every line is painted, shared or broken, and only one of those" (sketches: CourtSketches) {
+  floor = Floor.of(overlaid(sketches.map(sketch => sketch.court(70))))
+  shared = shared_stretches(floor)
+  for marking in floor.markings {
+    given = shared.filter(
+      finding => finding.court == marking.wanted.court and finding.stretch.track == marking.track()
+    )
+    var left = marking.wanted.line.positions
+    for stretch in marking.runs() + marking.breaks() + given.map(finding => finding.stretch) {
+      expect stretch.positions().without(left).is_empty()
+      left = left.without(stretch.positions())
+    }
+
+    expect left.is_empty()
+  }
+}
