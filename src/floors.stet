@@ -147,3 +147,4 @@ pub fn Floor.runs(self, color: Color) -> List<Stretch> {
 }
 
 pub fn Floor.length_to_paint(self, color: Color) -> Int { @runs(color).sum(run => run.length()) }
+pub fn Floor.total_length(self) -> Int { @colors().sum(color => @length_to_paint(color)) }

@@ -46,6 +46,13 @@ pub fn outline(court: Court, turn: Turn) -> Bounds {
   bounds
 }
 
+// The smallest hall that would hold a court without turning it.
+pub fn room_needed(hall: Hall, court: Court) -> Point {
+  bounds = outline(court, :unturned)
+  gaps = 2 * clearance(hall, court)
+  bounds.high.minus(bounds.low).plus(Point { x: gaps, y: gaps })
+}
+
 // All the shifts with which a turned court fits, or none if it's too large.
 pub fn allowed_shifts(hall: Hall, court: Court, turn: Turn) -> Bounds? {
   claim every shift: Point {
@@ -68,6 +75,10 @@ pub fn allowed_shifts(hall: Hall, court: Court, turn: Turn) -> Bounds? {
 }
 
 pub data PlacedCourt { court: Court, placement: Placement, marks: List<Mark> }
+
+pub fn PlacedCourt.outline(self) -> Bounds {
+  outline(@court, @placement.turn).shifted(@placement.shift)
+}
 
 pub type Layout { pub readonly hall: Hall, pub readonly courts: List<PlacedCourt> }
   // Every court is there, and has only been turned and shifted, in one piece.

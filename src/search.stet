@@ -35,7 +35,8 @@ fn polish(hall: Hall, edit laid: List<Spot>, edit rng: Rng) {
 }
 
 // Each round lifts some of the courts and lays them again, and is kept unless it costs more.
-fn one_search(hall: Hall, poses: [List<Pose>], rounds: Size, take rng: Rng) -> List<Spot> {
+fn one_search(hall: Hall, poses: [List<Pose>], rounds: Size, seed: Int) -> List<Spot> {
+  var rng = random.new(seed)
   var best = completed(hall, poses, [], edit rng)
   for _ in 0..rounds {
     kept = rng.sample(best, rng.below(best.size))
@@ -53,8 +54,7 @@ pub fn find_layout(hall: Hall, rounds: Size) -> Layout {
   poses = List.filled_by(hall.courts.size, index => spots.poses_of(hall, index))
   if poses.find_where(turns => turns.is_empty()) is some(court) { fail TooLarge { court } }
 
-  found =
-    parallel.filled_by(search_count, seed => one_search(hall, poses, rounds, random.new(seed)))
+  found = parallel.filled_by(search_count, seed => one_search(hall, poses, rounds, seed))
   best = found.min_by(laid => spots.total_cost(hall, laid)) else panic("there was a search")
   placements = best.sorted_by(spot => spot.court).map(spot => spot.placement)
   Layout.of(hall, placements) else panic("the search keeps every court inside the walls")
