@@ -1,4 +1,4 @@
-// gymfloor HALL [--rounds N]
+// gymfloor HALL [--out FOLDER] [--rounds N]
 import cli
 import io
 import system
@@ -6,6 +6,7 @@ import ./description
 import ./floors { Floor }
 import ./halls { Hall }
 import ./layouts { Layout }
+import ./plan
 import ./search
 import ./shapes { Point }
 import ./summary
@@ -14,10 +15,13 @@ import ./units { brief }
 // Lays several sports courts on one hall floor, and prints the length to paint.
 data Options {
   hall: cli.File,      // the description of the hall and its courts
+  out: cli.File?,      // save the plan and the taping sheets in this folder
   rounds: Size = 100,  // how long to search for a better layout
 }
 
-Options is cli.Cli { hall as "HALL", rounds as "--rounds N" }
+Options is cli.Cli {
+  hall as "HALL", out as "-o --out FOLDER", rounds as "--rounds N"
+}
 
 // The ways that a run can fail. Each one holds the message for the user.
 type Failure = bad_description(Text) | read_failed(Text) | write_failed(Text)
@@ -42,9 +46,37 @@ fn lay_out(hall: Hall, rounds: Size) -> Layout {
 
 fn dimensions(size: Point) -> Text { "{brief(size.x)} by {brief(size.y)} m" }
 
+data Document { name: Text, text: Text }
+
+fn documents(layout: Layout, floor: Floor) -> List<Document> {
+  [
+    Document { name: "plan.svg", text: plan.svg(layout, floor) },
+    Document { name: "summary.txt", text: summary.text(layout, floor) },
+  ]
+}
+
+fn save(folder: Path, files: [Document], description_path: Path) {
+  for file in files {
+    if io.is_same_file("{folder}/{file.name}", description_path) {
+      fail Failure.write_failed(
+        "{file.name} would replace the description, so choose another folder"
+      )
+    }
+  }
+
+  io.make_folders(folder)
+  for file in files { io.save("{folder}/{file.name}", file.text) }
+}
+
 fn run(options: Options) {
   layout = lay_out(read_hall(options.hall), options.rounds)
   floor = Floor.of(layout)
+  if options.out is some(folder) {
+    save(folder.path(), documents(layout, floor), options.hall.path()) catch io.Error(e) {
+      fail Failure.write_failed("{e}")
+    }
+  }
+
   io.with_stdout(add => add(summary.text(layout, floor))) catch e {
     fail Failure.write_failed("the output is incomplete: {e.text()}")
   }

@@ -1,5 +1,5 @@
 // These tests run the real main on a simulated machine.
-import server/scenarios { CommandResult, run_command, start_command }
+import server/scenarios { CommandResult, read_file, run_command, start_command, write_file }
 
 // The hall is too tight for anything but one layout, in which the courts share two sides.
 const two_courts = """
@@ -43,6 +43,26 @@ test "prints where the courts went and the length to paint" with scenarios {
     """
   with_hall(two_courts, () => {
     expect run_command("hall --rounds 1") == CommandResult { stdout }
+  })
+}
+
+test "saves the plan and the summary" with scenarios {
+  with_hall(two_courts, () => {
+    result = run_command("hall --rounds 1 --out plans/gym")
+    expect result.exit_code == 0 and read_file("plans/gym/summary.txt") == result.stdout
+    expect read_file("plans/gym/plan.svg") is some(svg) and svg.contains(">11.800 m of red")
+  })
+}
+
+test "the description is never written over" with scenarios {
+  with_hall("", () => {
+    write_file("summary.txt", two_courts)
+    expect run_command("summary.txt --rounds 1 --out .") == CommandResult {
+      exit_code: 3,
+      stderr: "gymfloor: summary.txt would replace the description, so choose another folder\n",
+    }
+
+    expect read_file("summary.txt") == two_courts and read_file("plan.svg") is none
   })
 }
 

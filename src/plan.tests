@@ -1,0 +1,28 @@
+import ./halls { Court }
+import ./samples { arc, court, line, overlaid }
+
+fn plan_of(courts: [Court]) -> Text { svg(overlaid(courts), Floor.of(overlaid(courts))) }
+
+test "the plan draws each run in its color, in millimeters from the walls" {
+  plan =
+    plan_of([court("red", 1, [line(0, 0, 1000, 0)]), court("blue", 2, [line(400, -500, 400, 500)])])
+  expect plan.contains(
+    `stroke="#1457c8" stroke-width="50">` + "\n" + `<path d="M10400 9500L10400 10500"`
+  )
+  expect plan.contains(
+    `stroke="#d62728" stroke-width="50">`
+      + "\n"
+      + `<path d="M10000 10000L10350 10000 M10450 10000L11000 10000"`
+  )
+  expect plan.contains(">0.900 m of red") and plan.contains("To paint: 1.900 m in all")
+}
+
+test "an arc is drawn counterclockwise, a quarter at a time" {
+  expect plan_of([court("red", 1, [arc(0, 0, 1000, 270, 120)])])
+    .contains(`d="M10000 9000A1000 1000 0 0 1 11000 10000A1000 1000 0 0 1 10866.03 10500"`)
+}
+
+test "a court's name can't add markup" {
+  named = Court { ..court("red", 1, [line(0, 0, 9, 9)]), name: "<b> & c" }
+  expect plan_of([named]).contains("&lt;b&gt; &amp; c")
+}
