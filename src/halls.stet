@@ -19,3 +19,5 @@ pub data Hall {
   spacing: Size = 300,  // Lines that run side by side are confusing if they're closer than this.
   courts: Courts,
 }
+
+pub fn Hall.colors(self) -> List<Color> { Set.of(@courts.map(court => court.color)).keys() }

@@ -3,10 +3,10 @@ import cli
 import io
 import system
 import ./description
+import ./documents
 import ./floors { Floor }
 import ./halls { Hall }
 import ./layouts { Layout }
-import ./plan
 import ./search
 import ./shapes { Point }
 import ./summary
@@ -46,33 +46,11 @@ fn lay_out(hall: Hall, rounds: Size) -> Layout {
 
 fn dimensions(size: Point) -> Text { "{brief(size.x)} by {brief(size.y)} m" }
 
-data Document { name: Text, text: Text }
-
-fn documents(layout: Layout, floor: Floor) -> List<Document> {
-  [
-    Document { name: "plan.svg", text: plan.svg(layout, floor) },
-    Document { name: "summary.txt", text: summary.text(layout, floor) },
-  ]
-}
-
-fn save(folder: Path, files: [Document], description_path: Path) {
-  for file in files {
-    if io.is_same_file("{folder}/{file.name}", description_path) {
-      fail Failure.write_failed(
-        "{file.name} would replace the description, so choose another folder"
-      )
-    }
-  }
-
-  io.make_folders(folder)
-  for file in files { io.save("{folder}/{file.name}", file.text) }
-}
-
 fn run(options: Options) {
   layout = lay_out(read_hall(options.hall), options.rounds)
   floor = Floor.of(layout)
   if options.out is some(folder) {
-    save(folder.path(), documents(layout, floor), options.hall.path()) catch io.Error(e) {
+    documents.save(folder.path(), documents.of(layout, floor), options.hall.path()) catch e {
       fail Failure.write_failed("{e}")
     }
   }

@@ -46,11 +46,25 @@ test "prints where the courts went and the length to paint" with scenarios {
   })
 }
 
-test "saves the plan and the summary" with scenarios {
+test "saves the plan, the summary and a sheet for each color" with scenarios {
   with_hall(two_courts, () => {
     result = run_command("hall --rounds 1 --out plans/gym")
     expect result.exit_code == 0 and read_file("plans/gym/summary.txt") == result.stdout
     expect read_file("plans/gym/plan.svg") is some(svg) and svg.contains(">11.800 m of red")
+    expect read_file("plans/gym/taping-red.txt") is some(red) and red.contains("To paint: 11.800 m")
+    expect read_file("plans/gym/taping-blue.txt") is some(blue)
+      and blue.contains("To paint: 38.283 m")
+  })
+}
+
+test "a sheet for a color that's no longer used is removed, and nothing else" with scenarios {
+  with_hall(two_courts, () => {
+    expect run_command("hall --rounds 1 --out .").exit_code == 0
+    write_file("taping-notes.txt", "mine")
+    write_file("taping-green.txt", two_courts.replace("red", "#00AAFF"))
+    expect run_command("taping-green.txt --rounds 1 --out .").exit_code == 0
+    expect read_file("taping-red.txt") is none and read_file("taping-00aaff.txt") is not none
+    expect read_file("taping-notes.txt") == "mine" and read_file("taping-green.txt") is not none
   })
 }
 
@@ -59,7 +73,7 @@ test "the description is never written over" with scenarios {
     write_file("summary.txt", two_courts)
     expect run_command("summary.txt --rounds 1 --out .") == CommandResult {
       exit_code: 3,
-      stderr: "gymfloor: summary.txt would replace the description, so choose another folder\n",
+      stderr: "gymfloor: \"summary.txt\" would replace the description, so choose another folder\n",
     }
 
     expect read_file("summary.txt") == two_courts and read_file("plan.svg") is none

@@ -1,0 +1,67 @@
+// The files that a run saves.
+import io
+import ./colors { Color }
+import ./floors { Floor }
+import ./layouts { Layout }
+import ./plan
+import ./sheets
+import ./summary
+
+pub data Document { name: Text, text: Text }
+
+fn sheet_name(color: Color, extension: Str) -> Text {
+  "taping-{color.name().trim_prefix("#")}.{extension}"
+}
+
+fn is_sheet_name(name: Str) -> Bool {
+  word = name.trim_prefix("taping-").cut('.').0
+  color = Color.parse(word) else Color.parse("#{word}") else return false
+  name == sheet_name(color, "txt")
+}
+
+pub fn of(layout: Layout, floor: Floor) -> List<Document> {
+  var files: List<Document> = [
+    Document { name: "plan.svg", text: plan.svg(layout, floor) },
+    Document { name: "summary.txt", text: summary.text(layout, floor) },
+  ]
+  for color in layout.hall.colors() {
+    files.push(Document { name: sheet_name(color, "txt"), text: sheets.text(layout, floor, color) })
+  }
+
+  files
+}
+
+pub data WouldReplaceDescription { name: Text }
+
+pub WouldReplaceDescription is Shown {
+  fn text(self) -> LogLine {
+    "{@name} would replace the description, so choose another folder"
+  }
+}
+
+pub fn save(folder: Path, files: [Document], description: Path) {
+  for file in files {
+    if io.is_same_file("{folder}/{file.name}", description) {
+      fail WouldReplaceDescription { name: file.name }
+    }
+  }
+
+  // All the old sheets go first, so that none is left to be taped from along with the new plan,
+  // even if its color is no longer used or this run fails partway.
+  io.make_folders(folder)
+  for name in io.list_names(folder) {
+    path: Path = "{folder}/{name}"
+    if is_sheet_name(name) and not io.is_same_file(path, description) { io.remove(path) }
+  }
+
+  for file in files { io.save("{folder}/{file.name}", file.text) }
+}
+
+test is_sheet_name {
+  "taping-red.txt"     => true
+  "taping-00aaff.txt"  => true
+  "red.txt"            => false
+  "taping-Red.txt"     => false
+  "taping-red.txt.bak" => false
+  "taping-notes.txt"   => false
+}
