@@ -1,6 +1,7 @@
 // The files that a run saves.
 import io
 import ./colors { Color }
+import ./diagrams
 import ./floors { Floor }
 import ./layouts { Layout }
 import ./plan
@@ -16,7 +17,7 @@ fn sheet_name(color: Color, extension: Str) -> Text {
 fn is_sheet_name(name: Str) -> Bool {
   word = name.trim_prefix("taping-").cut('.').0
   color = Color.parse(word) else Color.parse("#{word}") else return false
-  name == sheet_name(color, "txt")
+  name == sheet_name(color, "txt") or name == sheet_name(color, "svg")
 }
 
 pub fn of(layout: Layout, floor: Floor) -> List<Document> {
@@ -26,6 +27,8 @@ pub fn of(layout: Layout, floor: Floor) -> List<Document> {
   ]
   for color in layout.hall.colors() {
     files.push(Document { name: sheet_name(color, "txt"), text: sheets.text(layout, floor, color) })
+    diagram = diagrams.svg(layout.hall.size, floor, color)
+    files.push(Document { name: sheet_name(color, "svg"), text: diagram })
   }
 
   files
@@ -59,7 +62,7 @@ pub fn save(folder: Path, files: [Document], description: Path) {
 
 test is_sheet_name {
   "taping-red.txt"     => true
-  "taping-00aaff.txt"  => true
+  "taping-00aaff.svg"  => true
   "red.txt"            => false
   "taping-Red.txt"     => false
   "taping-red.txt.bak" => false
