@@ -3,7 +3,7 @@ import ./colors { Color }
 import ./findings
 import ./floors { Floor, Marking }
 import ./layouts { Layout }
-import ./shapes { Point, Vector }
+import ./shapes { Point, Vector, full_turn }
 import ./tracks { Stretch, Track }
 import ./units { brief, meters }
 
@@ -33,6 +33,13 @@ pub fn lines_to_tape(floor: Floor, color: Color) -> List<Marking> {
   floor.markings
     .filter(marking => marking.wanted.color == color and not marking.paint.is_empty())
     .sorted_by(working_order)
+}
+
+// Positions on a circle begin due east, but an arc that passes there is taped from its own start.
+fn runs_in_order(marking: Marking) -> List<Stretch> {
+  last = marking.wanted.line.stretches().last() else panic("a line has a stretch")
+  if marking.track() is :straight(_) or last.span.end <= full_turn { return marking.runs() }
+  marking.runs().sorted_by(run => (run.span.start - last.span.start).floor_mod(full_turn))
 }
 
 fn describe(track: Track) -> Text {
@@ -89,7 +96,7 @@ pub fn text(layout: Layout, floor: Floor, color: Color) -> Text {
     sheet.add(
       "\n{index + 1}. {layout.courts[marking.wanted.court].court.name}: {describe(marking.track())}\n"
     )
-    for run in marking.runs() { sheet.add(row(run)) }
+    for run in runs_in_order(marking) { sheet.add(row(run)) }
   }
 
   sheet.add("\nTo paint: {meters(floor.length_to_paint(color))} m\n")

@@ -53,3 +53,11 @@ test "a sheet's rows add up to its length to paint" (sketches: CourtSketches) {
       == units.parse_thousandths(rest.cut(' ').0)
   }
 }
+
+test "a broken arc is listed from its start, even if it passes due east" {
+  crossings = [line(-2000, -500, 2000, -500), line(-2000, 500, 2000, 500)]
+  floor =
+    Floor.of(overlaid([court("red", 1, [arc(0, 0, 1000, 270, 180)]), court("blue", 2, crossings)]))
+  runs = runs_in_order(lines_to_tape(floor, color("red"))[0])
+  expect runs.map(run => Point.nearest(run.start()).y) == [9000, 9550, 10_550]
+}
