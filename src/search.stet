@@ -11,6 +11,10 @@ import ./spots { Pose, Spot }
 // doesn't depend on the machine.
 const search_count = 8
 
+// Two courts that hold on to each other can creep toward a third by a line's width in each pass, so
+// polishing has to stop before it runs out of small gains.
+const polish_passes = 4
+
 pub data TooLarge { court: Size }
 
 // Adds the missing courts in a random order, each where it suits those that are there already.
@@ -23,7 +27,7 @@ fn completed(hall: Hall, poses: [List<Pose>], take laid: List<Spot>, edit rng: R
 
 // Nudges each court in turn, until that stops helping.
 fn polish(hall: Hall, edit laid: List<Spot>, edit rng: Rng) {
-  loop {
+  for _ in 0..polish_passes {
     before = spots.total_cost(hall, laid)
     for _ in 0..laid.size {
       spot = laid.remove(0)

@@ -71,3 +71,13 @@ test "any courts that fit are laid inside the walls" (
     }
   }
 }
+
+test "courts that creep toward each other a millimeter at a time don't hold up the search" {
+  var text = "hall 1000 1000\nline-width 0.001"
+  marks = ["arc 7 0.05 1000 0 0.001", "line 7 7 1000 1000", "arc 7 499.999 0.001 0 0.001"]
+  for index, mark in marks {
+    text.add("\ncourt {index}\ncolor #00000{index}\npriority {index}\nmargin 0\n{mark}")
+  }
+
+  expect find_layout(description.parse(text), 1).courts.size == 3
+}
