@@ -49,9 +49,11 @@ pub fn save(folder: Path, files: [Document], description: Path) {
     }
   }
 
+  io.make_folders(folder)
+  _lock = io.lock("{folder}/")  // Two runs at once could leave a mix of two plans.
+
   // All the old sheets go first, so that none is left to be taped from along with the new plan,
   // even if its color is no longer used or this run fails partway.
-  io.make_folders(folder)
   for name in io.list_names(folder) {
     path: Path = "{folder}/{name}"
     if is_sheet_name(name) and not io.is_same_file(path, description) { io.remove(path) }

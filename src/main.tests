@@ -1,5 +1,7 @@
 // These tests run the real main on a simulated machine.
-import server/scenarios { CommandResult, read_file, run_command, start_command, write_file }
+import server/scenarios {
+  CommandResult, check_concurrent, read_file, run_command, start_command, write_file,
+}
 
 // The hall is too tight for anything but one layout, in which the courts share two sides.
 const two_courts = """
@@ -65,6 +67,14 @@ test "a sheet for a color that's no longer used is removed, and nothing else" wi
     expect run_command("taping-green.txt --rounds 1 --out .").exit_code == 0
     expect read_file("taping-red.txt") is none and read_file("taping-00aaff.txt") is not none
     expect read_file("taping-notes.txt") == "mine" and read_file("taping-green.txt") is not none
+  })
+}
+
+test "two runs that save in one folder act as if one ran after the other" with scenarios {
+  court = "hall 4 4\ncourt A\npriority 1\nmargin 0\nline 0 0 1 0\ncolor"
+  with_hall("{court} red", () => {
+    write_file("other", "{court} blue")
+    check_concurrent("hall --rounds 0 --out plan", "other --rounds 0 --out plan")
   })
 }
 
