@@ -15,3 +15,22 @@
 4. A shared stretch of line is painted in one color and counted only once.
 5. No line goes missing: each part of it is painted, shared, or broken for a higher priority.
 6. The plan, the taping sheets and the length to paint all describe the same paint.
+
+## Other rules that a user would notice
+- Between equal priorities, the court that's listed first wins.
+- A lower line stops one line width short of the middle of a higher one, which leaves half a width
+  of bare floor on each side of a square crossing. The gap isn't counted in the length to paint.
+- Lines of one color cross without a break, and each is counted in full.
+- A shared stretch has the priority of its highest court. Where it ends, the lower line carries on
+  with no gap, unless something crosses there.
+- Lines are only shared if they lie exactly on the same straight line or circle.
+- A margin is measured from the middle of a court's outermost lines, and is at least half a width.
+- Parallel lines of two courts are near-parallels wherever they're closer than the spacing. Others
+  count where they stay that close for over four times the spacing, as at a crossing under 30°.
+- The search gives up 3 to 6 m of sharing to avoid 1 m of near-parallel, and 30 m more if their
+  paint would overlap. It settles ties by centering, and then centers the courts as a group.
+- The summary warns of a break that's over ten line widths long, or that swallows a whole mark.
+- Each run's length is rounded to the millimeter, and the totals are the sums of those.
+- A color whose lines are all shared still gets a sheet, with nothing to paint.
+- The same description and rounds always give the same files.
+- The description is never written over or removed, even if it's in the output folder.
