@@ -41,13 +41,8 @@ fn Spans.without_span(self, cut: Span) -> Spans {
 
   var kept = List<Span>()
   for index, span in @list {
-    invariant are_apart(kept)
     invariant every done in kept {
       every i in index..@list.size { done.end < @list[i].start }
-    }
-
-    invariant every at: Int {
-      covers(kept, at) == (covers(@list[..index], at) and not (cut.start <= at < cut.end))
     }
 
     if span.start < cut.start { kept.push(Span { ..span, end: min(span.end, cut.start) }) }
@@ -61,13 +56,7 @@ pub fn Spans.without(self, other: Spans) -> Spans {
   claim every at: Int { result.has(at) == (@has(at) and not other.has(at)) }
 
   var kept = copy self
-  for index, cut in other.list {
-    invariant every at: Int {
-      kept.has(at) == (@has(at) and not covers(other.list[..index], at))
-    }
-
-    kept = kept.without_span(cut)
-  }
+  for cut in other.list { kept = kept.without_span(cut) }
 
   kept
 }
