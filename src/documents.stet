@@ -21,6 +21,8 @@ fn is_sheet_name(name: Str) -> Bool {
 }
 
 pub fn of(layout: Layout, floor: Floor) -> List<Document> {
+  proved require floor.is_of(layout)
+
   var files: List<Document> = [
     Document { name: "plan.svg", text: plan.svg(layout, floor) },
     Document { name: "summary.txt", text: summary.text(layout, floor) },

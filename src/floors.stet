@@ -1,7 +1,8 @@
 // Decides what gets painted: who owns a shared stretch, and which color breaks at a crossing.
 import ./colors { Color }
-import ./layouts { Layout }
+import ./layouts { Layout, PlacedCourt }
 import ./proximity
+import ./shapes { Mark }
 import ./spans { Spans }
 import ./tracks { Line, Stretch }
 
@@ -75,29 +76,68 @@ fn settle(wanted: CourtLine, higher: [Marking], line_width: Int) -> Marking {
 }
 
 pub type Floor { pub readonly line_width: Int, pub readonly markings: List<Marking> }
-  // Each line gives way to those before it and to no others, and none of those has a lower
-  // priority.
+  // Each line gives way to those before it and to no others.
   claim every i in 0..@markings.size { is_settled(@markings[i], @markings[..i], @line_width) }
+  // None of those has a lower priority, or the same one and a later place in the description.
   claim every i in 0..@markings.size {
-    every j in 0..i { @markings[j].wanted.priority >= @markings[i].wanted.priority }
+    every j in 0..i {
+      earlier = @markings[j].wanted
+      later = @markings[i].wanted
+      earlier.priority > later.priority
+        or (earlier.priority == later.priority and earlier.court <= later.court)
+    }
   }
 
-// Between equal priorities, the line that's given first wins.
 fn Floor.of_lines(lines: [CourtLine], line_width: Int) -> Floor {
   claim is_permutation(result.markings.map(marking => marking.wanted), lines)
   claim result.line_width == line_width
 
   var ranked = copy lines
-  ranked.sort_with((a, b) => a.priority > b.priority)
+  ranked.sort_with((a, b) => (a.priority, b.court) > (b.priority, a.court))
   var markings = List<Marking>()
   for wanted in ranked { markings.push(settle(wanted, markings, line_width)) }
   Floor { line_width, markings }
 }
 
-pub fn Floor.of(layout: Layout) -> Floor {
+// Whether a line has its court's color and priority, and just what that court has on its track.
+spec fn is_from(wanted: CourtLine, courts: [PlacedCourt]) -> Bool {
+  courts.get(wanted.court) is some(placed)
+    and wanted.color == placed.court.color
+    and wanted.priority == placed.court.priority
+    and wanted.line.is_made_of(placed.marks)
+}
+
+spec fn has_no_repeats(lines: [CourtLine]) -> Bool {
+  every j in 0..lines.size {
+    every i in 0..j {
+      lines[i].court != lines[j].court or lines[i].line.track != lines[j].line.track
+    }
+  }
+}
+
+fn court_lines(courts: [PlacedCourt]) -> List<CourtLine> {
+  claim every wanted in result { is_from(wanted, courts) }
+  claim has_no_repeats(result)
+  claim every index, placed in courts {
+    every mark in placed.marks {
+      any wanted in result {
+        wanted.court == index and wanted.line.track == Stretch.of(mark).track
+      }
+    }
+  }
+
   var lines = List<CourtLine>()
-  for index, placed in layout.courts {
-    for line in tracks.lines_of(placed.marks) {
+  for index, placed in courts {
+    invariant has_no_repeats(lines) and every wanted in lines { wanted.court < index }
+
+    own = tracks.lines_of(placed.marks)
+    for at, line in own {
+      invariant has_no_repeats(lines)
+      invariant every wanted in lines {
+        wanted.court < index
+          or (wanted.court == index and any i in 0..at { own[i].track == wanted.line.track })
+      }
+
       lines.push(CourtLine {
         court: index,
         priority: placed.court.priority,
@@ -107,7 +147,27 @@ pub fn Floor.of(layout: Layout) -> Floor {
     }
   }
 
-  Floor.of_lines(lines, layout.hall.line_width)
+  lines
+}
+
+// Whether a floor has the lines of a layout: each of them once, and no others.
+pub spec fn Floor.is_of(self, layout: Layout) -> Bool {
+  @line_width == layout.hall.line_width
+    and has_no_repeats(@markings.map(marking => marking.wanted))
+    and (every marking in @markings { is_from(marking.wanted, layout.courts) })
+    and every index, placed in layout.courts {
+      every mark in placed.marks {
+        any marking in @markings {
+          marking.wanted.court == index and marking.track() == Stretch.of(mark).track
+        }
+      }
+    }
+}
+
+pub fn Floor.of(layout: Layout) -> Floor {
+  claim result.is_of(layout)
+
+  Floor.of_lines(court_lines(layout.courts), layout.hall.line_width)
 }
 
 pub proof fn nothing_is_painted_twice(floor: Floor, i: Size, j: Size, at: Int) {
@@ -129,6 +189,38 @@ pub proof fn no_line_yields_to_a_lower_one(floor: Floor, i: Size, at: Int) {
       } else {
         other.wanted.color != own.color and too_close(own.line, other, floor.line_width).has(at)
       }
+  }
+}
+
+// Whether one court of a layout has the right of way over another.
+spec fn outranks(layout: Layout, court: Int, other: Int) -> Bool {
+  layout.courts.get(court) is some(first)
+    and layout.courts.get(other) is some(second)
+    and (first.court.priority, other) > (second.court.priority, court)
+}
+
+// Every part of every mark is painted in its court's color, unless it's shared with a court that
+// outranks it, or is too close to such a court's line of another color.
+pub proof fn no_mark_goes_missing(layout: Layout, floor: Floor, court: Size, mark: Mark, at: Int) {
+  require floor.is_of(layout)
+  require court < layout.courts.size and layout.courts[court].marks.has(mark)
+  claim if Stretch.of(mark).positions().has(at) {
+    any own in floor.markings {
+      is_excused = any other in floor.markings {
+        outranks(layout, other.wanted.court, court)
+          and if other.track() == own.track() {
+            other.wanted.line.positions.has(at)
+          } else {
+            other.wanted.color != own.wanted.color
+              and too_close(own.wanted.line, other, layout.hall.line_width).has(at)
+          }
+      }
+
+      own.wanted.court == court
+        and own.wanted.color == layout.courts[court].court.color
+        and own.track() == Stretch.of(mark).track
+        and own.paint.has(at) != is_excused
+    }
   }
 }
 

@@ -19,6 +19,12 @@ test "between equal priorities, the first court wins" {
   expect run_lengths(courts, "red") == [1000] and run_lengths(courts, "blue") == [450, 450]
 }
 
+test "the line width sets the gap at a crossing" {
+  courts = [court("red", 1, [line(0, 0, 1000, 0)]), court("blue", 2, [line(400, -500, 400, 500)])]
+  floor = Floor.of(overlaid(courts, line_width: 81))
+  expect floor.runs(color("red")).map(run => run.length()) == [319, 519]
+}
+
 test "lines of one color don't break each other" {
   courts = [court("red", 1, [line(0, 0, 1000, 0)]), court("red", 2, [line(400, -500, 400, 500)])]
   expect run_lengths(courts, "red") == [1000, 1000]

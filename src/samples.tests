@@ -72,8 +72,8 @@ pub fn court(color_name: Str, priority: Int, marks: [Mark]) -> Court {
 }
 
 // Lays the courts as they're described, with their origin in the middle of a 20 m square hall.
-pub fn overlaid(courts: [Court]) -> Layout {
-  hall = Hall { size: Point { x: 20_000, y: 20_000 }, courts: copy courts }
+pub fn overlaid(courts: [Court], line_width: Size = 50) -> Layout {
+  hall = Hall { size: Point { x: 20_000, y: 20_000 }, line_width, courts: copy courts }
   middle = Placement { turn: :unturned, shift: Point { x: 10_000, y: 10_000 } }
   Layout.of(hall, courts.map(_ => middle)) else panic("the courts are small enough")
 }

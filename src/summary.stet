@@ -76,6 +76,8 @@ fn cautions(layout: Layout, floor: Floor) -> Text {
 }
 
 pub fn text(layout: Layout, floor: Floor) -> Text {
+  proved require floor.is_of(layout)
+
   size = layout.hall.size
   sections: List<Text> = [
     "The hall is {brief(size.x)} m from west to east and {brief(size.y)} m from south to north. Lengths are in meters.\n",

@@ -129,8 +129,28 @@ pub data Line { track: Track, positions: Spans }
 pub fn Line.stretches(self) -> List<Stretch> { @track.stretches(@positions) }
 pub fn Line.length(self) -> Int { @stretches().sum(stretch => stretch.length()) }
 
+// Whether a line has just what the marks have on its track.
+pub spec fn Line.is_made_of(self, marks: [Mark]) -> Bool {
+  every at: Int {
+    @positions.has(at) == any mark in marks {
+      Stretch.of(mark).track == @track and Stretch.of(mark).positions().has(at)
+    }
+  }
+}
+
 // Joins the marks that are on the same track, so that one that's described twice counts once.
 pub fn lines_of(marks: [Mark]) -> List<Line> {
+  // There's one line for each track that has a mark.
+  claim every j in 0..result.size {
+    every i in 0..j { result[i].track != result[j].track }
+  }
+
+  claim every mark in marks {
+    any line in result { line.track == Stretch.of(mark).track }
+  }
+
+  claim every line in result { line.is_made_of(marks) }
+
   var by_track = Map<Track, Spans>()
   for mark in marks {
     stretch = Stretch.of(mark)
