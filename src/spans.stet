@@ -4,6 +4,8 @@
 // The positions from `start` up to, but not including, `end`.
 pub data Span { start: Int, end: Int } where start < end
 
+pub spec fn Span.has(self, at: Int) -> Bool { @start <= at < @end }
+
 pub spec fn covers(spans: [Span], at: Int) -> Bool {
   any span in spans { span.start <= at < span.end }
 }
@@ -19,6 +21,10 @@ pub type Spans { pub readonly list: List<Span> = [] }
   claim are_apart(@list)
 
 pub spec fn Spans.has(self, at: Int) -> Bool { covers(@list, at) }
+
+pub proof fn each_position_is_in_one_span(spans: Spans, at: Int) {
+  claim spans.list.count(span => span.has(at)) == Int(spans.has(at))
+}
 
 pub fn Spans.empty() -> Spans {
   claim every at: Int { not result.has(at) }

@@ -2,7 +2,7 @@
 // spelling in whole numbers, so marks share paint exactly where their tracks are equal and their
 // spans overlap.
 import ./shapes { Arc, Bounds, Mark, Point, Radius, Vector, degree, full_turn }
-import ./spans { Span, Spans }
+import ./spans { Span, Spans, each_position_is_in_one_span }
 
 // The heading is the shortest whole step along the line that goes east, or else north. A point's
 // position is its dot product with the heading, and `offset` is their cross product. So on a line
@@ -71,6 +71,11 @@ pub fn Track.point_at(self, position: F64) -> Vector {
   }
 }
 
+// Whether a track is square to the walls, so that its positions are millimeters.
+pub fn Track.is_square(self) -> Bool {
+  self is :straight(line) and (line.heading.x, line.heading.y) is (1, 0) | (0, 1)
+}
+
 // The millimeters from one position to the next.
 pub fn Track.step_length(self) -> F64 {
   match self {
@@ -85,7 +90,10 @@ pub fn Stretch.middle(self) -> Vector { @track.point_at(F64(@span.start + @span.
 
 // To the nearest millimeter.
 pub fn Stretch.length(self) -> Int {
-  shapes.round_nearest(F64(@span.end - @span.start) * @track.step_length())
+  claim if @track.is_square() { result == @span.end - @span.start }
+
+  steps = @span.end - @span.start
+  if @track.is_square() { steps } else { shapes.round_nearest(F64(steps) * @track.step_length()) }
 }
 
 pub fn Stretch.bounds(self) -> Bounds {
@@ -100,8 +108,26 @@ pub fn Stretch.is_whole_circle(self) -> Bool {
   @track is :circle(_) and @span.end - @span.start == full_turn
 }
 
-// On a circle, these are all within the first turn, so that each point has just one position.
+// Whether a stretch passes over a position. A circle's positions are those of its first turn, so
+// that each point has just one.
+pub spec fn Stretch.covers(self, at: Int) -> Bool {
+  match @track {
+    :straight(_) => @span.start <= at < @span.end
+    :circle(_) =>
+      0 <= at < full_turn and (at - @span.start).floor_mod(full_turn) < @span.end - @span.start
+  }
+}
+
+// Whether a stretch would go around its circle and on over its own start.
+pub spec fn Stretch.laps(self) -> Bool {
+  @track is :circle(_) and @span.end - @span.start > full_turn
+}
+
 pub fn Stretch.positions(self) -> Spans {
+  claim if not @laps() {
+    every at: Int { result.has(at) == @covers(at) }
+  }
+
   if @track is :straight(_) { return Spans.of(@span) }
   start = @span.start.floor_mod(full_turn)
   end = start + @span.end - @span.start
@@ -109,8 +135,27 @@ pub fn Stretch.positions(self) -> Spans {
   Spans.of(Span { start, end: full_turn }).union(Spans.of(Span { start: 0, end: end - full_turn }))
 }
 
+pub spec fn Track.has_all(self, positions: Spans) -> Bool {
+  self is :straight(_) or every at: Int {
+    if positions.has(at) { 0 <= at < full_turn }
+  }
+}
+
 // The reverse of `positions`, which makes one stretch of an arc that passes due east.
 pub fn Track.stretches(self, positions: Spans) -> List<Stretch> {
+  claim every stretch in result { stretch.track == self }
+
+  // The stretches pass over each of the positions just once, and over no others.
+  claim if @has_all(positions) {
+    every stretch in result { not stretch.laps() }
+  }
+
+  claim if @has_all(positions) {
+    every at: Int {
+      result.count(stretch => stretch.covers(at)) == Int(positions.has(at))
+    }
+  }
+
   var spans = positions.list
   if self is :circle(_)
       and spans is [first, .., last]
@@ -118,6 +163,31 @@ pub fn Track.stretches(self, positions: Spans) -> List<Stretch> {
       and last.end == full_turn {
     spans[spans.size - 1] = Span { start: last.start, end: full_turn + first.end }
     _ = spans.remove(0)
+  }
+
+  prove every at: Int {
+    positions.list.count(span => span.has(at)) == Int(positions.has(at))
+  } by {
+    each_position_is_in_one_span(positions, at)
+  }
+
+  prove if self is :circle(_) and @has_all(positions) {
+    every span in positions.list { 0 <= span.start and span.end <= full_turn }
+  } by {
+    prove every span in positions.list { positions.has(span.start) and positions.has(span.end - 1) }
+  }
+
+  prove if self is :circle(_) and @has_all(positions) {
+    every span in spans {
+      0 <= span.start < full_turn and span.end - span.start <= full_turn
+    }
+  }
+
+  prove if self is :circle(_) and @has_all(positions) {
+    every at in 0..full_turn {
+      spans.count(span => span.has(at)) + spans.count(span => span.has(at + full_turn))
+        == positions.list.count(span => span.has(at))
+    }
   }
 
   spans.map(span => Stretch { track: self, span })
