@@ -4,7 +4,7 @@ import ./layouts { Layout, PlacedCourt }
 import ./proximity
 import ./shapes { Mark }
 import ./spans { Spans }
-import ./tracks { Line, Stretch }
+import ./tracks { Line, Stretch, Track }
 
 // A line that a court needs. `court` is its place in the description.
 pub data CourtLine { court: Size, priority: Int, color: Color, line: Line }
@@ -15,10 +15,16 @@ pub data Marking {
   paint: Spans,  // What's left of that after breaking for them.
 }
 
-pub fn Marking.track(self) -> tracks.Track { @wanted.line.track }
+pub fn Marking.track(self) -> Track { @wanted.line.track }
 pub fn Marking.owned_stretches(self) -> List<Stretch> { @track().stretches(@owned) }
 pub fn Marking.runs(self) -> List<Stretch> { @track().stretches(@paint) }
 pub fn Marking.breaks(self) -> List<Stretch> { @track().stretches(@owned.without(@paint)) }
+
+pub spec fn Marking.length(self) -> Int {
+  claim if @paint.is_empty() { result == 0 }
+
+  @runs().sum(run => run.length())
+}
 
 // The positions on a line that are too close to a higher one. Keeping their middles a line's width
 // apart means that their paint can't overlap, and leaves half a width bare at a square crossing.
@@ -87,8 +93,11 @@ pub type Floor { pub readonly line_width: Int, pub readonly markings: List<Marki
         or (earlier.priority == later.priority and earlier.court <= later.court)
     }
   }
+  // No point of a circle goes by two positions.
+  claim every marking in @markings { marking.track().has_all(marking.wanted.line.positions) }
 
 fn Floor.of_lines(lines: [CourtLine], line_width: Int) -> Floor {
+  proved require every wanted in lines { wanted.line.track.has_all(wanted.line.positions) }
   claim is_permutation(result.markings.map(marking => marking.wanted), lines)
   claim result.line_width == line_width
 
@@ -117,6 +126,7 @@ spec fn has_no_repeats(lines: [CourtLine]) -> Bool {
 
 fn court_lines(courts: [PlacedCourt]) -> List<CourtLine> {
   claim every wanted in result { is_from(wanted, courts) }
+  claim every wanted in result { wanted.line.track.has_all(wanted.line.positions) }
   claim has_no_repeats(result)
   claim every index, placed in courts {
     every mark in placed.marks {
@@ -224,8 +234,26 @@ pub proof fn no_mark_goes_missing(layout: Layout, floor: Floor, court: Size, mar
   }
 }
 
+pub spec fn Marking.paints(self, color: Color, track: Track, at: Int) -> Bool {
+  @wanted.color == color and @wanted.line.track == track and @paint.has(at)
+}
+
+pub spec fn Floor.is_painted(self, color: Color, track: Track, at: Int) -> Bool {
+  any marking in @markings { marking.paints(color, track, at) }
+}
+
+pub proof fn each_place_has_one_color(floor: Floor, a: Color, b: Color, track: Track, at: Int) {
+  claim if floor.is_painted(a, track, at) and floor.is_painted(b, track, at) { a == b }
+}
+
 // The colors that need any paint, from the highest priority down.
 pub fn Floor.colors(self) -> List<Color> {
+  claim every color: Color {
+    result.count_of(color) == Int(any marking in @markings {
+      marking.wanted.color == color and not marking.paint.is_empty()
+    })
+  }
+
   var colors = List<Color>()
   for marking in @markings {
     if not marking.paint.is_empty() { colors.push_unique(marking.wanted.color) }
@@ -234,9 +262,55 @@ pub fn Floor.colors(self) -> List<Color> {
   colors
 }
 
-pub fn Floor.runs(self, color: Color) -> List<Stretch> {
-  @markings.filter(marking => marking.wanted.color == color).flat_map(marking => marking.runs())
+// The length of all the lines that have a color.
+pub spec fn length_in(markings: [Marking], color: Color) -> Int {
+  markings.sum(marking => if marking.wanted.color == color { marking.length() } else { 0 })
 }
 
-pub fn Floor.length_to_paint(self, color: Color) -> Int { @runs(color).sum(run => run.length()) }
-pub fn Floor.total_length(self) -> Int { @colors().sum(color => @length_to_paint(color)) }
+pub fn Floor.runs(self, color: Color) -> List<Stretch> {
+  claim result.sum(run => run.length()) == length_in(@markings, color)
+  claim every run in result { not run.laps() }
+
+  // Each place that has this color is in just one run, and no other place is in any.
+  claim every track: Track {
+    every at: Int {
+      result.count(run => run.track == track and run.covers(at))
+        == Int(@is_painted(color, track, at))
+    }
+  }
+
+  var runs = List<Stretch>()
+  for index, marking in @markings {
+    invariant runs.sum(run => run.length()) == length_in(@markings[..index], color)
+    invariant every run in runs { not run.laps() }
+    invariant every track: Track {
+      every at: Int {
+        runs.count(run => run.track == track and run.covers(at))
+          == Int(any earlier in @markings[..index] { earlier.paints(color, track, at) })
+      }
+    }
+
+    if marking.wanted.color == color { runs.append(marking.runs()) }
+  }
+
+  runs
+}
+
+pub fn Floor.length_to_paint(self, color: Color) -> Int {
+  claim result == length_in(@markings, color)
+
+  @runs(color).sum(run => run.length())
+}
+
+proof fn colors_add_up(markings: [Marking], colors: [Color]) {
+  claim colors.sum(color => length_in(markings, color))
+    == markings.sum(marking => colors.count_of(marking.wanted.color) * marking.length())
+}
+
+pub fn Floor.total_length(self) -> Int {
+  claim result == @markings.sum(marking => marking.length())
+
+  colors = @colors()
+  proof colors_add_up(@markings, colors)
+  colors.sum(color => @length_to_paint(color))
+}

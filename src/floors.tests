@@ -135,3 +135,12 @@ test "no color is painted over another" (sketches: CourtSketches) {
     }
   }
 }
+
+test "courts of one color are added up, and what they share is counted once" {
+  floor = Floor.of(overlaid([
+    court("red", 1, [line(0, 0, 1000, 0)]),
+    court("blue", 2, [line(400, -500, 400, 500)]),
+    court("red", 3, [line(800, 0, 3000, 0)]),
+  ]))
+  expect floor.length_to_paint(color("red")) == 2900 and floor.total_length() == 3900
+}

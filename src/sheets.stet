@@ -30,6 +30,12 @@ fn working_order(marking: Marking) -> (Int, Int) {
 
 // The lines that need this color. The sheet and its diagram both number them from 1 in this order.
 pub fn lines_to_tape(floor: Floor, color: Color) -> List<Marking> {
+  claim every marking in floor.markings {
+    result.has(marking) == (marking.wanted.color == color and not marking.paint.is_empty())
+  }
+
+  claim result.sum(marking => marking.length()) == floors.length_in(floor.markings, color)
+
   floor.markings
     .filter(marking => marking.wanted.color == color and not marking.paint.is_empty())
     .sorted_by(working_order)
@@ -37,6 +43,8 @@ pub fn lines_to_tape(floor: Floor, color: Color) -> List<Marking> {
 
 // Positions on a circle begin due east, but an arc that passes there is taped from its own start.
 fn runs_in_order(marking: Marking) -> List<Stretch> {
+  claim is_permutation(result, marking.runs())
+
   last = marking.wanted.line.stretches().last() else panic("a line has a stretch")
   if marking.track() is :straight(_) or last.span.end <= full_turn { return marking.runs() }
   marking.runs().sorted_by(run => (run.span.start - last.span.start).floor_mod(full_turn))

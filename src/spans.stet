@@ -38,7 +38,12 @@ pub fn Spans.of(span: Span) -> Spans {
   Spans { list: [span] }
 }
 
-pub fn Spans.is_empty(self) -> Bool { @list.is_empty() }
+pub fn Spans.is_empty(self) -> Bool {
+  claim result == every at: Int { not @has(at) }
+
+  prove every span in @list { @has(span.start) }
+  @list.is_empty()
+}
 
 fn Spans.without_span(self, cut: Span) -> Spans {
   claim every at: Int {

@@ -145,6 +145,9 @@ pub spec fn Track.has_all(self, positions: Spans) -> Bool {
 pub fn Track.stretches(self, positions: Spans) -> List<Stretch> {
   claim every stretch in result { stretch.track == self }
 
+  claim result.sum(stretch => stretch.span.end - stretch.span.start)
+    == positions.list.sum(span => span.end - span.start)
+
   // The stretches pass over each of the positions just once, and over no others.
   claim if @has_all(positions) {
     every stretch in result { not stretch.laps() }
@@ -220,6 +223,7 @@ pub fn lines_of(marks: [Mark]) -> List<Line> {
   }
 
   claim every line in result { line.is_made_of(marks) }
+  claim every line in result { line.track.has_all(line.positions) }
 
   var by_track = Map<Track, Spans>()
   for mark in marks {
