@@ -26,17 +26,70 @@ pub spec fn Marking.length(self) -> Int {
   @runs().sum(run => run.length())
 }
 
+spec fn are_square(line: Line, higher: Marking) -> Bool {
+  line.track.is_square() and higher.track().is_square()
+}
+
+spec fn is_near(track: Track, at: Int, higher: Marking, distance: Int) -> Bool {
+  any span in higher.owned.list {
+    proximity.is_near(track, at, higher.track(), span.start, span.end, distance)
+  }
+}
+
 // The positions on a line that are too close to a higher one. Keeping their middles a line's width
 // apart means that their paint can't overlap, and leaves half a width bare at a square crossing.
 pub fn too_close(line: Line, higher: Marking, line_width: Int) -> Spans {
+  claim if are_square(line, higher) {
+    every at: Int {
+      result.has(at) == (line.positions.has(at) and is_near(line.track, at, higher, line_width))
+    }
+  }
+
   var near = Spans.empty()
-  for other in higher.owned_stretches() {
-    for stretch in line.stretches() {
+  others = higher.owned_stretches()
+  stretches = line.stretches()
+  for index, other in others {
+    invariant if are_square(line, higher) {
+      every at: Int {
+        near.has(at)
+          == (line.positions.has(at) and any span in higher.owned.list[..index] {
+            proximity.is_near(line.track, at, higher.track(), span.start, span.end, line_width)
+          })
+      }
+    }
+
+    spec before = near
+    for done, stretch in stretches {
+      invariant if are_square(line, higher) {
+        every at: Int {
+          near.has(at)
+            == (before.has(at)
+              or (spans.covers(line.positions.list[..done], at)
+                and proximity.is_near(
+                  line.track,
+                  at,
+                  higher.track(),
+                  other.span.start,
+                  other.span.end,
+                  line_width,
+                )))
+        }
+      }
+
       near = near.union(proximity.positions_near(stretch, other, line_width))
     }
   }
 
   near
+}
+
+// With a slant or an arc, this is whatever `too_close` finds, which is only tested.
+spec fn is_too_close(line: Line, at: Int, higher: Marking, line_width: Int) -> Bool {
+  if are_square(line, higher) {
+    is_near(line.track, at, higher, line_width)
+  } else {
+    too_close(line, higher, line_width).has(at)
+  }
 }
 
 // Lines of one color run through each other, and lines on one track meet end to end.
@@ -55,7 +108,7 @@ spec fn is_settled(marking: Marking, higher: [Marking], line_width: Int) -> Bool
     is_broken = any other in higher {
       other.wanted.color != wanted.color
         and other.wanted.line.track != wanted.line.track
-        and too_close(wanted.line, other, line_width).has(at)
+        and is_too_close(wanted.line, at, other, line_width)
     }
 
     marking.owned.has(at) == (wanted.line.positions.has(at) and not is_shared)
@@ -72,7 +125,18 @@ fn settle(wanted: CourtLine, higher: [Marking], line_width: Int) -> Marking {
   }
 
   var paint = owned
-  for other in higher {
+  for index, other in higher {
+    invariant every at: Int {
+      if owned.has(at) { wanted.line.positions.has(at) }
+    }
+
+    invariant every at: Int {
+      paint.has(at)
+        == (owned.has(at) and not any earlier in higher[..index] {
+          gives_way(wanted, earlier.wanted) and is_too_close(wanted.line, at, earlier, line_width)
+        })
+    }
+
     if gives_way(wanted, other.wanted) {
       paint = paint.without(too_close(wanted.line, other, line_width))
     }
@@ -197,7 +261,7 @@ pub proof fn no_line_yields_to_a_lower_one(floor: Floor, i: Size, at: Int) {
       and if other.track() == own.line.track {
         other.wanted.line.positions.has(at)
       } else {
-        other.wanted.color != own.color and too_close(own.line, other, floor.line_width).has(at)
+        other.wanted.color != own.color and is_too_close(own.line, at, other, floor.line_width)
       }
   }
 }
@@ -222,7 +286,7 @@ pub proof fn no_mark_goes_missing(layout: Layout, floor: Floor, court: Size, mar
             other.wanted.line.positions.has(at)
           } else {
             other.wanted.color != own.wanted.color
-              and too_close(own.wanted.line, other, layout.hall.line_width).has(at)
+              and is_too_close(own.wanted.line, at, other, layout.hall.line_width)
           }
       }
 
@@ -244,6 +308,53 @@ pub spec fn Floor.is_painted(self, color: Color, track: Track, at: Int) -> Bool 
 
 pub proof fn each_place_has_one_color(floor: Floor, a: Color, b: Color, track: Track, at: Int) {
   claim if floor.is_painted(a, track, at) and floor.is_painted(b, track, at) { a == b }
+}
+
+// On lines that are square to the walls, the middles of two colors' paint are a line's width apart,
+// unless they meet end to end.
+pub proof fn colors_keep_apart(floor: Floor, i: Size, j: Size, at: Int, other_at: Int) {
+  require j < i < floor.markings.size
+
+  spec lower = floor.markings[i]
+  spec higher = floor.markings[j]
+  claim if lower.track().is_square()
+      and higher.track().is_square()
+      and lower.track() != higher.track()
+      and lower.wanted.color != higher.wanted.color
+      and lower.paint.has(at)
+      and higher.paint.has(other_at) {
+    not proximity.is_near(
+      lower.track(),
+      at,
+      higher.track(),
+      other_at,
+      other_at + 1,
+      floor.line_width,
+    )
+  }
+
+  prove every span in higher.owned.list {
+    if span.has(other_at)
+        and proximity.is_near(
+          lower.track(),
+          at,
+          higher.track(),
+          other_at,
+          other_at + 1,
+          floor.line_width,
+        ) {
+      proximity.is_near(lower.track(), at, higher.track(), span.start, span.end, floor.line_width)
+    }
+  } by {
+    proximity.near_a_part_is_near_the_whole(
+      lower.track(),
+      at,
+      higher.track(),
+      span,
+      other_at,
+      floor.line_width,
+    )
+  }
 }
 
 // The colors that need any paint, from the highest priority down.
@@ -290,7 +401,25 @@ pub fn Floor.runs(self, color: Color) -> List<Stretch> {
       }
     }
 
-    if marking.wanted.color == color { runs.append(marking.runs()) }
+    if marking.wanted.color != color { continue }
+    own = marking.runs()
+    prove marking.track().has_all(marking.paint)
+    prove every track: Track {
+      every at: Int {
+        own.count(run => run.track == track and run.covers(at))
+          == Int(marking.paints(color, track, at))
+      }
+    } by {
+      cases track == marking.track()
+    }
+
+    prove every j in 0..index {
+      every at: Int {
+        not (@markings[j].paints(color, marking.track(), at) and marking.paint.has(at))
+      }
+    }
+
+    runs.append(own)
   }
 
   runs

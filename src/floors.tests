@@ -1,5 +1,5 @@
 import ./halls { Court }
-import ./samples { CourtSketches, arc, color, court, distance_to_mark, line, overlaid }
+import ./samples { CourtSketches, Sketches, arc, color, court, distance_to_mark, line, overlaid }
 import ./shapes { Vector }
 
 // The lengths of a color's runs of paint.
@@ -143,4 +143,53 @@ test "courts of one color are added up, and what they share is counted once" {
     court("red", 3, [line(800, 0, 3000, 0)]),
   ]))
   expect floor.length_to_paint(color("red")) == 2900 and floor.total_length() == 3900
+}
+
+type Width = Int where 1 <= it <= 400
+
+// Whole positions from all along some spans, and at both ends of each.
+fn probes(positions: Spans) -> List<Int> {
+  positions.list.flat_map(
+    span => List.filled_by(13, step => span.start + (span.end - 1 - span.start) * step / 12)
+  )
+}
+
+test "what's too close is what's within a line's width of the higher line's own part" (
+  own: Sketches,
+  theirs: Sketches,
+  line_width: Width,
+) {
+  marks = theirs.map(sketch => sketch.mark(70))
+  for line in tracks.lines_of(own.map(sketch => sketch.mark(70))) {
+    for other in tracks.lines_of(marks) {
+      wanted = CourtLine { court: 0, priority: 1, color: color("red"), line: other }
+      higher = Marking { wanted, owned: other.positions, paint: Spans.empty() }
+      on_track = marks.filter(mark => Stretch.of(mark).track == other.track)
+      near = too_close(line, higher, line_width)
+      expect near.without(line.positions).is_empty()
+
+      half_step = line.track.step_length() / 2.0
+      for at in probes(near) {
+        point = line.track.point_at(F64(at) + 0.5)
+        expect on_track.any(
+          mark => distance_to_mark(mark, point) < F64(line_width) + half_step + 0.001
+        )
+      }
+
+      for at in probes(line.positions.without(near)) {
+        for end in [at, at + 1] {
+          point = line.track.point_at(F64(end))
+          expect on_track.all(mark => distance_to_mark(mark, point) > F64(line_width) - 0.001)
+        }
+      }
+    }
+  }
+}
+
+test "a line is broken by every stretch of a higher one, along every stretch of its own" {
+  courts = [
+    court("red", 1, [arc(0, 0, 1000, 30, 120), arc(0, 0, 1000, 210, 120)]),
+    court("blue", 2, [line(0, 500, 0, 1500), line(0, -1500, 0, -500)]),
+  ]
+  expect run_lengths(courts, "red") == [997, 997, 997, 997]
 }

@@ -1,11 +1,12 @@
 // Finds where one stretch comes close to another.
 //
-// The ground that's within some distance of a stretch is bounded by a curve on either side and a
+// Two lines that are square to the walls, as most are, are measured exactly. For any other pair,
+// the ground that's within some distance of a stretch is bounded by a curve on either side and a
 // circle around each end. A track can only enter or leave it at one of those edges, so the track is
 // cut wherever it meets one, and each piece is judged by its middle.
 import ./shapes { Vector, degree, full_turn, tolerance }
 import ./spans { Span, Spans }
-import ./tracks { Circle, Straight, Stretch }
+import ./tracks { Circle, Straight, Stretch, Track }
 
 type Edge =
   // The points whose dot product with the unit normal is `level`.
@@ -107,8 +108,7 @@ fn cuts(stretch: Stretch, edges: [Edge]) -> List<F64> {
   found
 }
 
-// The positions on `stretch` that are less than `distance` from `other`, rounded outward.
-pub fn positions_near(stretch: Stretch, other: Stretch, distance: Int) -> Spans {
+fn near_by_cuts(stretch: Stretch, other: Stretch, distance: Int) -> Spans {
   positions = cuts(stretch, edges_around(other, F64(distance)))
   var near = Spans.empty()
   for index in 1..positions.size {
@@ -122,4 +122,107 @@ pub fn positions_near(stretch: Stretch, other: Stretch, distance: Int) -> Spans 
   }
 
   near
+}
+
+// The part of the floor that some positions take up, on a track that's square to the walls.
+spec data Extent { west: Int, east: Int, south: Int, north: Int }
+
+spec fn extent(track: Track, start: Int, end: Int) -> Extent {
+  match track {
+    :straight(line) if line.heading.y == 0 => Extent {
+      west: start,
+      east: end,
+      south: line.offset,
+      north: line.offset,
+    }
+    :straight(line) => Extent { west: -line.offset, east: -line.offset, south: start, north: end }
+    :circle(_) => Extent { west: 0, east: 0, south: 0, north: 0 }
+  }
+}
+
+// Whether the millimeter at a position comes closer than `distance` to part of another track, if
+// both are square to the walls.
+pub spec fn is_near(
+  track: Track,
+  at: Int,
+  other: Track,
+  start: Int,
+  end: Int,
+  distance: Int,
+) -> Bool {
+  a = extent(track, at, at + 1)
+  b = extent(other, start, end)
+  x = max(max(a.west - b.east, b.west - a.east), 0)
+  y = max(max(a.south - b.north, b.south - a.north), 0)
+  distance > 0 and x * x + y * y < distance * distance
+}
+
+pub proof fn near_a_part_is_near_the_whole(
+  track: Track,
+  at: Int,
+  other: Track,
+  span: Span,
+  other_at: Int,
+  distance: Int,
+) {
+  claim if span.has(other_at) and is_near(track, at, other, other_at, other_at + 1, distance) {
+    is_near(track, at, other, span.start, span.end, distance)
+  }
+}
+
+// The least whole distance along a line that's too far from something `aside` from it.
+fn reach(aside: Int, distance: Int) -> Int {
+  require 0 <= aside < distance
+  claim result > 0
+  claim every along: Int {
+    if along >= 0 {
+      (along < result) == (along * along + aside * aside < distance * distance)
+    }
+  }
+
+  (distance * distance - aside * aside - 1).isqrt() + 1
+}
+
+fn near_when_square(stretch: Stretch, other: Stretch, distance: Int) -> Spans {
+  require stretch.track.is_square(), other.track.is_square()
+  claim every at: Int {
+    result.has(at)
+      == (stretch.covers(at)
+        and is_near(stretch.track, at, other.track, other.span.start, other.span.end, distance))
+  }
+
+  (:straight(own), :straight(line)) = (stretch.track, other.track) else never
+  Span { start: from, end: to } = other.span
+
+  // `other` is level with the positions from `first` to `last`, and is `aside` from the track.
+  (first, last, aside) = if own.heading == line.heading {
+    (from, to, (line.offset - own.offset).abs())
+  } else if own.heading.y == 0 {
+    (-line.offset, -line.offset, max(max(from - own.offset, own.offset - to), 0))
+  } else {
+    (line.offset, line.offset, max(max(from + own.offset, -own.offset - to), 0))
+  }
+
+  if aside >= distance { return Spans.empty() }
+  room = reach(aside, distance)
+  start = max(stretch.span.start, first - room)
+  end = min(stretch.span.end, last + room)
+  if start < end { Spans.of(Span { start, end }) } else { Spans.empty() }
+}
+
+// The positions on `stretch` that are less than `distance` from `other`, rounded outward.
+pub fn positions_near(stretch: Stretch, other: Stretch, distance: Int) -> Spans {
+  claim if stretch.track.is_square() and other.track.is_square() {
+    every at: Int {
+      result.has(at)
+        == (stretch.covers(at)
+          and is_near(stretch.track, at, other.track, other.span.start, other.span.end, distance))
+    }
+  }
+
+  if stretch.track.is_square() and other.track.is_square() {
+    near_when_square(stretch, other, distance)
+  } else {
+    near_by_cuts(stretch, other, distance)
+  }
 }

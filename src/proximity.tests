@@ -1,6 +1,8 @@
 import ./samples { Sketch, arc, line }
 import ./shapes { Mark }
 
+type Distance = Int where 1 <= it <= 300
+
 fn near(mark: Mark, other: Mark) -> List<(Int, Int)> {
   positions_near(Stretch.of(mark), Stretch.of(other), 50).list.map(span => (span.start, span.end))
 }
@@ -25,6 +27,25 @@ test "a circle that only touches the edge from inside is near all the way around
 
 test "a crossing due east is found on both sides of it" {
   expect near(arc(0, 0, 100, 0, 360), line(0, 0, 500, 0)) == [(0, 30_000), (330_000, 360_000)]
+}
+
+test "the exact way and the general way agree on lines that are square to the walls" (
+  first: Sketch,
+  second: Sketch,
+  unit: Distance,
+  distance: Distance,
+) {
+  stretch = Stretch.of(first.square_mark(unit))
+  other = Stretch.of(second.square_mark(unit))
+  expect near_when_square(stretch, other, distance) == near_by_cuts(stretch, other, distance)
+}
+
+fn Sketch.square_mark(self, unit: Int) -> Mark {
+  match self {
+    :east(_, _, _) | :north(_, _, _) => @mark(unit)
+    :slanted(x, y, run, _) => Sketch.east(x, y, run).mark(unit)
+    :arc(x, y, radius, _, _) => Sketch.north(x, y, radius).mark(unit)
+  }
 }
 
 table Scale | unit: Int {

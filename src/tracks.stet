@@ -145,6 +145,7 @@ pub spec fn Track.has_all(self, positions: Spans) -> Bool {
 pub fn Track.stretches(self, positions: Spans) -> List<Stretch> {
   claim every stretch in result { stretch.track == self }
 
+  claim if self is :straight(_) { result.map(stretch => stretch.span) == positions.list }
   claim result.sum(stretch => stretch.span.end - stretch.span.start)
     == positions.list.sum(span => span.end - span.start)
 
