@@ -152,7 +152,7 @@ spec fn squared_distance(a: Point, b: Point) -> Int {
 }
 
 // Positive if going from a to b to c turns left.
-spec fn winding(a: Point, b: Point, c: Point) -> Int {
+pub spec fn winding(a: Point, b: Point, c: Point) -> Int {
   (b.x - a.x) * (c.y - a.y) - (b.y - a.y) * (c.x - a.x)
 }
 

@@ -1,7 +1,8 @@
 // A track is the endless straight line, or the whole circle, that a mark lies on. Each has just one
 // spelling in whole numbers, so marks share paint exactly where their tracks are equal and their
 // spans overlap.
-import ./shapes { Arc, Bounds, Mark, Point, Radius, Vector, degree, full_turn }
+import ./headings
+import ./shapes { Arc, Bounds, Mark, Point, Radius, Segment, Vector, degree, full_turn }
 import ./spans { Span, Spans, each_position_is_in_one_span }
 
 // The heading is the shortest whole step along the line that goes east, or else north. A point's
@@ -17,17 +18,36 @@ pub type Track = straight(Straight) | circle(Circle)
 // An unbroken part of a track. On a circle, its span may go on past a full turn.
 pub data Stretch { track: Track, span: Span }
 
-fn heading_between(from: Point, to: Point) -> Point {
-  step = to.minus(from)
-  sign = if (step.x, step.y) > (0, 0) { 1 } else { -1 }
-  divisor = sign * step.x.gcd(step.y)
-  Point { x: step.x / divisor, y: step.y / divisor }
+spec fn Straight.has(self, point: Point) -> Bool {
+  @heading.x * point.y - @heading.y * point.x == @offset
+}
+
+spec fn Straight.position_of(self, point: Point) -> Int {
+  @heading.x * point.x + @heading.y * point.y
 }
 
 pub fn Stretch.of(mark: Mark) -> Stretch {
+  // It goes from one end of the mark to the other.
+  claim match mark {
+    :line(line) => result.track is :straight(track)
+      and headings.is_heading(track.heading)
+      and track.has(line.from)
+      and track.has(line.to)
+      and result.span.start == min(track.position_of(line.from), track.position_of(line.to))
+      and result.span.end == max(track.position_of(line.from), track.position_of(line.to))
+    :arc(arc) => result.track is :circle(track)
+      and track.center == arc.center
+      and track.radius == arc.radius
+      and result.span.start == arc.start
+      and result.span.end == arc.start + arc.sweep
+  }
+
+  claim result.track.is_square()
+    == (mark is :line(line) and (line.from.x == line.to.x or line.from.y == line.to.y))
+
   match mark {
     :line(line) => {
-      heading = heading_between(line.from, line.to)
+      heading = headings.of(line.to.minus(line.from))
       offset = heading.cross(line.from)
       from = heading.dot(line.from)
       to = heading.dot(line.to)
@@ -41,6 +61,43 @@ pub fn Stretch.of(mark: Mark) -> Stretch {
       span: Span { start: arc.start, end: arc.start + arc.sweep },
     }
   }
+}
+
+pub proof fn lines_share_a_track_just_when_in_line(a: Segment, b: Segment) {
+  claim if Stretch.of(:line(a)) returns first and Stretch.of(:line(b)) returns second {
+    (first.track == second.track)
+      == (shapes.winding(a.from, a.to, b.from) == 0 and shapes.winding(a.from, a.to, b.to) == 0)
+  }
+
+  if Stretch.of(:line(a)) returns first
+      and Stretch.of(:line(b)) returns second
+      and first.track is :straight(own)
+      and second.track is :straight(other) {
+    on_track_just_when_in_line(own, a, b.from)
+    on_track_just_when_in_line(own, a, b.to)
+    if own.has(b.from) and own.has(b.to) { two_points_fix_a_track(own, other, b) }
+  }
+}
+
+proof fn on_track_just_when_in_line(track: Straight, line: Segment, point: Point) {
+  require track.heading.x != 0 or track.heading.y != 0, track.has(line.from), track.has(line.to)
+  claim track.has(point) == (shapes.winding(line.from, line.to, point) == 0)
+
+  miss = track.heading.x * point.y - track.heading.y * point.x - track.offset
+  prove miss * (line.to.x - line.from.x)
+    == track.heading.x * shapes.winding(line.from, line.to, point)
+  prove miss * (line.to.y - line.from.y)
+    == track.heading.y * shapes.winding(line.from, line.to, point)
+}
+
+proof fn two_points_fix_a_track(a: Straight, b: Straight, line: Segment) {
+  require headings.is_heading(a.heading), a.has(line.from), a.has(line.to)
+  require headings.is_heading(b.heading), b.has(line.from), b.has(line.to)
+  claim a == b
+
+  turn = a.heading.x * b.heading.y - a.heading.y * b.heading.x
+  prove turn * (line.to.x - line.from.x) == 0 and turn * (line.to.y - line.from.y) == 0
+  headings.parallel_headings_are_equal(a.heading, b.heading)
 }
 
 pub fn Stretch.shifted(self, shift: Point) -> Stretch {
