@@ -10,6 +10,8 @@ import ./summary
 
 pub data Document { name: Text, text: Text }
 
+fn Document.path_in(self, folder: Path) -> Path { "{folder}/{@name}" }
+
 fn sheet_name(color: Color, extension: Str) -> Text {
   "taping-{color.name().trim_prefix("#")}.{extension}"
 }
@@ -45,8 +47,20 @@ pub WouldReplaceDescription is Shown {
 }
 
 pub fn save(folder: Path, files: [Document], description: Path) {
-  for file in files {
-    if io.is_same_file("{folder}/{file.name}", description) {
+  // A file is only written or removed once it's been found not to be the description.
+  claim before io.save(path, _, _) { io.is_same_file(path, description) returned false }
+  claim before io.remove(path, _) { io.is_same_file(path, description) returned false }
+
+  // No old sheet is still waiting to be removed when the first new file is written.
+  claim before io.remove(_, _) { not io.save called }
+  claim never uses files except [files.read, io.make_folders, io.lock, io.remove, io.save]
+
+  for index, file in files {
+    invariant every done in files[..index] {
+      io.is_same_file(done.path_in(folder), description) returned false
+    }
+
+    if io.is_same_file(file.path_in(folder), description) {
       fail WouldReplaceDescription { name: file.name }
     }
   }
@@ -61,7 +75,7 @@ pub fn save(folder: Path, files: [Document], description: Path) {
     if is_sheet_name(name) and not io.is_same_file(path, description) { io.remove(path) }
   }
 
-  for file in files { io.save("{folder}/{file.name}", file.text) }
+  for file in files { io.save(file.path_in(folder), file.text) }
 }
 
 test is_sheet_name {

@@ -96,10 +96,21 @@ pub type Layout { pub readonly hall: Hall, pub readonly courts: List<PlacedCourt
         and bounds.high.y + placed.court.margin <= @hall.size.y
     }
   }
+  // So is all the paint, however small the margin.
+  claim every placed in @courts {
+    every mark in placed.marks {
+      bounds = mark.bounds()
+      2 * min(bounds.low.x, bounds.low.y) >= @hall.line_width
+        and 2 * min(@hall.size.x - bounds.high.x, @hall.size.y - bounds.high.y) >= @hall.line_width
+    }
+  }
 
 // Takes a placement for each court. Returns none if any of them doesn't fit.
 pub fn Layout.of(hall: Hall, placements: [Placement]) -> Layout? {
   require placements.size == hall.courts.size
+  claim if result is some(layout) {
+    layout.hall == hall and layout.courts.map(placed => placed.placement) == placements
+  }
 
   var courts = List<PlacedCourt>()
   for index, court in hall.courts {

@@ -23,6 +23,8 @@ Options is cli.Cli {
   hall as "HALL", out as "-o --out FOLDER", rounds as "--rounds N"
 }
 
+claim never uses files except [files.read, documents.save]
+
 // The ways that a run can fail. Each one holds the message for the user.
 type Failure = bad_description(Text) | read_failed(Text) | write_failed(Text)
 
@@ -47,6 +49,8 @@ fn lay_out(hall: Hall, rounds: Size) -> Layout {
 fn dimensions(size: Point) -> Text { "{brief(size.x)} by {brief(size.y)} m" }
 
 fn run(options: Options) {
+  claim before documents.save(_, _, description) { description == options.hall.path() }
+
   layout = lay_out(read_hall(options.hall), options.rounds)
   floor = Floor.of(layout)
   if options.out is some(folder) {

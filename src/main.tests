@@ -124,6 +124,16 @@ test "a court that doesn't fit is refused" with scenarios {
   })
 }
 
+test "a refused description leaves an earlier plan as it was" with scenarios {
+  with_hall(two_courts, () => {
+    summary = run_command("hall --rounds 1 --out plan").stdout
+    sheet = read_file("plan/taping-red.txt") else panic("it was saved")
+    write_file("hall", two_courts.replace("hall 12 8", each("hall 12 7.999", "hall 12")))
+    expect run_command("hall --out plan").exit_code == 1
+    expect read_file("plan/summary.txt") == summary and read_file("plan/taping-red.txt") == sheet
+  })
+}
+
 test "a mistake is reported with its line, and a missing file with its name" with scenarios {
   with_hall("hall 12 8\ncourt", () => {
     expect run_command("hall")
