@@ -55,7 +55,13 @@ fn path_of(stretch: Stretch) -> Text {
 fn corners(stretches: [Stretch]) -> List<Point> {
   var ends = Map<Point, Int>()
   for stretch in stretches {
-    for end in [stretch.start(), stretch.end()] { ends.increment(Point.nearest(end)) }
+    start = Point.nearest(stretch.start())
+    end = Point.nearest(stretch.end())
+
+    // A speck's two ends aren't a corner, and a dot there could cover a line that it shares.
+    if start == end and not stretch.is_whole_circle() { continue }
+    ends.increment(start)
+    ends.increment(end)
   }
 
   ends.filter((_, count) => count > 1).keys()

@@ -26,3 +26,18 @@ test "a court's name can't add markup" {
   named = Court { ..court("red", 1, [line(0, 0, 9, 9)]), name: "<b> & c" }
   expect plan_of([named]).contains("&lt;b&gt; &amp; c")
 }
+
+test "a speck of paint at the end of a shared line isn't drawn as a corner over it" {
+  almost_a_quarter = shapes.Arc { center: shapes.origin, radius: 1000, start: 0, sweep: 89_980 }
+  plan = plan_of([
+    court("red", 1, [arc(0, 0, 1000, 0, 180)]),
+    court("blue", 2, [:arc(almost_a_quarter), line(-50, 500, -50, 1500)]),
+  ])
+  expect plan.contains(`<path d="M10000.35 11000A1000 1000 0 0 1 10000 11000 M`)
+  expect not plan.contains("M10000 11000h0")
+}
+
+test "two runs that meet are drawn with a round corner" {
+  plan = plan_of([court("red", 1, [line(0, 0, 1000, 0), line(0, 0, 0, 1000)])])
+  expect plan.contains(`<path stroke-linecap="round" d="M10000 10000h0"`)
+}
