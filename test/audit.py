@@ -1,164 +1,260 @@
 #!/usr/bin/env python3
 """Runs the built program, and checks the rules against the files that it saves.
 
-This shares no code with the program. It lays out each court from the description and the summary,
-and compares points along it with the runs on the taping sheets and the paths in the plan.
+This shares no code with the program. It takes only each court's turn and corner from the summary,
+works out the floor from the description by model.py, and compares the files with that.
+
+To try more halls than usual, give it a number.
 """
-import math
 import os
 import random
 import re
 import subprocess
+import sys
+from dataclasses import dataclass
 from pathlib import Path
 from xml.etree import ElementTree
 
-WIDTH = 50
-ROUNDING = 1.5  # The sheets give whole millimeters.
+sys.dont_write_bytecode = True
+from geometry import Circle, Stretch, size_of, union, without
+from model import Line, mm, read_description, settle
+
+ROUNDING = 0.75  # How far a point moves when it's rounded to whole millimeters.
+SLACK = 2  # A break is rounded outward, and then the sheet rounds the ends of each run.
 NUMBER = r"(-?[\d.]+)"
+POINT = rf"W +{NUMBER}  S +{NUMBER}"
+
+# How often each kind of case came up, so that no check goes unused.
+seen = dict.fromkeys(
+    [
+        *(f"a turn of {degrees}°" for degrees in (0, 90, 180, 270)),
+        *("a shared side", "a shared slant", "a shared arc", "a line that one color shares", "a tie", "a break"),
+        *("a sheet with two courts", "a sheet with nothing to paint"),
+    ],
+    0,
+)
 
 
-def mm(meters):
-    return round(float(meters) * 1000)
+@dataclass
+class Row:
+    start: complex
+    end: complex
+    length: int
+    is_whole_circle: bool
+
+    def on(self, track):
+        """The row as a stretch of a track, or None if its ends and length don't fit that."""
+        start = track.position(self.start)
+        end = start + self.length if isinstance(track, Circle) else track.position(self.end)
+        stretch = Stretch(track, start, max(start, end))
+        fits = (
+            abs(stretch.at(0) - self.start) < ROUNDING
+            and abs(stretch.at(1) - self.end) < SLACK
+            and abs(stretch.length - self.length) < SLACK
+            and (not self.is_whole_circle or isinstance(track, Circle) and abs(self.length - track.length) <= 0.5)
+        )
+        return stretch if fits else None
 
 
-# A curve is ("line", start, end) or ("arc", center, start, sweep), with points as complex numbers.
-def point_on(curve, fraction):
-    if curve[0] == "line":
-        return curve[1] + (curve[2] - curve[1]) * fraction
-    return curve[1] + (curve[2] - curve[1]) * spin(curve[3] * fraction)
+@dataclass
+class Entry:
+    """A numbered line of a taping sheet."""
+
+    line: Line
+    rows: list
+
+    def runs(self):
+        return [row.on(self.line.track) for row in self.rows]
 
 
-def spin(radians):
-    return complex(math.cos(radians), math.sin(radians))
+def read_row(text):
+    found = re.fullmatch(rf"    from  {POINT}   to  {POINT}   length +{NUMBER}(  \(the whole circle\))?", text)
+    x1, y1, x2, y2, length = map(mm, found.groups()[:5])
+    return Row(complex(x1, y1), complex(x2, y2), length, bool(found[6]))
 
 
-def sweep_between(center, start, end):
-    ratio = (end - center) / (start - center)
-    return math.atan2(ratio.imag, ratio.real) % math.tau
+def length_of(entries):
+    return sum(row.length for entry in entries for row in entry.rows)
 
 
-def distance(curve, point):
-    if curve[0] == "line":
-        fraction = ((point - curve[1]) / (curve[2] - curve[1])).real if curve[1] != curve[2] else 0
-    else:
-        fraction = sweep_between(curve[1], curve[2], point) / curve[3]
-    return min(abs(point_on(curve, at) - point) for at in (0, min(max(fraction, 0), 1), 1))
+def meters(millimeters):
+    return f"{millimeters / 1000:.3f}"
 
 
-def is_near(curves, point, limit):
-    return any(distance(curve, point) < limit for curve in curves)
+def describe(track):
+    if isinstance(track, Circle):
+        west, south = meters(track.center.real), meters(track.center.imag)
+        return f"radius {meters(track.radius)}, centered {west} from the west wall and {south} from the south"
+    if track.slope:
+        return "straight, on a slant"
+    return f"straight, {meters(int(track.intercept))} from the {'west' if track.slope is None else 'south'} wall"
 
 
-def samples(curves, count):
-    return [point_on(curve, step / count) for curve in curves for step in range(count + 1)]
+def check_covers_once(stretches, expected, what):
+    """The stretches have the expected positions and no others, and none of them twice."""
+    found = union(span for stretch in stretches for span in stretch.positions())
+    for start, end in without(found, expected):
+        assert end - start < SLACK, f"{what} has too much, from {start} to {end}"
+    for start, end in without(expected, found):
+        assert end - start < SLACK, f"{what} is missing from {start} to {end}"
+    assert sum(stretch.length for stretch in stretches) < size_of(found) + SLACK, f"{what} is listed twice"
 
 
-def read_description(text):
-    courts = []
-    for keyword, *words in filter(None, (line.split("//")[0].split() for line in text.splitlines())):
-        if keyword == "court":
-            courts.append({"name": words[0], "curves": []})
-        elif keyword in ("color", "priority", "margin"):
-            courts[-1][keyword] = words[0]
-        elif keyword == "hall":
-            size = complex(*map(mm, words))
-        elif keyword in ("line", "rectangle"):
-            a, c = complex(*map(mm, words[:2])), complex(*map(mm, words[2:]))
-            corners = [a, c] if keyword == "line" else [a, complex(c.real, a.imag), c, complex(a.real, c.imag), a]
-            courts[-1]["curves"] += [("line", *ends) for ends in zip(corners, corners[1:])]
-        else:
-            center = complex(*map(mm, words[:2]))
-            start, end = (math.radians(float(word)) for word in words[3:] or [0, 360])
-            courts[-1]["curves"].append(("arc", center, center + mm(words[2]) * spin(start), end - start))
-    return size, courts
+def check_sheet(hall, lines, color):
+    """Returns the sheet's entries, and the stretches that it leaves to others, each with its line and owner."""
+    text = Path(f"plan/taping-{color.lstrip('#')}.txt").read_text()
+    title, notes, *blocks = text.rstrip("\n").split("\n\n")
+    assert title == f"Taping sheet for {color}" and f"Lines are {hall.width / 1000:g} m wide" in notes
+    sharing = blocks.pop().splitlines()[1:] if blocks[-1].startswith("Shared with another court") else []
+    total = blocks.pop()
+    own = [line for line in lines if line.court.color == color]
+
+    entries = []
+    for number, block in enumerate(blocks, 1):
+        heading, *rows = block.splitlines()
+        rows = [read_row(row) for row in rows]
+        fitting = [
+            line
+            for line in own
+            if heading == f"{number}. {line.court.name}: {describe(line.track)}" and all(row.on(line.track) for row in rows)
+        ]
+        assert rows and len(fitting) == 1, f"this isn't one line of a court:\n{block}"
+        entries.append(Entry(fitting[0], rows))
+    assert total == f"To paint: {meters(length_of(entries))} m", "a sheet's rows don't add up"
+
+    shared = []
+    for heading, row in zip(sharing[::2], map(read_row, sharing[1::2]), strict=True):
+        fitting = [
+            (line, owner, row)
+            for line in own
+            for owner in line.shared
+            if heading == f"  {line.court.name} uses {owner.name}'s {owner.color} line" and row.on(line.track)
+        ]
+        assert len(fitting) == 1, f"this isn't one shared line: {heading} {row}"
+        shared += fitting
+
+    for line in own:
+        what = f"{line.court.name}'s line ({describe(line.track)})"
+        check_covers_once([run for entry in entries if entry.line is line for run in entry.runs()], line.paint, what)
+        for owner, positions in line.shared.items():
+            given = [row.on(line.track) for user, other, row in shared if user is line and other is owner]
+            check_covers_once(given, positions, f"what {what} shares with {owner.name}")
+            if positions:
+                seen["a shared arc" if isinstance(line.track, Circle) else "a shared slant" if line.track.slope else "a shared side"] += 1
+                seen["a line that one color shares"] += owner.color == color
+                seen["a tie"] += owner.priority == line.court.priority
+    seen["a sheet with two courts"] += len({entry.line.court for entry in entries}) > 1
+    seen["a sheet with nothing to paint"] += not entries
+    return entries, shared
 
 
-def place(court, summary):
-    turn, west, south = re.search(rf"^{court['name']} +\S+ +(\d+)° +{NUMBER} +{NUMBER}", summary, re.M).groups()
-    turned = [(kind, a * 1j ** (int(turn) // 90), b * 1j ** (int(turn) // 90), *rest) for kind, a, b, *rest in court["curves"]]
-    points = samples(turned, 3600)
-    corner = complex(math.floor(min(p.real for p in points) + 0.001), math.floor(min(p.imag for p in points) + 0.001))
-    shift = complex(mm(west), mm(south)) - corner
-    court["curves"] = [(kind, a + shift, b + shift, *rest) for kind, a, b, *rest in turned]
+def check_harms(hall, entries):
+    """Looks at points along the courts and the sheets' runs, without the model's idea of who gives way."""
+    ranked = sorted(hall.courts, key=lambda court: -court.priority)
+    for rank, court in enumerate(ranked):
+        room = max(court.margin, hall.width / 2) - 0.001
+        runs = [run for entry in entries if entry.line.court is court for run in entry.runs()]
+        higher = [mark for other in ranked[:rank] for mark in other.marks]
+        for mark in court.marks:
+            for point in mark.extremes() + mark.samples(150):
+                assert room <= point.real <= hall.size.real - room, f"{court.name} is too near a wall"
+                assert room <= point.imag <= hall.size.imag - room, f"{court.name} is too near a wall"
+                assert any(run.distance(point) < SLACK for run in runs) or any(
+                    other.distance(point) < hall.width + SLACK for other in higher
+                ), f"{court.name} is missing at {point}"
+
+        rivals = [run for entry in entries if entry.line.court.color != court.color for run in entry.runs()]
+        for run in runs:
+            for point in run.samples(20):
+                assert any(mark.distance(point) < SLACK for mark in court.marks), f"{court.name} has stray paint at {point}"
+                # Only the end of a run may meet another color, where it carries on from a shared stretch.
+                is_at_end = min(abs(point - run.at(0)), abs(point - run.at(1))) < hall.width + SLACK
+                for other in rivals:
+                    is_apart = other.distance(point) > hall.width - SLACK
+                    assert is_apart or is_at_end and other.track == run.track, f"{court.name} overlaps at {point}"
 
 
-def read_sheet(text):
-    runs, total = [], 0
-    rows, rest = text.split("To paint: ")
-    for row in rows.splitlines():
-        if re.match(r"\d+\. ", row):
-            center = re.search(rf"centered {NUMBER} from the west wall and {NUMBER}", row)
-            center = center and complex(*map(mm, center.groups()))
-        elif row.startswith("    from"):
-            x1, y1, x2, y2, length = map(mm, re.findall(NUMBER, row))
-            start, end = complex(x1, y1), complex(x2, y2)
-            run = ("line", start, end)
-            if center is not None and length > 0:
-                radius = abs(start - center)
-                sweep = sweep_between(center, start, end) if length < 6 * radius and start != end else length / radius
-                run = ("arc", center, start, sweep)
-                assert abs(radius * sweep - length) < 6, f"wrong length: {row}"
-            else:
-                assert abs(abs(end - start) - length) < 2, f"wrong length: {row}"
-            runs.append(run)
-            total += length
-    assert total == mm(rest.split()[0]), "a sheet's rows don't add up"
-    return runs, total
+def check_tables(hall, lines, entries, shared, court_rows, color_table):
+    for court, (name, color, _, _, _, *lengths) in zip(hall.courts, court_rows, strict=True):
+        painted, given, broken = map(mm, lengths)
+        own = [line for line in lines if line.court is court]
+        assert (name, color) == (court.name, court.color)
+        assert painted == length_of(entry for entry in entries if entry.line.court is court), f"{name}'s Painted"
+        assert given == sum(row.length for line, _, row in shared if line.court is court), f"{name}'s Shared"
+        breaks = [span for line in own for span in line.broken]
+        assert abs(broken - size_of(breaks)) <= SLACK * len(breaks), f"{name}'s Broken"
+        # Each piece is rounded to the millimeter.
+        pieces = sum(len(line.paint) + len(line.broken) + sum(map(len, line.shared.values())) for line in own)
+        assert abs(painted + given + broken - sum(size_of(line.wanted) for line in own)) <= pieces / 2, f"{name}'s lengths"
+        seen["a break"] += len(breaks)
+
+    _, *rows, total = (row.split() for row in color_table.splitlines())
+    lengths = {color: [entry for entry in entries if entry.line.court.color == color] for color in hall.colors()}
+    assert sorted(rows) == [[color, meters(length_of(own))] for color, own in lengths.items() if own]
+    assert total == ["Total", meters(length_of(entries))]
 
 
-def plan_paths(path):
-    """The start of each run in the plan, for each color."""
-    hall = ElementTree.parse(path).find("{*}g")
-    return [
-        [complex(float(x), float(y)) for x, y in re.findall(rf"M{NUMBER} {NUMBER}", group[0].get("d"))]
-        for group in hall.findall("{*}g")
-    ]
+def check_plan(hall, entries):
+    floor = ElementTree.parse("plan/plan.svg").find("{*}g")
+    colors = dict.fromkeys(line.court.color for line in settle(hall) if any(entry.line.track == line.track and entry.line.court is line.court for entry in entries))
+    for color, group in zip(colors, floor.findall("{*}g"), strict=True):
+        starts = [complex(float(x), float(y)) for x, y in re.findall(rf"M{NUMBER} {NUMBER}", group[0].get("d"))]
+        rows = [row for entry in entries if entry.line.court.color == color for row in entry.rows]
+        assert len(starts) == len(rows), "the plan and a sheet differ"
+        assert all(any(abs(row.start - start) < 1 for start in starts) for row in rows)
+    for color in hall.colors():
+        ElementTree.parse(f"plan/taping-{color.lstrip('#')}.svg")
 
 
-def audit(text):
+def audit(text, *options):
     Path("hall").write_text(text)
-    summary = subprocess.check_output([os.environ["PROGRAM"], "hall", "--out", "plan"], encoding="utf-8")
-    size, courts = read_description(text)
-    courts.sort(key=lambda court: -int(court["priority"]))
-    for court in courts:
-        place(court, summary)
-        court["runs"], court["length"] = read_sheet(Path(f"plan/taping-{court['color']}.txt").read_text())
-        ElementTree.parse(f"plan/taping-{court['color']}.svg")
+    summary = subprocess.check_output([os.environ["PROGRAM"], "hall", "--out", "plan", *options], encoding="utf-8")
+    assert summary == Path("plan/summary.txt").read_text(encoding="utf-8")
+    _, court_table, color_table, _ = summary.split("\n\n")
+    court_rows = [re.split(r"  +", row) for row in court_table.splitlines()[1:]]
 
-    assert sum(court["length"] for court in courts) == mm(re.search(rf"Total +{NUMBER}", summary)[1])
-    painted = [court for court in courts if court["runs"]]
-    for court, starts in zip(painted, plan_paths("plan/plan.svg"), strict=True):
-        assert len(starts) == len(court["runs"]), "the plan and a sheet differ"
-        assert all(any(abs(point_on(run, 0) - start) < 1 for start in starts) for run in court["runs"])
+    hall = read_description(text)
+    for court, (_, _, turn, west, south, *_) in zip(hall.courts, court_rows, strict=True):
+        court.place(int(turn.rstrip("°")), complex(mm(west), mm(south)))
+        seen[f"a turn of {turn}"] += 1
+    lines = settle(hall)
 
-    for rank, court in enumerate(courts):
-        name, margin = court["name"], mm(court["margin"]) - 0.001
-        higher = [curve for other in courts[:rank] for curve in other["curves"]]
-        for point in samples(court["curves"], 150):
-            assert margin <= point.real <= size.real - margin, f"{name} is too near a wall"
-            assert margin <= point.imag <= size.imag - margin, f"{name} is too near a wall"
-            is_painted = is_near(court["runs"], point, 2 * ROUNDING)
-            assert is_painted or is_near(higher, point, WIDTH + ROUNDING), f"{name} is missing at {point}"
-        for point in samples(court["runs"], 20):
-            assert is_near(court["curves"], point, 2 * ROUNDING), f"{name} has stray paint at {point}"
-        for run in court["runs"]:
-            # Only the end of a run may meet a higher line, where it carries on from a shared stretch.
-            for point in samples([run], 20):
-                is_at_end = min(abs(point - point_on(run, end)) for end in (0, 1)) < WIDTH + ROUNDING
-                assert is_at_end or not is_near(higher, point, WIDTH - 2 * ROUNDING), f"{name} overlaps at {point}"
+    entries, shared = [], []
+    for color in hall.colors():
+        own_entries, own_shared = check_sheet(hall, lines, color)
+        entries += own_entries
+        shared += own_shared
+    check_harms(hall, entries)
+    check_tables(hall, lines, entries, shared, court_rows, color_table)
+    check_plan(hall, entries)
+
+
+def random_court(rng):
+    x, y, start = rng.randint(2, 4), rng.randint(2, 4), rng.randrange(-180, 180, 15)
+    return (
+        f"rectangle 0 0 {rng.choice([6, 9, 9.02, 13])} {rng.choice([4, 6.1, 10])}\n"
+        f"circle {x} {y} {rng.choice([0.45, 1.8])}\nline 0 1 {x} {y + 1}\n"
+        f"arc {y} {x} {rng.choice([1.8, 2])} {start} {start + rng.randrange(15, 180, 15)}\n"
+    )
 
 
 def random_hall(rng):
-    text = "hall 16 13\n"
-    for color in ["black", "red", "green", "blue", "white"]:
-        text += f"court {color}\ncolor {color}\npriority {rng.randint(1, 3)}\nmargin {rng.choice([0.5, 1, 1.25])}\n"
-        text += f"rectangle 0 0 {rng.choice([6, 9, 9.02, 13])} {rng.choice([4, 6.1, 10])}\n"
-        x, y, start = rng.randint(2, 4), rng.randint(2, 4), rng.randrange(-180, 180, 15)
-        text += f"circle {x} {y} {rng.choice([0.45, 1.8])}\nline 0 1 {x} {y + 1}\n"
-        text += f"arc {y} {x} {rng.choice([1.8, 2])} {start} {start + rng.randrange(15, 180, 15)}\n"
+    text = f"hall 16 13\nline-width {rng.choice([0.02, 0.05, 0.075, 0.2])}\n"
+    marks = None
+    for number in range(5):
+        color = rng.choice(["black", "red", "green", "#00a0ff"])
+        text += f"court Court {number}\ncolor {color}\npriority {rng.randint(-1, 1)}\nmargin {rng.choice([0, 0.5, 1, 1.25])}\n"
+        marks = marks if marks and rng.random() < 0.15 else random_court(rng)
+        text += marks
     return text
 
 
 audit((Path(__file__).parent / "../examples/school.hall").read_text())
-for seed in range(6):
-    audit(random_hall(random.Random(seed)))
+for seed in range(int(sys.argv[1]) if sys.argv[1:] else 18):
+    try:
+        audit(random_hall(random.Random(seed)), "--rounds", str([0, 3, 100][seed % 3]))
+    except Exception:
+        print(f"with seed {seed}:\n{Path('hall').read_text()}", file=sys.stderr)
+        raise
+
+assert all(seen.values()), f"some kind of case never came up: {seen}"

@@ -1,0 +1,116 @@
+"""What the floor should be, by the rules in README.md and NOTES.md, for audit.py."""
+import math
+from dataclasses import dataclass, field
+
+from geometry import EPSILON, Circle, Straight, arc, near, segment, stretches, union, without
+
+
+def mm(meters):
+    return round(float(meters) * 1000)
+
+
+@dataclass(eq=False)
+class Court:
+    name: str
+    color: str = None
+    priority: int = None
+    margin: int = None
+    shapes: list = field(default_factory=list)  # As they're described.
+    marks: list = None  # As they lie in the hall.
+
+    def outline(self):
+        """Its southwest and northeast corners, rounded outward."""
+        points = [point for mark in self.marks for point in mark.extremes()]
+        xs, ys = [point.real for point in points], [point.imag for point in points]
+        low = complex(math.floor(min(xs) + EPSILON), math.floor(min(ys) + EPSILON))
+        return low, complex(math.ceil(max(xs) - EPSILON), math.ceil(max(ys) - EPSILON))
+
+    def place(self, degrees, southwest):
+        turn = {0: 1, 90: 1j, 180: -1, 270: -1j}[degrees]
+
+        def marks(shift):
+            return [
+                segment(a * turn + shift, b * turn + shift)
+                if kind == "line"
+                else arc(a * turn + shift, b, angles[0] + degrees, angles[1])
+                for kind, a, b, *angles in self.shapes
+            ]
+
+        self.marks = marks(0)
+        self.marks = marks(southwest - self.outline()[0])
+
+
+@dataclass
+class Hall:
+    size: complex = None
+    width: int = 50
+    spacing: int = 300
+    courts: list = field(default_factory=list)
+
+    def colors(self):
+        return sorted({court.color for court in self.courts})
+
+
+def read_description(text):
+    hall = Hall()
+    for keyword, *words in filter(None, (line.split("//")[0].split() for line in text.splitlines())):
+        if keyword == "hall":
+            hall.size = complex(*map(mm, words))
+        elif keyword == "line-width":
+            hall.width = mm(words[0])
+        elif keyword == "spacing":
+            hall.spacing = mm(words[0])
+        elif keyword == "court":
+            court = Court(" ".join(words))
+            hall.courts.append(court)
+        elif keyword in ("color", "priority", "margin"):
+            setattr(court, keyword, {"color": str, "priority": int, "margin": mm}[keyword](words[0]))
+        elif keyword in ("line", "rectangle"):
+            a, c = complex(*map(mm, words[:2])), complex(*map(mm, words[2:]))
+            corners = [a, c] if keyword == "line" else [a, complex(c.real, a.imag), c, complex(a.real, c.imag), a]
+            court.shapes += [("line", *ends) for ends in zip(corners, corners[1:])]
+        else:
+            start, end = map(float, words[3:] or [0, 360])
+            court.shapes.append(("arc", complex(*map(mm, words[:2])), mm(words[2]), start, (end - start) % 360 or 360))
+    return hall
+
+
+@dataclass(eq=False)
+class Line:
+    """All that a court has on one track."""
+
+    court: Court
+    track: Straight | Circle
+    wanted: list
+    shared: dict = None  # The positions that each higher court paints for it.
+    owned: list = None
+    broken: list = None
+    paint: list = None
+
+    def owned_stretches(self):
+        return stretches(self.track, self.owned)
+
+
+def settle(hall):
+    """The lines of all the courts, once those are placed, from the highest down."""
+    lines = []
+    for court in sorted(hall.courts, key=lambda court: -court.priority):
+        higher = list(lines)
+        for track in dict.fromkeys(mark.track for mark in court.marks):
+            line = Line(court, track, union(span for mark in court.marks if mark.track == track for span in mark.positions()))
+            line.shared, line.owned = {}, line.wanted
+            for other in higher:
+                if other.track == track:
+                    left = without(line.owned, other.wanted)
+                    line.shared[other.court], line.owned = without(line.owned, left), left
+
+            crossing = [
+                stretch
+                for other in higher
+                if other.track != track and other.court.color != court.color
+                for stretch in other.owned_stretches()
+            ]
+            line.broken = union(span for own in line.owned_stretches() for other in crossing for span in near(own, other, hall.width))
+            line.paint = without(line.owned, line.broken)
+            lines.append(line)
+    return lines
