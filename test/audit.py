@@ -13,14 +13,12 @@ import subprocess
 import sys
 from dataclasses import dataclass
 from pathlib import Path
-from xml.etree import ElementTree
 
 sys.dont_write_bytecode = True
-from geometry import Circle, Stretch, size_of, union, without
-from model import Line, mm, read_description, settle
+from geometry import ROUNDING, SLACK, Circle, Stretch, size_of, union, without
+from model import Line, meters, mm, read_description, settle
+from pictures import check_diagram, check_plan, length_of, runs_of
 
-ROUNDING = 0.75  # How far a point moves when it's rounded to whole millimeters.
-SLACK = 2  # A break is rounded outward, and then the sheet rounds the ends of each run.
 NUMBER = r"(-?[\d.]+)"
 POINT = rf"W +{NUMBER}  S +{NUMBER}"
 
@@ -71,14 +69,6 @@ def read_row(text):
     found = re.fullmatch(rf"    from  {POINT}   to  {POINT}   length +{NUMBER}(  \(the whole circle\))?", text)
     x1, y1, x2, y2, length = map(mm, found.groups()[:5])
     return Row(complex(x1, y1), complex(x2, y2), length, bool(found[6]))
-
-
-def length_of(entries):
-    return sum(row.length for entry in entries for row in entry.rows)
-
-
-def meters(millimeters):
-    return f"{millimeters / 1000:.3f}"
 
 
 def describe(track):
@@ -135,7 +125,7 @@ def check_sheet(hall, lines, color):
 
     for line in own:
         what = f"{line.court.name}'s line ({describe(line.track)})"
-        check_covers_once([run for entry in entries if entry.line is line for run in entry.runs()], line.paint, what)
+        check_covers_once(runs_of(entry for entry in entries if entry.line is line), line.paint, what)
         for owner, positions in line.shared.items():
             given = [row.on(line.track) for user, other, row in shared if user is line and other is owner]
             check_covers_once(given, positions, f"what {what} shares with {owner.name}")
@@ -153,7 +143,7 @@ def check_harms(hall, entries):
     ranked = sorted(hall.courts, key=lambda court: -court.priority)
     for rank, court in enumerate(ranked):
         room = max(court.margin, hall.width / 2) - 0.001
-        runs = [run for entry in entries if entry.line.court is court for run in entry.runs()]
+        runs = runs_of(entry for entry in entries if entry.line.court is court)
         higher = [mark for other in ranked[:rank] for mark in other.marks]
         for mark in court.marks:
             for point in mark.extremes() + mark.samples(150):
@@ -163,7 +153,7 @@ def check_harms(hall, entries):
                     other.distance(point) < hall.width + SLACK for other in higher
                 ), f"{court.name} is missing at {point}"
 
-        rivals = [run for entry in entries if entry.line.court.color != court.color for run in entry.runs()]
+        rivals = runs_of(entry for entry in entries if entry.line.court.color != court.color)
         for run in runs:
             for point in run.samples(20):
                 assert any(mark.distance(point) < SLACK for mark in court.marks), f"{court.name} has stray paint at {point}"
@@ -194,18 +184,6 @@ def check_tables(hall, lines, entries, shared, court_rows, color_table):
     assert total == ["Total", meters(length_of(entries))]
 
 
-def check_plan(hall, entries):
-    floor = ElementTree.parse("plan/plan.svg").find("{*}g")
-    colors = dict.fromkeys(line.court.color for line in settle(hall) if any(entry.line.track == line.track and entry.line.court is line.court for entry in entries))
-    for color, group in zip(colors, floor.findall("{*}g"), strict=True):
-        starts = [complex(float(x), float(y)) for x, y in re.findall(rf"M{NUMBER} {NUMBER}", group[0].get("d"))]
-        rows = [row for entry in entries if entry.line.court.color == color for row in entry.rows]
-        assert len(starts) == len(rows), "the plan and a sheet differ"
-        assert all(any(abs(row.start - start) < 1 for start in starts) for row in rows)
-    for color in hall.colors():
-        ElementTree.parse(f"plan/taping-{color.lstrip('#')}.svg")
-
-
 def audit(text, *options):
     Path("hall").write_text(text)
     summary = subprocess.check_output([os.environ["PROGRAM"], "hall", "--out", "plan", *options], encoding="utf-8")
@@ -226,7 +204,9 @@ def audit(text, *options):
         shared += own_shared
     check_harms(hall, entries)
     check_tables(hall, lines, entries, shared, court_rows, color_table)
-    check_plan(hall, entries)
+    check_plan(hall, lines, entries, shared)
+    for color in hall.colors():
+        check_diagram(hall, entries, color)
 
 
 def random_court(rng):

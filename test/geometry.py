@@ -7,6 +7,10 @@ import math
 from dataclasses import dataclass
 from fractions import Fraction
 
+EPSILON = 1e-6
+ROUNDING = 0.75  # How far a point moves when it's rounded to whole millimeters.
+SLACK = 2  # A break is rounded outward, and then the sheet rounds the ends of each run.
+
 
 @dataclass(frozen=True)
 class Straight:
@@ -80,9 +84,6 @@ class Stretch:
         if isinstance(self.track, Circle):
             points += [self.track.center + self.track.radius * way for way in (1, 1j, -1, -1j)]
         return [point for point in points if self.distance(point) < EPSILON]
-
-
-EPSILON = 1e-6
 
 
 def segment(a, b):

@@ -9,6 +9,10 @@ def mm(meters):
     return round(float(meters) * 1000)
 
 
+def meters(millimeters):
+    return f"{millimeters / 1000:.3f}"
+
+
 @dataclass(eq=False)
 class Court:
     name: str
