@@ -16,7 +16,7 @@ from pathlib import Path
 
 sys.dont_write_bytecode = True
 from geometry import ROUNDING, SLACK, Circle, Stretch, size_of, union, without
-from model import Line, meters, mm, read_description, settle
+from model import Line, losses, meters, mm, near_parallels, read_description, settle
 from pictures import check_diagram, check_plan, length_of, runs_of
 
 NUMBER = r"(-?[\d.]+)"
@@ -28,6 +28,7 @@ seen = dict.fromkeys(
         *(f"a turn of {degrees}°" for degrees in (0, 90, 180, 270)),
         *("a shared side", "a shared slant", "a shared arc", "a line that one color shares", "a tie", "a break"),
         *("a sheet with two courts", "a sheet with nothing to paint"),
+        *("a straight near-parallel", "a curved near-parallel", "a long break", "a swallowed mark"),
     ],
     0,
 )
@@ -184,11 +185,39 @@ def check_tables(hall, lines, entries, shared, court_rows, color_table):
     assert total == ["Total", meters(length_of(entries))]
 
 
+def check_cautions(hall, lines, text):
+    heading, *rows = text.splitlines()
+    if any(row.startswith("  ") for row in rows):
+        assert heading == f"These still run side by side within {hall.spacing / 1000:g} m:"
+    else:
+        assert heading == f"No two courts run side by side within {hall.spacing / 1000:g} m."
+
+    expected = []
+    for court, other, part, is_borderline in near_parallels(hall, lines):
+        expected.append((f"  {court.name} and {other.name},", part, is_borderline))
+        seen["a curved near-parallel" if isinstance(part.track, Circle) else "a straight near-parallel"] += 1
+    for court, part, is_borderline in losses(hall, lines):
+        expected.append((f"Warning: a higher line leaves {court.name} unpainted", part, is_borderline))
+        seen["a long break" if part.length > 10 * hall.width else "a swallowed mark"] += 1
+
+    for row in rows:
+        start, length, x, y = re.fullmatch(rf"(.*) for {NUMBER} m around \({NUMBER}, {NUMBER}\)", row).groups()
+        fitting = [
+            (words, part, is_borderline)
+            for words, part, is_borderline in expected
+            if words == start and abs(part.length - mm(length)) < SLACK and abs(part.at(0.5) - complex(mm(x), mm(y))) < SLACK
+        ]
+        assert fitting, f"the summary shouldn't have: {row}"
+        expected.remove(fitting[0])
+    for words, part, is_borderline in expected:
+        assert is_borderline, f"the summary lacks: {words} for {part.length} mm around {part.at(0.5)}"
+
+
 def audit(text, *options):
     Path("hall").write_text(text)
     summary = subprocess.check_output([os.environ["PROGRAM"], "hall", "--out", "plan", *options], encoding="utf-8")
     assert summary == Path("plan/summary.txt").read_text(encoding="utf-8")
-    _, court_table, color_table, _ = summary.split("\n\n")
+    _, court_table, color_table, cautions = summary.split("\n\n")
     court_rows = [re.split(r"  +", row) for row in court_table.splitlines()[1:]]
 
     hall = read_description(text)
@@ -204,6 +233,7 @@ def audit(text, *options):
         shared += own_shared
     check_harms(hall, entries)
     check_tables(hall, lines, entries, shared, court_rows, color_table)
+    check_cautions(hall, lines, cautions)
     check_plan(hall, lines, entries, shared)
     for color in hall.colors():
         check_diagram(hall, entries, color)
@@ -229,10 +259,23 @@ def random_hall(rng):
     return text
 
 
+def tight_hall(rng):
+    """The courts almost fill the hall, so the search can't keep their lines apart."""
+    text = f"hall 8 6\nline-width {rng.choice([0.03, 0.05, 0.101])}\nspacing {rng.choice([0.04, 0.2, 0.5])}\n"
+    for number in range(4):
+        color = rng.choice(["black", "red", "green"])
+        x, y = rng.choice([2, 2.02, 2.15]), rng.choice([2, 2.03, 2.3])
+        text += f"court Court {number}\ncolor {color}\npriority {rng.randint(1, 3)}\nmargin {rng.choice([0.99, 1])}\n"
+        text += f"rectangle 0 0 6 4\nline 0 {y} 6 {y}\nline {x} 0.02 {x + 0.1:.3f} 0.02\nline {x} 0 {x + 3:.3f} 4\n"
+        text += f"arc 3 2 {rng.choice([1, 1.02, 1.2, 2])} {rng.choice([-100, 0, 45])} {rng.choice([100, 260])}\n"
+    return text
+
+
 audit((Path(__file__).parent / "../examples/school.hall").read_text())
 for seed in range(int(sys.argv[1]) if sys.argv[1:] else 18):
     try:
         audit(random_hall(random.Random(seed)), "--rounds", str([0, 3, 100][seed % 3]))
+        audit(tight_hall(random.Random(seed)), "--rounds", "1")
     except Exception:
         print(f"with seed {seed}:\n{Path('hall').read_text()}", file=sys.stderr)
         raise

@@ -1,8 +1,9 @@
 """What the floor should be, by the rules in README.md and NOTES.md, for audit.py."""
+import itertools
 import math
 from dataclasses import dataclass, field
 
-from geometry import EPSILON, Circle, Straight, arc, near, segment, stretches, union, without
+from geometry import EPSILON, SLACK, Circle, Straight, Stretch, arc, near, segment, stretches, union, without
 
 
 def mm(meters):
@@ -118,3 +119,30 @@ def settle(hall):
             line.paint = without(line.owned, line.broken)
             lines.append(line)
     return lines
+
+
+def near_parallels(hall, lines):
+    """Yields the lower court, the higher one and the stretch, and whether that's too near the limit to tell."""
+    for index, line in enumerate(lines):
+        for other in lines[:index]:
+            if other.court is line.court or other.track == line.track:
+                continue
+            for own, theirs in itertools.product(line.owned_stretches(), other.owned_stretches()):
+                if isinstance(own.track, Straight) and isinstance(theirs.track, Straight) and own.track.slope == theirs.track.slope:
+                    start, end = (own.track.position(theirs.at(fraction)) for fraction in (0, 1))
+                    level = Stretch(own.track, max(own.start, start), min(own.end, end))
+                    if level.length > EPSILON and theirs.distance(level.at(0.5)) < hall.spacing - EPSILON:
+                        yield line.court, other.court, level, False
+                else:
+                    for part in stretches(own.track, union(near(own, theirs, hall.spacing), gap=1)):
+                        if part.length > 4 * hall.spacing - SLACK:
+                            yield line.court, other.court, part, part.length < 4 * hall.spacing + SLACK
+
+
+def losses(hall, lines):
+    """Yields the court and the break, and whether that's too near the limit to tell."""
+    for line in lines:
+        for part in stretches(line.track, union(line.broken, gap=1)):
+            is_whole = any(abs(own.length - part.length) < EPSILON and own.distance(part.at(0.5)) < EPSILON for own in line.owned_stretches())
+            if is_whole or part.length > 10 * hall.width - SLACK:
+                yield line.court, part, not is_whole and part.length < 10 * hall.width + SLACK
