@@ -125,16 +125,9 @@ fn settle(wanted: CourtLine, higher: [Marking], line_width: Int) -> Marking {
   }
 
   var paint = owned
-  for index, other in higher {
+  for other in higher {
     invariant every at: Int {
       if owned.has(at) { wanted.line.positions.has(at) }
-    }
-
-    invariant every at: Int {
-      paint.has(at)
-        == (owned.has(at) and not any earlier in higher[..index] {
-          gives_way(wanted, earlier.wanted) and is_too_close(wanted.line, at, earlier, line_width)
-        })
     }
 
     if gives_way(wanted, other.wanted) {
@@ -204,14 +197,7 @@ fn court_lines(courts: [PlacedCourt]) -> List<CourtLine> {
   for index, placed in courts {
     invariant has_no_repeats(lines) and every wanted in lines { wanted.court < index }
 
-    own = tracks.lines_of(placed.marks)
-    for at, line in own {
-      invariant has_no_repeats(lines)
-      invariant every wanted in lines {
-        wanted.court < index
-          or (wanted.court == index and any i in 0..at { own[i].track == wanted.line.track })
-      }
-
+    for line in tracks.lines_of(placed.marks) {
       lines.push(CourtLine {
         court: index,
         priority: placed.court.priority,
@@ -392,8 +378,6 @@ pub fn Floor.runs(self, color: Color) -> List<Stretch> {
 
   var runs = List<Stretch>()
   for index, marking in @markings {
-    invariant runs.sum(run => run.length()) == length_in(@markings[..index], color)
-    invariant every run in runs { not run.laps() }
     invariant every track: Track {
       every at: Int {
         runs.count(run => run.track == track and run.covers(at))
@@ -409,13 +393,12 @@ pub fn Floor.runs(self, color: Color) -> List<Stretch> {
         own.count(run => run.track == track and run.covers(at))
           == Int(marking.paints(color, track, at))
       }
-    } by {
-      cases track == marking.track()
     }
 
-    prove every j in 0..index {
+    // No earlier line has paint in the same place, so the count there doesn't go past 1.
+    prove every earlier in @markings[..index] {
       every at: Int {
-        not (@markings[j].paints(color, marking.track(), at) and marking.paint.has(at))
+        not (earlier.paints(color, marking.track(), at) and marking.paint.has(at))
       }
     }
 

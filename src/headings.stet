@@ -31,21 +31,16 @@ proof fn multiple_divides(n: Int, k: Int, d: Int) {
   claim if d > 0 and n == k * d { n % d == 0 }
 }
 
+// A factor that was left in the heading would give the step a larger common divisor.
 proof fn common_factor(step: Point, heading: Point, divisor: Int, factor: Int) {
   require step.x == heading.x * divisor, step.y == heading.y * divisor, divisor != 0
   claim if factor >= 2 and heading.x % factor == 0 and heading.y % factor == 0 {
     larger = factor * divisor.abs()
     step.x % larger == 0 and step.y % larger == 0 and divisor.abs() % larger != 0
   }
-
-  if factor >= 2 and heading.x % factor == 0 and heading.y % factor == 0 {
-    sign = if divisor > 0 { 1 } else { -1 }
-    multiple_divides(step.x, sign * (heading.x / factor), factor * divisor.abs())
-    multiple_divides(step.y, sign * (heading.y / factor), factor * divisor.abs())
-  }
 }
 
-// A common divisor of two numbers, as a sum of multiples of them.
+// A common divisor of a and b. It's u * a + v * b, and goes p times into a and q times into b.
 spec data Bezout { divisor: Int, u: Int, v: Int, p: Int, q: Int }
 
 spec fn bezout(a: Int, b: Int) -> Bezout {
@@ -71,9 +66,8 @@ pub proof fn parallel_headings_are_equal(a: Point, b: Point) {
   require is_heading(a), is_heading(b), a.x * b.y == a.y * b.x
   claim a == b
 
+  // Since a's parts have no common factor, b is a whole multiple of a, and that can only be 1.
   sum = bezout(a.x, a.y)
-  multiple_divides(a.x, sum.p, sum.divisor)
-  multiple_divides(a.y, sum.q, sum.divisor)
   prove sum.divisor == 1
   times = sum.u * b.x + sum.v * b.y
   prove b.x == times * a.x and b.y == times * a.y

@@ -74,7 +74,7 @@ pub proof fn lines_share_a_track_just_when_in_line(a: Segment, b: Segment) {
       and first.track is :straight(own)
       and second.track is :straight(other) {
     on_track_just_when_in_line(own, a, b.from)
-    on_track_just_when_in_line(own, a, b.to)
+    on_track_just_when_in_line(own, a, b.to)  // The same goes for the other end.
     if own.has(b.from) and own.has(b.to) { two_points_fix_a_track(own, other, b) }
   }
 }
@@ -192,6 +192,7 @@ pub fn Stretch.positions(self) -> Spans {
   Spans.of(Span { start, end: full_turn }).union(Spans.of(Span { start: 0, end: end - full_turn }))
 }
 
+// Whether the positions are all on the track, which for a circle means within its first turn.
 pub spec fn Track.has_all(self, positions: Spans) -> Bool {
   self is :straight(_) or every at: Int {
     if positions.has(at) { 0 <= at < full_turn }
