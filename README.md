@@ -45,19 +45,40 @@ The named colors are black, white, gray, red, orange, yellow, green, blue, purpl
 
 ## What's proved, and what isn't
 
+A *square* line is one that runs square to the walls. Slants and arcs are measured in floating
+point, which is where most of the proofs stop. None of them rules out a crash.
+
 Proved:
 - Every court is in the layout, and is only turned and shifted. Its distances, radii and sweeps
   don't change, and it's never mirrored.
 - The shifts that are open to a turned court are exactly those that keep its margin, and its paint,
   inside the walls. How far an arc reaches is only tested.
-- Once lines are known to lie on the same straight line or circle, no part of it is painted twice.
-  Recognizing those lines is only tested.
-- A part of a line is left out just when a line that ranks above it shares that part, or is of
-  another color and too close. So no line gives way to a lower priority. Finding what's too close,
-  and that a tie goes to the first court, are only tested.
+- The floor that the summary and the files are made from has the layout's line width, and just the
+  lines of its courts, each with its court's color and priority.
+- Two straight marks are taken to be on one line just when they're exactly in line, and two arcs to
+  be on one circle just when their centers and radii are equal.
+- A part of a line is left out just when a court that outranks it shares that part, or has a line of
+  another color that's too close. A court outranks those with a lower priority, and those with the
+  same one that are listed after it.
+- Between two square lines, too close means less than a line width from a part that the higher line
+  owns, rounded outward to the millimeter. So the middles of two colors' square lines are at least
+  a width apart, unless they're in line. What's too close to or on a slant or an arc is only tested.
+- Each painted part of a line or a circle has one color, and is in exactly one run. Nothing else is
+  in a run.
+- A color's length to paint counts each of its runs once, and the total counts every run once. A
+  square run's length is exact. The length of a slanted or curved run is only tested.
+- The lines that are picked for a color's sheet are just those that need that color, and their
+  runs add up to its length to paint. Writing them out is only tested.
 
-Checked on every run: the layout that the search chose keeps every margin inside the walls.
+Checked on every run, and proved never to be skipped:
+- The layout that the search chose keeps every margin, and all the paint, inside the walls.
+- Before a file is written or removed, it's found not to be the description.
 
-Only tested: reading the description, the quality of the search, gathering each court's lines with
-its color and priority, the lengths, and the files.
-test/audit.py measures the saved sheets and plan against the description, with its own geometry.
+Only tested: reading the description, that the search finds a layout whenever the courts fit, how
+good that layout is, the Shared and Broken columns, the lists of shared stretches, the
+near-parallels and warnings, and what the files say and show.
+
+test/audit.py checks what the files say and show against a model that shares no code with the
+program, to within 2 mm. It covers every run and shared stretch on the sheets, the summary's tables,
+near-parallels and warnings, and the lines, numbers and measurements in the plan and the diagrams.
+Its halls have several line widths and spacings, ties, and courts of the same color.
