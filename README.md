@@ -79,6 +79,6 @@ good that layout is, the Shared and Broken columns, the lists of shared stretche
 near-parallels and warnings, and what the files say and show.
 
 test/audit.py checks what the files say and show against a model that shares no code with the
-program, to within 2 mm. It covers every run and shared stretch on the sheets, the summary's tables,
-near-parallels and warnings, and the lines, numbers and measurements in the plan and the diagrams.
-Its halls have several line widths and spacings, ties, and courts of the same color.
+program, to within 2 mm at each run or break. It covers every row of the sheets, the summary's
+tables, near-parallels and warnings, and the lines, numbers and measurements in the plan and the
+diagrams. Its halls have several line widths and spacings, ties, and courts of the same color.
