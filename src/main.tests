@@ -70,6 +70,15 @@ test "a sheet for a color that's no longer used is removed, and nothing else" wi
   })
 }
 
+test "a file of the user's isn't removed because its name spells a color code" with scenarios {
+  with_hall(two_courts, () => {
+    name = each("taping-270107.txt", "taping-facade.svg")
+    write_file(name, "mine")
+    expect run_command("hall --rounds 0 --out .").exit_code == 0
+    expect read_file(name) == "mine"
+  })
+}
+
 test "two runs that save in one folder act as if one ran after the other" with scenarios {
   court = "hall 4 4\ncourt A\npriority 1\nmargin 0\nline 0 0 1 0\ncolor"
   with_hall("{court} red", () => {
