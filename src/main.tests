@@ -1,6 +1,8 @@
 // These tests run the real main on a simulated machine.
+import codec
 import server/scenarios {
-  CommandResult, check_concurrent, read_file, run_command, start_command, write_file,
+  CommandResult, check_concurrent, read_file, read_file_bytes, run_command, start_command,
+  write_file,
 }
 
 // The hall is too tight for anything but one layout, in which the courts share two sides.
@@ -76,6 +78,19 @@ test "a file of the user's isn't removed because its name spells a color code" w
     write_file(name, "mine")
     expect run_command("hall --rounds 0 --out .").exit_code == 0
     expect read_file(name) == "mine"
+  })
+}
+
+test "any file that no run wrote, and that isn't being saved, is left as it was" (
+  code: [u8; 3],
+  contents: List<u8>,
+) with scenarios {
+  word = each(codec.hex(code), "green")
+  name = "taping-{word}.{each("txt", "svg", "txt/inside")}"
+  scenarios.run(main, autostart: false, files: [("hall", two_courts), (name, "")], () => {
+    write_file(name, contents)
+    expect run_command("hall --rounds 0 --out .").exit_code == 0
+    expect read_file_bytes(name) == contents
   })
 }
 
