@@ -22,6 +22,13 @@ fn is_sheet_name(name: Str) -> Bool {
   name == sheet_name(color, "txt") or name == sheet_name(color, "svg")
 }
 
+// A name isn't enough to go by, since a date or a word can spell a color code.
+fn holds_a_sheet(path: Path) -> Bool {
+  if io.stat(path)?.kind != :file { return false }
+  contents = io.read(path)
+  contents.starts_with(sheets.title_start) or contents.contains("<title>{diagrams.title_start}")
+}
+
 pub fn of(layout: Layout, floor: Floor) -> List<Document> {
   proved require floor.is_of(layout)
 
@@ -72,7 +79,9 @@ pub fn save(folder: Path, files: [Document], description: Path) {
   // even if its color is no longer used or this run fails partway.
   for name in io.list_names(folder) {
     path: Path = "{folder}/{name}"
-    if is_sheet_name(name) and not io.is_same_file(path, description) { io.remove(path) }
+    if is_sheet_name(name) and holds_a_sheet(path) and not io.is_same_file(path, description) {
+      io.remove(path)
+    }
   }
 
   for file in files { io.save(file.path_in(folder), file.text) }

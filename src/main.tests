@@ -67,6 +67,7 @@ test "a sheet for a color that's no longer used is removed, and nothing else" wi
     write_file("taping-notes.txt", "mine")
     write_file("taping-green.txt", two_courts.replace("red", "#00AAFF"))
     expect run_command("taping-green.txt --rounds 1 --out .").exit_code == 0
+    expect read_file("taping-red.svg") is none and read_file("taping-00aaff.svg") is not none
     expect read_file("taping-red.txt") is none and read_file("taping-00aaff.txt") is not none
     expect read_file("taping-notes.txt") == "mine" and read_file("taping-green.txt") is not none
   })
