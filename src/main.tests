@@ -103,6 +103,19 @@ test "two runs that save in one folder act as if one ran after the other" with s
   })
 }
 
+test "a save that fails doesn't leave the old summary beside the new plan" with scenarios {
+  with_hall(two_courts, () => {
+    expect run_command("hall --rounds 0 --out plan").exit_code == 0
+    old_plan = read_file("plan/plan.svg")
+    old_summary = read_file("plan/summary.txt")
+    write_file("hall", two_courts.replace("red", "green"))
+    good_changes = each(0..30)
+    scenarios.main_host().edit_disk(disk => { disk.failing_changes = [good_changes] })
+    _ = run_command("hall --rounds 0 --out plan")
+    expect read_file("plan/plan.svg") == old_plan or read_file("plan/summary.txt") != old_summary
+  })
+}
+
 test "the description is never written over" with scenarios {
   with_hall("", () => {
     write_file("summary.txt", two_courts)
