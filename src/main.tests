@@ -116,6 +116,31 @@ test "a save that fails doesn't leave the old summary beside the new plan" with 
   })
 }
 
+// The files in plan/, apart from the hidden ones that an unfinished save leaves.
+fn saved_files() -> Map<Text, List<u8>> {
+  scenarios.main_host().edit_disk(disk => {
+    disk.files.filter((path, _) => path.starts_with("plan/") and not path.starts_with("plan/."))
+  })
+}
+
+test "whatever stops a save, the files that are left are all of one plan" with scenarios {
+  court = "hall 4 4\ncourt A\npriority 1\nmargin 0"
+  with_hall("{court}\ncolor red\nline 0 0 1 0", () => {
+    command = "hall --rounds 0 --out plan"
+    expect run_command(command).exit_code == 0
+    earlier = saved_files()
+    write_file("hall", "{court}\ncolor {each("red", "blue")}\nline 0 0 2 0")
+    result = simulate(() => run_command(command))
+    left = saved_files()
+
+    expect run_command(command).exit_code == 0
+    later = saved_files()
+    expect earlier.size == 4 and later.size == 4
+    expect [earlier, later].any(files => left.all((path, contents) => files.get(path) == contents))
+    if result.exit_code == 0 { expect left == later }
+  })
+}
+
 test "the description is never written over" with scenarios {
   with_hall("", () => {
     write_file("summary.txt", two_courts)
