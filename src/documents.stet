@@ -8,6 +8,8 @@ import ./plan
 import ./sheets
 import ./summary
 
+const summary_name = "summary.txt"
+
 pub data Document { name: Text, text: Text }
 
 fn Document.path_in(self, folder: Path) -> Path { "{folder}/{@name}" }
@@ -29,12 +31,13 @@ fn holds_a_sheet(path: Path) -> Bool {
   contents.starts_with(sheets.title_start) or contents.contains("<title>{diagrams.title_start}")
 }
 
+// The plan comes first, since `save` leaves the old one there until it's replaced.
 pub fn of(layout: Layout, floor: Floor) -> List<Document> {
   proved require floor.is_of(layout)
 
   var files: List<Document> = [
     Document { name: "plan.svg", text: plan.svg(layout, floor) },
-    Document { name: "summary.txt", text: summary.text(layout, floor) },
+    Document { name: summary_name, text: summary.text(layout, floor) },
   ]
   for color in layout.hall.colors() {
     files.push(Document { name: sheet_name(color, "txt"), text: sheets.text(layout, floor, color) })
@@ -58,7 +61,7 @@ pub fn save(folder: Path, files: [Document], description: Path) {
   claim before io.save(path, _, _) { io.is_same_file(path, description) returned false }
   claim before io.remove(path, _) { io.is_same_file(path, description) returned false }
 
-  // No old sheet is still waiting to be removed when the first new file is written.
+  // No old file is still waiting to be removed when the first new file is written.
   claim before io.remove(_, _) { not io.save called }
   claim never uses files except [files.read, io.make_folders, io.lock, io.remove, io.save]
 
@@ -75,13 +78,12 @@ pub fn save(folder: Path, files: [Document], description: Path) {
   io.make_folders(folder)
   _lock = io.lock("{folder}/")  // Two runs at once could leave a mix of two plans.
 
-  // All the old sheets go first, so that none is left to be taped from along with the new plan,
-  // even if its color is no longer used or this run fails partway.
+  // The old summary and sheets go first, so that none is left to be used along with the new plan,
+  // even if a color is no longer used or this run fails partway.
   for name in io.list_names(folder) {
     path: Path = "{folder}/{name}"
-    if is_sheet_name(name) and holds_a_sheet(path) and not io.is_same_file(path, description) {
-      io.remove(path)
-    }
+    is_old = name == summary_name or (is_sheet_name(name) and holds_a_sheet(path))
+    if is_old and not io.is_same_file(path, description) { io.remove(path) }
   }
 
   for file in files { io.save(file.path_in(folder), file.text) }
