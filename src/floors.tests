@@ -53,6 +53,15 @@ test "a shared stretch has the priority of its highest court" {
   expect Floor.of(overlaid(courts)).colors() == [color("blue"), color("green")]
 }
 
+test "a line doesn't give way to one that's left out itself" {
+  courts = [
+    court("blue", 3, [line(0, 0, 5000, 0)]),
+    court("red", 2, [line(0, 40, 5000, 40)]),
+    court("green", 1, [line(0, 80, 5000, 80)]),
+  ]
+  expect run_lengths(courts, "red") == [] and run_lengths(courts, "green") == [5000]
+}
+
 test "circles that only touch share nothing" {
   courts = [
     court("red", 1, [arc(350, 420, 490, 0, 360)]),
