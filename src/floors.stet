@@ -252,6 +252,21 @@ pub proof fn no_line_yields_to_a_lower_one(floor: Floor, i: Size, at: Int) {
   }
 }
 
+// A break is always for paint that's really on the floor. With a slant or an arc, that's only
+// tested.
+pub proof fn only_paint_breaks_a_line(floor: Floor, i: Size, at: Int) {
+  require i < floor.markings.size
+
+  spec own = floor.markings[i]
+  claim if own.owned.has(at) and not own.paint.has(at) {
+    any other in floor.markings[..i] {
+      not are_square(own.wanted.line, other) or any run in other.paint.list {
+        proximity.is_near(own.track(), at, other.track(), run.start, run.end, floor.line_width)
+      }
+    }
+  }
+}
+
 // Whether one court of a layout has the right of way over another.
 spec fn outranks(layout: Layout, court: Int, other: Int) -> Bool {
   layout.courts.get(court) is some(first)

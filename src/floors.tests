@@ -195,6 +195,24 @@ test "what's too close is what's within a line's width of the higher line's own 
   }
 }
 
+test "all of a break is within a line's width of another color's paint" (
+  sketches: [samples.CourtSketch; 4],
+  line_width: Width,
+) {
+  floor = Floor.of(overlaid(sketches.map(sketch => sketch.court(70)), line_width))
+  for marking in floor.markings {
+    rivals = floor.colors().filter(other => other != marking.wanted.color)
+    for gap in marking.breaks() {
+      var needless = gap.positions()
+      for run in rivals.flat_map(rival => floor.runs(rival)) {
+        needless = needless.without(proximity.positions_near(gap, run, line_width + 1))
+      }
+
+      expect needless.is_empty()
+    }
+  }
+}
+
 test "a line is broken by every stretch of a higher one, along every stretch of its own" {
   courts = [
     court("red", 1, [arc(0, 0, 1000, 30, 120), arc(0, 0, 1000, 210, 120)]),
