@@ -57,11 +57,11 @@ Proved:
   lines of its courts, each with its court's color and priority.
 - Two straight marks are taken to be on one line just when they're exactly in line, and two arcs to
   be on one circle just when their centers and radii are equal.
-- A part of a line is left out just when a court that outranks it shares that part, or has a line of
+- A part of a line is left out just when a court that outranks it shares that part, or has paint of
   another color that's too close. A court outranks those with a lower priority, and those with the
   same one that are listed after it.
-- Between two square lines, too close means less than a line width from a part that the higher line
-  owns, rounded outward to the millimeter. So the middles of two colors' square lines are at least
+- Between two square lines, too close means less than a line width from the higher line's
+  paint, rounded outward to the millimeter. So the middles of two colors' square lines are at least
   a width apart, unless they're in line. What's too close to or on a slant or an arc is only tested.
 - Each painted part of a line or a circle has one color, and is in exactly one run. Nothing else is
   in a run.

@@ -31,13 +31,14 @@ spec fn are_square(line: Line, higher: Marking) -> Bool {
 }
 
 spec fn is_near(track: Track, at: Int, higher: Marking, distance: Int) -> Bool {
-  any span in higher.owned.list {
+  any span in higher.paint.list {
     proximity.is_near(track, at, higher.track(), span.start, span.end, distance)
   }
 }
 
-// The positions on a line that are too close to a higher one. Keeping their middles a line's width
-// apart means that their paint can't overlap, and leaves half a width bare at a square crossing.
+// The positions on a line that are too close to a higher one's paint. Keeping their middles a
+// line's width apart means that their paint can't overlap, and leaves half a width bare at a square
+// crossing.
 pub fn too_close(line: Line, higher: Marking, line_width: Int) -> Spans {
   claim if are_square(line, higher) {
     every at: Int {
@@ -46,13 +47,13 @@ pub fn too_close(line: Line, higher: Marking, line_width: Int) -> Spans {
   }
 
   var near = Spans.empty()
-  others = higher.owned_stretches()
+  others = higher.runs()
   stretches = line.stretches()
   for index, other in others {
     invariant if are_square(line, higher) {
       every at: Int {
         near.has(at)
-          == (line.positions.has(at) and any span in higher.owned.list[..index] {
+          == (line.positions.has(at) and any span in higher.paint.list[..index] {
             proximity.is_near(line.track, at, higher.track(), span.start, span.end, line_width)
           })
       }
@@ -334,7 +335,7 @@ pub proof fn colors_keep_apart(floor: Floor, i: Size, j: Size, at: Int, other_at
     )
   }
 
-  prove every span in higher.owned.list {
+  prove every span in higher.paint.list {
     if span.has(other_at)
         and proximity.is_near(
           lower.track(),

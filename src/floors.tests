@@ -163,7 +163,7 @@ fn probes(positions: Spans) -> List<Int> {
   )
 }
 
-test "what's too close is what's within a line's width of the higher line's own part" (
+test "what's too close is what's within a line's width of the higher line's paint" (
   own: Sketches,
   theirs: Sketches,
   line_width: Width,
@@ -172,7 +172,7 @@ test "what's too close is what's within a line's width of the higher line's own 
   for line in tracks.lines_of(own.map(sketch => sketch.mark(70))) {
     for other in tracks.lines_of(marks) {
       wanted = CourtLine { court: 0, priority: 1, color: color("red"), line: other }
-      higher = Marking { wanted, owned: other.positions, paint: Spans.empty() }
+      higher = Marking { wanted, owned: other.positions, paint: other.positions }
       on_track = marks.filter(mark => Stretch.of(mark).track == other.track)
       near = too_close(line, higher, line_width)
       expect near.without(line.positions).is_empty()

@@ -144,7 +144,7 @@ def near(stretch, other, limit):
             while high - low > 0.001:
                 middle = (low + high) / 2
                 low, high = (middle, high) if (clearance(middle) < 0) == was_near else (low, middle)
-            edges.append(high)
+            edges.append(high if was_near else low)  # Outward, so that no false speck is left.
 
     found = union(zip(edges[::2], edges[1::2] + [stretch.end]))
     if isinstance(stretch.track, Straight):

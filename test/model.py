@@ -113,7 +113,7 @@ def settle(hall):
                 stretch
                 for other in higher
                 if other.track != track and other.court.color != court.color
-                for stretch in other.owned_stretches()
+                for stretch in stretches(other.track, other.paint)
             ]
             line.broken = union(span for own in line.owned_stretches() for other in crossing for span in near(own, other, hall.width))
             line.paint = without(line.owned, line.broken)

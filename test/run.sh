@@ -21,7 +21,7 @@ expect_text() {
 school="$(dirname "$0")/../examples/school.hall"
 expect_exit 0 "$PROGRAM" "$school"
 expect_text out 'No two courts run side by side within 0.3 m.'
-expect_text out 'Total    585.493'
+expect_text out 'Total    585.510'
 
 expect_exit 2 "$PROGRAM" missing
 expect_text err 'no such file or folder'
