@@ -29,6 +29,16 @@ test "a line that's left out under another is a loss, but a crossing isn't" {
   expect losses(floor).map(loss => loss.stretch.length()) == [2040, 100]
 }
 
+test "every court that loses a shared line is named" {
+  floor = Floor.of(overlaid([
+    court("blue", 3, [line(0, 0, 5000, 0)]),
+    court("red", 2, [line(0, 40, 5000, 40)]),
+    court("green", 1, [line(0, 40, 3000, 40)]),
+  ]))
+  expect losses(floor).map(loss => (Int(loss.court), loss.stretch.length()))
+    == [(1, 5000), (2, 3000)]
+}
+
 test "every line is painted, shared or broken, and only one of those" (sketches: CourtSketches) {
   floor = Floor.of(overlaid(sketches.map(sketch => sketch.court(70))))
   shared = shared_stretches(floor)
