@@ -55,3 +55,33 @@ test "every line is painted, shared or broken, and only one of those" (sketches:
     expect left.is_empty()
   }
 }
+
+type Width = Int where 1 <= it <= 200
+
+test "a court is warned of just the long gaps and missing marks that its players would see" (
+  sketches: [samples.CourtSketch; 3],
+  line_width: Width,
+) {
+  // The last court shares all of its lines with the others.
+  courts = sketches.map(sketch => sketch.court(70))
+  user = court("white", 0, courts.flat_map(other => other.marks))
+  floor = Floor.of(overlaid(courts + [user], line_width))
+  runs = floor.colors().flat_map(color => floor.runs(color))
+
+  var expected = Set<Loss>()
+  for marking in floor.markings {
+    wanted = marking.wanted.line
+    var bare = wanted.positions
+    for run in runs.filter(run => run.track == wanted.track) {
+      bare = bare.without(run.positions())
+    }
+
+    for stretch in wanted.track.stretches(bare) {
+      if stretch.length() > 10 * line_width or wanted.stretches().has(stretch) {
+        expected.add(Loss { court: marking.wanted.court, stretch })
+      }
+    }
+  }
+
+  expect Set.of(losses(floor)) == expected
+}
