@@ -30,6 +30,7 @@
 - The search gives up 3 to 6 m of sharing to avoid 1 m of near-parallel, and 30 m more if their
   paint would overlap. It settles ties by centering, and then centers the courts as a group.
 - The summary warns of a break that's over ten line widths long, or that swallows a whole mark.
+  It names every court that uses the line, though only the one that paints it counts it as Broken.
 - Each run's length is rounded to the millimeter, and the totals are the sums of those.
 - A color whose lines are all shared still gets a sheet, with nothing to paint.
 - The same description and rounds always give the same files.

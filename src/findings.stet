@@ -2,7 +2,7 @@
 // description.
 import ./floors { Floor }
 import ./parallels
-import ./tracks { Stretch }
+import ./tracks { Line, Stretch }
 
 // A stretch of one court's line, and the higher court that it has to do with.
 pub data Finding { court: Size, other: Size, stretch: Stretch }
@@ -47,13 +47,23 @@ const longest_harmless_break = 10
 
 pub data Loss { court: Size, stretch: Stretch }
 
+// The parts of a line that have no paint of any color, including those that it shares.
+fn bare_stretches(floor: Floor, line: Line) -> List<Stretch> {
+  var bare = line.positions
+  for marking in floor.markings {
+    if marking.track() == line.track { bare = bare.without(marking.paint) }
+  }
+
+  line.track.stretches(bare)
+}
+
 // The breaks that are long, or that swallow a whole mark.
 pub fn losses(floor: Floor) -> List<Loss> {
   var found = List<Loss>()
   for marking in floor.markings {
-    for stretch in marking.breaks() {
+    for stretch in bare_stretches(floor, marking.wanted.line) {
       is_long = stretch.length() > longest_harmless_break * floor.line_width
-      if is_long or marking.owned_stretches().has(stretch) {
+      if is_long or marking.wanted.line.stretches().has(stretch) {
         found.push(Loss { court: marking.wanted.court, stretch })
       }
     }

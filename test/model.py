@@ -142,7 +142,9 @@ def near_parallels(hall, lines):
 def losses(hall, lines):
     """Yields the court and the break, and whether that's too near the limit to tell."""
     for line in lines:
-        for part in stretches(line.track, union(line.broken, gap=1)):
-            is_whole = any(abs(own.length - part.length) < EPSILON and own.distance(part.at(0.5)) < EPSILON for own in line.owned_stretches())
+        bare = without(line.wanted, [span for other in lines if other.track == line.track for span in other.paint])
+        marks = stretches(line.track, line.wanted)
+        for part in stretches(line.track, union(bare, gap=1)):
+            is_whole = any(abs(own.length - part.length) < EPSILON and own.distance(part.at(0.5)) < EPSILON for own in marks)
             if is_whole or part.length > 10 * hall.width - SLACK:
                 yield line.court, part, not is_whole and part.length < 10 * hall.width + SLACK
