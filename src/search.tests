@@ -1,4 +1,5 @@
 import ./description
+import ./findings
 import ./floors { Floor }
 import ./samples { CourtSketches }
 import ./halls
@@ -39,6 +40,11 @@ test "a long near-parallel isn't worth a shared line" {
   layout = laid_out("22 12.6", ["rectangle 0 0 20 10", "rectangle 0 0 20 9.9"])
   gap = layout.courts[0].placement.shift.y - layout.courts[1].placement.shift.y
   expect gap == 300 or gap == -400
+}
+
+test "a near-parallel that the summary would report is avoided, if there's room" {
+  layout = laid_out("30 20", ["line 0 0 10 0", "circle 0 0 0.2"])
+  expect findings.near_parallels(Floor.of(layout), layout.hall.spacing) == []
 }
 
 test "a court that can't fit is named" {
