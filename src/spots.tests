@@ -1,5 +1,7 @@
+import ./findings
+import ./floors { Floor }
 import ./layouts { Layout }
-import ./samples { CourtSketch, arc, court, line }
+import ./samples { CourtSketch, Rank, Sketch, arc, court, line }
 
 type Corner = Int where 0 <= it <= 3
 
@@ -31,4 +33,27 @@ test "courts fit once they're centered, even from the edge of their reach" (
 
   expect Layout.of(hall, centered(spots).map(spot => spot.placement)) is not none
   expect total_cost(hall, centered(spots).reversed()) == total_cost(hall, spots)
+}
+
+// Whether the search sees anything wrong with two courts that lie as they're described.
+fn is_charged(layout: Layout) -> Bool {
+  laid = [0, 1].map(index => poses_of(layout.hall, index)[0].at(origin))
+  apart = laid[0].middle.minus(laid[1].middle)
+  total_cost(layout.hall, laid) > apart.x.abs() + apart.y.abs()
+}
+
+test "the search sees every near-parallel that the summary would list for two marks" (
+  sketches: [Sketch; 8],
+  priorities: [Rank; 2],
+) {
+  for first in sketches {
+    for second in sketches {
+      layout = samples.overlaid([
+        court("red", priorities[0], [first.mark(100)]),
+        court("blue", priorities[1], [second.mark(100)]),
+      ])
+      near = findings.near_parallels(Floor.of(layout), layout.hall.spacing)
+      expect near.is_empty() or is_charged(layout)
+    }
+  }
 }
