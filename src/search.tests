@@ -47,6 +47,11 @@ test "a near-parallel that the summary would report is avoided, if there's room"
   expect findings.near_parallels(Floor.of(layout), layout.hall.spacing) == []
 }
 
+test "equal courts share everything, even if their own lines are close together" {
+  marks = "rectangle 0 0 10 6\nline 0 0.2 10 0.2\nline 0 5.8 10 5.8"
+  expect shared_length(laid_out("30 20", [marks, marks])) == 52_000
+}
+
 test "a court that can't fit is named" {
   expect laid_out("12 12", ["circle 0 0 5", "circle 0 0 5.001"]) fails TooLarge { court: 1 }
 }
