@@ -1,4 +1,6 @@
-import ./samples { Grid, Sketch, arc, court, line }
+import ./findings
+import ./floors { Floor }
+import ./samples { Grid, Sketch, Sketches, arc, court, line }
 
 fn usual_hall() -> Hall { samples.overlaid([court("red", 1, [line(0, 0, 1, 0)])]).hall }
 fn score(a: Mark, b: Mark) -> Int { of_courts(usual_hall(), parts_of([a]), parts_of([b])) }
@@ -29,4 +31,21 @@ test "shifting a part is the same as shifting its mark" (sketch: Sketch, x: Grid
   moved = sketch.mark(70).placed(shapes.Placement { turn: :unturned, shift })
   expect parts_of([sketch.mark(70)])[0].shifted(shift) == parts_of([moved])[0]
   expect parts_of([moved])[0].bounds == moved.bounds()
+}
+
+test "two courts score just what they share, unless their floor has something to avoid" (
+  common: Sketches,
+  sketches: [Sketch; 2],
+) {
+  unit = each(100, 250)
+  marks = sketches.map(extra => (common + [extra]).map(sketch => sketch.mark(unit)))
+  layout = samples.overlaid([court("red", 1, marks[0]), court("blue", 2, marks[1])])
+  hall = layout.hall
+  floor = Floor.of(layout)
+  shared = findings.shared_stretches(floor).sum(finding => finding.stretch.length())
+  penalty = of_courts(hall, parts_of(marks[0]), parts_of(marks[1])) + shared
+  is_clean = [hall.spacing, hall.line_width].all(
+    distance => findings.near_parallels(floor, distance).is_empty()
+  )
+  expect if is_clean { penalty == 0 } else { penalty > 0 }
 }
