@@ -45,6 +45,10 @@ pub fn near_parallels(floor: Floor, spacing: Int) -> List<Finding> {
 // A square crossing breaks a line for two widths, and players can still follow it across this many.
 const longest_harmless_break = 10
 
+pub fn is_long_break(stretch: Stretch, line_width: Int) -> Bool {
+  stretch.length() > longest_harmless_break * line_width
+}
+
 pub data Loss { court: Size, stretch: Stretch }
 
 // The parts of a line that have no paint of any color, including those that it shares.
@@ -62,7 +66,7 @@ pub fn losses(floor: Floor) -> List<Loss> {
   var found = List<Loss>()
   for marking in floor.markings {
     for stretch in bare_stretches(floor, marking.wanted.line) {
-      is_long = stretch.length() > longest_harmless_break * floor.line_width
+      is_long = is_long_break(stretch, floor.line_width)
       if is_long or marking.wanted.line.stretches().has(stretch) {
         found.push(Loss { court: marking.wanted.court, stretch })
       }

@@ -137,6 +137,12 @@ fn Setting.jump(self, edit choice: Choice, edit rng: Rng) {
     }
   }
 
+  // Sliding can miss an equal court, since the estimates take close lines for near-parallels.
+  for other in @others {
+    shift = other.middle.minus(start.middle)
+    if other.parts.size == start.parts.size and reach.has(shift) { shifts.add(shift) }
+  }
+
   for shift in rng.sample(shifts.keys(), shortlist_size) {
     choice.keep_cheaper(@judge(start.shifted(shift)))
   }

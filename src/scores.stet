@@ -1,7 +1,9 @@
 // Says how badly two courts go together, which is what the search tries to lower. A score is in
 // millimeters of paint, so each one that's shared takes one off.
+import ./findings
 import ./halls { Hall }
 import ./parallels
+import ./proximity
 import ./shapes { Bounds, Mark, Point }
 import ./tracks { Stretch }
 
@@ -41,6 +43,12 @@ fn length_alongside(a: Stretch, b: Stretch, distance: Int) -> F64 {
   F64(parallels.alongside(a, b, distance).sum(part => part.length()))
 }
 
+// The length of the breaks in `a` that would be too long for players to follow.
+fn length_lost(a: Stretch, b: Stretch, line_width: Int) -> F64 {
+  breaks = a.track.stretches(proximity.positions_near(a, b, line_width))
+  F64(breaks.filter(part => findings.is_long_break(part, line_width)).sum(part => part.length()))
+}
+
 pub fn of_stretches(hall: Hall, a: Stretch, b: Stretch) -> Int {
   if parallels.gap(a, b) is some(gap) {
     level = parallels.level_with(a, b) else return 0
@@ -56,7 +64,7 @@ pub fn of_stretches(hall: Hall, a: Stretch, b: Stretch) -> Int {
 
   shapes.round_nearest(
     confusion_cost * length_alongside(a, b, hall.spacing)
-      + overlap_cost * length_alongside(a, b, hall.line_width)
+      + overlap_cost * length_lost(a, b, hall.line_width)
   )
 }
 
@@ -74,12 +82,35 @@ fn may_interact(a: Part, b: Part, distance: Int) -> Bool {
     and not are_at_right_angles(a.stretch, b.stretch)
 }
 
-pub fn of_courts(hall: Hall, first: [Part], second: [Part]) -> Int {
+fn of_part(hall: Hall, part: Part, others: [Part]) -> Int {
   distance = range(hall)
   var score = 0
-  for a in first {
-    for b in second {
-      if may_interact(a, b, distance) { score += of_stretches(hall, a.stretch, b.stretch) }
+  for other in others {
+    if may_interact(part, other, distance) {
+      score += of_stretches(hall, part.stretch, other.stretch)
+    }
+  }
+
+  score
+}
+
+// What's left of a part after sharing with others on its track.
+fn Part.without(self, others: [Part]) -> List<Part> {
+  var left = @stretch.positions()
+  for other in others { left = left.without(other.stretch.positions()) }
+  @stretch.track.stretches(left).map(stretch => Part { stretch, bounds: stretch.bounds() })
+}
+
+// As in the summary, a near-parallel is measured along what the lower court doesn't share.
+pub fn of_courts(hall: Hall, lower: [Part], higher: [Part]) -> Int {
+  var score = 0
+  for part in lower {
+    in_line = higher.filter(other => other.stretch.track == part.stretch.track)
+    if in_line.is_empty() {
+      score += of_part(hall, part, higher)
+    } else {
+      score += of_part(hall, part, in_line)
+      score += part.without(in_line).sum(own => of_part(hall, own, higher))
     }
   }
 

@@ -44,8 +44,9 @@ test "two courts score just what they share, unless their floor has something to
   floor = Floor.of(layout)
   shared = findings.shared_stretches(floor).sum(finding => finding.stretch.length())
   penalty = of_courts(hall, parts_of(marks[0]), parts_of(marks[1])) + shared
-  is_clean = [hall.spacing, hall.line_width].all(
-    distance => findings.near_parallels(floor, distance).is_empty()
-  )
-  expect if is_clean { penalty == 0 } else { penalty > 0 }
+  if findings.near_parallels(floor, hall.spacing).is_empty() {
+    expect penalty == 0 or not findings.losses(floor).is_empty()
+  } else {
+    expect penalty > 0
+  }
 }

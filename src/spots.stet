@@ -98,8 +98,8 @@ pub fn centered(spots: [Spot]) -> List<Spot> {
 pub const score_weight = 1000
 
 fn pair_cost(hall: Hall, a: Spot, b: Spot) -> Int {
-  // The score of two curves depends a little on their order, which mustn't look like a gain.
-  score = if a.court < b.court {
+  is_lower = (hall.courts[a.court].priority, b.court) < (hall.courts[b.court].priority, a.court)
+  score = if is_lower {
     scores.of_courts(hall, a.parts, b.parts)
   } else {
     scores.of_courts(hall, b.parts, a.parts)
