@@ -52,6 +52,11 @@ test "equal courts share everything, even if their own lines are close together"
   expect shared_length(laid_out("30 20", [marks, marks])) == 52_000
 }
 
+test "a center spot isn't lost under another court's line, if there's room" {
+  layout = laid_out("40 40", ["rectangle 0 0 18 9\nline 9 0 9 9", "circle 0 0 3\ncircle 0 0 0.04"])
+  expect findings.losses(Floor.of(layout)) == []
+}
+
 test "a court that can't fit is named" {
   expect laid_out("12 12", ["circle 0 0 5", "circle 0 0 5.001"]) fails TooLarge { court: 1 }
 }
