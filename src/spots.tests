@@ -42,18 +42,20 @@ fn is_charged(layout: Layout) -> Bool {
   total_cost(layout.hall, laid) > apart.x.abs() + apart.y.abs()
 }
 
-test "the search sees every near-parallel that the summary would list for two marks" (
+test "the search sees all that the summary would caution against for two marks" (
   sketches: [Sketch; 8],
   priorities: [Rank; 2],
 ) {
+  unit = each(20, 100)
   for first in sketches {
     for second in sketches {
       layout = samples.overlaid([
-        court("red", priorities[0], [first.mark(100)]),
-        court("blue", priorities[1], [second.mark(100)]),
+        court("red", priorities[0], [first.mark(unit)]),
+        court("blue", priorities[1], [second.mark(unit)]),
       ])
-      near = findings.near_parallels(Floor.of(layout), layout.hall.spacing)
-      expect near.is_empty() or is_charged(layout)
+      floor = Floor.of(layout)
+      near = findings.near_parallels(floor, layout.hall.spacing)
+      expect (near.is_empty() and findings.losses(floor).is_empty()) or is_charged(layout)
     }
   }
 }
