@@ -29,8 +29,8 @@
   count where they stay that close for over four times the spacing, as at a crossing under 30°.
   That's measured along the part of the lower line that isn't shared.
 - The search gives up 3 to 6 m of sharing to avoid 1 m of near-parallel, and 30 m more for a
-  long break or parallels that overlap. It settles ties by centering, and then centers the courts
-  as a group.
+  long break, a swallowed mark or parallels that overlap. It settles ties by centering, and then
+  centers the courts as a group.
 - The summary warns of a break that's over ten line widths long, or that swallows a whole mark.
   It names every court that uses the line, though only the one that paints it counts it as Broken.
 - Each run's length is rounded to the millimeter, and the totals are the sums of those.

@@ -14,7 +14,11 @@ const confusion_cost = 3.0
 const overlap_cost = 30.0
 
 // A stretch, with what's needed to compare it quickly.
-pub data Part { stretch: Stretch, bounds: Bounds }
+pub data Part {
+  stretch: Stretch,
+  bounds: Bounds,
+  is_whole: Bool = true,  // It isn't just what's left of a mark after sharing.
+}
 
 pub fn parts_of(marks: [Mark]) -> List<Part> {
   stretches = tracks.lines_of(marks).flat_map(line => line.stretches())
@@ -22,7 +26,7 @@ pub fn parts_of(marks: [Mark]) -> List<Part> {
 }
 
 pub fn Part.shifted(self, shift: Point) -> Part {
-  Part { stretch: @stretch.shifted(shift), bounds: @bounds.shifted(shift) }
+  Part { ..self, stretch: @stretch.shifted(shift), bounds: @bounds.shifted(shift) }
 }
 
 // Parts that are at least this far apart have no effect on each other.
@@ -39,16 +43,6 @@ fn cost_per_millimeter(hall: Hall, gap: F64) -> F64 {
   confusion + if gap < F64(hall.line_width) { overlap_cost } else { 0.0 }
 }
 
-fn length_alongside(a: Stretch, b: Stretch, distance: Int) -> F64 {
-  F64(parallels.alongside(a, b, distance).sum(part => part.length()))
-}
-
-// The length of the breaks in `a` that would be too long for players to follow.
-fn length_lost(a: Stretch, b: Stretch, line_width: Int) -> F64 {
-  breaks = a.track.stretches(proximity.positions_near(a, b, line_width))
-  F64(breaks.filter(part => findings.is_long_break(part, line_width)).sum(part => part.length()))
-}
-
 pub fn of_stretches(hall: Hall, a: Stretch, b: Stretch) -> Int {
   if parallels.gap(a, b) is some(gap) {
     level = parallels.level_with(a, b) else return 0
@@ -62,10 +56,34 @@ pub fn of_stretches(hall: Hall, a: Stretch, b: Stretch) -> Int {
     }.length()
   }
 
-  shapes.round_nearest(
-    confusion_cost * length_alongside(a, b, hall.spacing)
-      + overlap_cost * length_lost(a, b, hall.line_width)
-  )
+  length = parallels.alongside(a, b, hall.spacing).sum(part => part.length())
+  shapes.round_nearest(confusion_cost * F64(length))
+}
+
+// Whether a part could be lost in a square crossing, or just past the end of another.
+fn Part.is_tiny(self, hall: Hall) -> Bool {
+  size = @bounds.high.minus(@bounds.low)
+  max(size.x, size.y) <= 3 * hall.line_width
+}
+
+// The length of the breaks in `a` that the summary would warn of.
+fn length_lost(hall: Hall, a: Part, b: Part) -> Int {
+  if a.stretch.track == b.stretch.track { return 0 }
+
+  // Parallels pay for overlapping in `cost_per_millimeter`.
+  if parallels.are_parallel(a.stretch, b.stretch) and not a.is_tiny(hall) { return 0 }
+  breaks =
+    a.stretch.track.stretches(proximity.positions_near(a.stretch, b.stretch, hall.line_width))
+  breaks
+    .filter(
+      gap => findings.is_long_break(gap, hall.line_width) or (a.is_whole and gap == a.stretch)
+    )
+    .sum(gap => gap.length())
+}
+
+fn of_pair(hall: Hall, a: Part, b: Part) -> Int {
+  of_stretches(hall, a.stretch, b.stretch)
+    + shapes.round_nearest(overlap_cost * F64(length_lost(hall, a, b)))
 }
 
 fn are_at_right_angles(a: Stretch, b: Stretch) -> Bool {
@@ -74,31 +92,25 @@ fn are_at_right_angles(a: Stretch, b: Stretch) -> Bool {
 }
 
 // A quick way to rule out most pairs.
-fn may_interact(a: Part, b: Part, distance: Int) -> Bool {
+fn may_interact(hall: Hall, a: Part, b: Part) -> Bool {
+  distance = range(hall)
   a.bounds.low.x < b.bounds.high.x + distance
     and b.bounds.low.x < a.bounds.high.x + distance
     and a.bounds.low.y < b.bounds.high.y + distance
     and b.bounds.low.y < a.bounds.high.y + distance
-    and not are_at_right_angles(a.stretch, b.stretch)
+    and (a.is_tiny(hall) or not are_at_right_angles(a.stretch, b.stretch))
 }
 
 fn of_part(hall: Hall, part: Part, others: [Part]) -> Int {
-  distance = range(hall)
-  var score = 0
-  for other in others {
-    if may_interact(part, other, distance) {
-      score += of_stretches(hall, part.stretch, other.stretch)
-    }
-  }
-
-  score
+  others.sum(other => if may_interact(hall, part, other) { of_pair(hall, part, other) } else { 0 })
 }
 
 // What's left of a part after sharing with others on its track.
 fn Part.without(self, others: [Part]) -> List<Part> {
   var left = @stretch.positions()
   for other in others { left = left.without(other.stretch.positions()) }
-  @stretch.track.stretches(left).map(stretch => Part { stretch, bounds: stretch.bounds() })
+  @stretch.track.stretches(left)
+    .map(stretch => Part { stretch, bounds: stretch.bounds(), is_whole: stretch == @stretch })
 }
 
 // As in the summary, a near-parallel is measured along what the lower court doesn't share.

@@ -22,8 +22,7 @@ test "sharing a circle saves its length, and following one closely costs more" {
 test "the pairs that are ruled out would have scored nothing" (a: Sketch, b: Sketch) {
   first = a.mark(each(40, 400))
   second = b.mark(250)
-  expect score(first, second)
-    == of_stretches(usual_hall(), parts_of([first])[0].stretch, parts_of([second])[0].stretch)
+  expect score(first, second) == of_pair(usual_hall(), parts_of([first])[0], parts_of([second])[0])
 }
 
 test "shifting a part is the same as shifting its mark" (sketch: Sketch, x: Grid, y: Grid) {
