@@ -1,4 +1,4 @@
-import ./samples { CourtSketches, court, line, overlaid }
+import ./samples { CourtSketches, arc, court, line, overlaid }
 
 fn lengths(found: [Finding]) -> List<(Int, Int, Int)> {
   found.map(finding => (Int(finding.court), Int(finding.other), finding.stretch.length()))
@@ -19,6 +19,15 @@ test "only near-parallels between two courts are reported" {
     court("blue", 1, [line(1000, 200, 5000, 200)]),
   ]))
   expect lengths(near_parallels(floor, 300)) == [(1, 0, 2000)]
+}
+
+test "a dashed arc that follows a solid one is a near-parallel, whichever is higher" {
+  dashes = List.filled_by(18, index => arc(0, 0, 5000, 5 * index, 2))
+  floor = Floor.of(overlaid([
+    court("red", each(1, 3), dashes),
+    court("blue", 2, [arc(0, 0, 4900, 0, 87)]),
+  ]))
+  expect near_parallels(floor, 300) is [found] and found.stretch.span.end == 87_000
 }
 
 test "a line that's left out under another is a loss, but a crossing isn't" {

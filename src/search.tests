@@ -57,6 +57,13 @@ test "a center spot isn't lost under another court's line, if there's room" {
   expect findings.losses(Floor.of(layout)) == []
 }
 
+test "a circle isn't laid just inside a dashed one, if there's room" {
+  dashes = List.filled_by(72, index => "arc 0 0 5 {5 * index} {5 * index + 2}").join("\n")
+  layout = laid_out("40 40", [dashes, "circle 0 0 4.9"])
+  apart = layout.courts[0].placement.shift.minus(layout.courts[1].placement.shift)
+  expect apart.vector().length() > 1000.0
+}
+
 test "a court that can't fit is named" {
   expect laid_out("12 12", ["circle 0 0 5", "circle 0 0 5.001"]) fails TooLarge { court: 1 }
 }
