@@ -59,3 +59,34 @@ test "the search sees all that the summary would caution against for two marks" 
     }
   }
 }
+
+// Cuts a mark into 15 equal pieces, and leaves out every other one.
+fn dashed(mark: shapes.Mark) -> List<shapes.Mark> {
+  List.filled_by(8, index => match mark {
+    :arc(curve) => {
+      sweep = curve.sweep / 15
+      start = (curve.start + 2 * index * sweep) % shapes.full_turn
+      shapes.Mark.arc(shapes.Arc { ..curve, start, sweep })
+    }
+    :line(segment) => {
+      Point { x, y } = segment.to.minus(segment.from)
+      from = segment.from.plus(Point { x: 2 * index * x / 15, y: 2 * index * y / 15 })
+      line(from.x, from.y, from.x + x / 15, from.y + y / 15)
+    }
+  })
+}
+
+test "a near-parallel is still seen if either mark is dashed" (sketches: [Sketch; 5]) {
+  for first in sketches.map(sketch => sketch.mark(150)) {
+    for second in sketches.map(sketch => sketch.mark(150)) {
+      solid = samples.overlaid([court("red", 1, [first]), court("blue", 2, [second])])
+      if findings.near_parallels(Floor.of(solid), 300).is_empty() { continue }
+      for layout in [
+        samples.overlaid([court("red", 1, dashed(first)), court("blue", 2, [second])]),
+        samples.overlaid([court("red", 1, [first]), court("blue", 2, dashed(second))]),
+      ] {
+        expect not findings.near_parallels(Floor.of(layout), 300).is_empty() and is_charged(layout)
+      }
+    }
+  }
+}
