@@ -28,6 +28,8 @@
 - Parallel lines of two courts are near-parallels wherever they're closer than the spacing. Others
   count where they stay that close for over four times the spacing, as at a crossing under 30°.
   That's measured along the part of the lower line that isn't shared.
+- A dashed line is measured through its gaps for that, if they're under twice the spacing. Beside a
+  parallel line, just its dashes count.
 - The search gives up 3 to 6 m of sharing to avoid 1 m of near-parallel, and 30 m more for a
   long break, a swallowed mark or parallels that overlap. It settles ties by centering, and then
   centers the courts as a group.

@@ -25,13 +25,19 @@ pub fn shared_stretches(floor: Floor) -> List<Finding> {
 
 // A court's own lines are as its sport wants them, so only those of two courts are compared.
 pub fn near_parallels(floor: Floor, spacing: Int) -> List<Finding> {
+  pieces = floor.markings.map(marking => {
+    shared = marking.wanted.line.positions.without(marking.owned)
+    parallels.pieces_of(marking.wanted.line, spacing).flat_map(piece => piece.without(shared))
+  })
+
   var found = List<Finding>()
   for index, lower in floor.markings {
-    for higher in floor.markings[..index] {
+    for earlier, higher in floor.markings[..index] {
       if higher.wanted.court == lower.wanted.court { continue }
-      for own in lower.owned_stretches() {
-        for other in higher.owned_stretches() {
-          for stretch in parallels.alongside(own, other, spacing) {
+      for own in pieces[index] {
+        for other in pieces[earlier] {
+          if not parallels.are_compared(own, other) { continue }
+          for stretch in parallels.alongside(own.stretch, other.stretch, spacing) {
             found.push(Finding { court: lower.wanted.court, other: higher.wanted.court, stretch })
           }
         }

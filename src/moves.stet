@@ -87,6 +87,7 @@ fn Setting.estimates(self, spot: Spot, axis: Axis, steps: [Int]) -> List<Int> {
   for mine in spot.parts {
     for theirs in @parts {
       if not parallels.are_parallel(mine.stretch, theirs.stretch) { continue }
+      if not (mine.is_paint() and theirs.is_paint()) { continue }
       low = theirs.bounds.low.minus(mine.bounds.high)
       high = theirs.bounds.high.minus(mine.bounds.low)
       if axis.across().of(low) >= range or axis.across().of(high) <= -range { continue }

@@ -2,7 +2,7 @@
 // millimeters of paint, so each one that's shared takes one off.
 import ./findings
 import ./halls { Hall }
-import ./parallels
+import ./parallels { Form, Piece }
 import ./proximity
 import ./shapes { Bounds, Mark, Point }
 import ./tracks { Stretch }
@@ -16,14 +16,22 @@ const overlap_cost = 30.0
 // A stretch, with what's needed to compare it quickly.
 pub data Part {
   stretch: Stretch,
+  form: Form,
   bounds: Bounds,
   is_whole: Bool = true,  // It isn't just what's left of a mark after sharing.
 }
 
-pub fn parts_of(marks: [Mark]) -> List<Part> {
-  stretches = tracks.lines_of(marks).flat_map(line => line.stretches())
-  stretches.map(stretch => Part { stretch, bounds: stretch.bounds() })
+pub fn parts_of(hall: Hall, marks: [Mark]) -> List<Part> {
+  pieces = tracks.lines_of(marks).flat_map(line => parallels.pieces_of(line, hall.spacing))
+  pieces.map(piece => Part {
+    stretch: piece.stretch,
+    form: piece.form,
+    bounds: piece.stretch.bounds(),
+  })
 }
+
+fn Part.piece(self) -> Piece { Piece { stretch: @stretch, form: @form } }
+pub fn Part.is_paint(self) -> Bool { @form != :dashed }
 
 pub fn Part.shifted(self, shift: Point) -> Part {
   Part { ..self, stretch: @stretch.shifted(shift), bounds: @bounds.shifted(shift) }
@@ -68,7 +76,7 @@ fn Part.is_tiny(self, hall: Hall) -> Bool {
 
 // The length of the breaks in `a` that the summary would warn of.
 fn length_lost(hall: Hall, a: Part, b: Part) -> Int {
-  if a.stretch.track == b.stretch.track { return 0 }
+  if a.stretch.track == b.stretch.track or not a.is_paint() or not b.is_paint() { return 0 }
 
   // Parallels pay for overlapping in `cost_per_millimeter`.
   if parallels.are_parallel(a.stretch, b.stretch) and not a.is_tiny(hall) { return 0 }
@@ -82,8 +90,12 @@ fn length_lost(hall: Hall, a: Part, b: Part) -> Int {
 }
 
 fn of_pair(hall: Hall, a: Part, b: Part) -> Int {
-  of_stretches(hall, a.stretch, b.stretch)
-    + shapes.round_nearest(overlap_cost * F64(length_lost(hall, a, b)))
+  var score = shapes.round_nearest(overlap_cost * F64(length_lost(hall, a, b)))
+  if parallels.are_compared(a.piece(), b.piece()) {
+    score += of_stretches(hall, a.stretch, b.stretch)
+  }
+
+  score
 }
 
 fn are_at_right_angles(a: Stretch, b: Stretch) -> Bool {
@@ -109,15 +121,19 @@ fn of_part(hall: Hall, part: Part, others: [Part]) -> Int {
 fn Part.without(self, others: [Part]) -> List<Part> {
   var left = @stretch.positions()
   for other in others { left = left.without(other.stretch.positions()) }
-  @stretch.track.stretches(left)
-    .map(stretch => Part { stretch, bounds: stretch.bounds(), is_whole: stretch == @stretch })
+  @stretch.track.stretches(left).map(stretch => Part {
+    ..self,
+    stretch,
+    bounds: stretch.bounds(),
+    is_whole: stretch == @stretch,
+  })
 }
 
 // As in the summary, a near-parallel is measured along what the lower court doesn't share.
 pub fn of_courts(hall: Hall, lower: [Part], higher: [Part]) -> Int {
   var score = 0
   for part in lower {
-    in_line = higher.filter(other => other.stretch.track == part.stretch.track)
+    in_line = higher.filter(other => other.stretch.track == part.stretch.track and other.is_paint())
     if in_line.is_empty() {
       score += of_part(hall, part, higher)
     } else {

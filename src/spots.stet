@@ -22,7 +22,8 @@ pub fn poses_of(hall: Hall, index: Size) -> List<Pose> {
   var poses = List<Pose>()
   for turn in Turn.all {
     allowed = layouts.allowed_shifts(hall, court, turn) else continue
-    parts = scores.parts_of(court.marks.map(mark => mark.placed(Placement { turn, shift: origin })))
+    marks = court.marks.map(mark => mark.placed(Placement { turn, shift: origin }))
+    parts = scores.parts_of(hall, marks)
     pose = Pose { court: index, turn, parts, outline: layouts.outline(court, turn), allowed }
     if not poses.any(earlier => earlier.looks_like(pose)) { poses.push(pose) }
   }

@@ -271,11 +271,24 @@ def tight_hall(rng):
     return text
 
 
+def dashed_hall(rng):
+    """Each court fills the hall, and has a dashed circle, a dashed slant and a dashed square line."""
+    text = "hall 8 6\n"
+    for number, color in enumerate(["black", "red", "green"]):
+        text += f"court Court {number}\ncolor {color}\npriority {rng.randint(1, 3)}\nmargin 1\nrectangle 0 0 6 4\n"
+        radius, sweep, y, rise = rng.choice([1.5, 1.52, 1.7]), rng.choice([10, 25, 40]), rng.choice([1, 1.1]), rng.randint(1, 3) / 10
+        text += "".join(f"arc 3 2 {radius} {start} {start + sweep}\n" for start in range(rng.choice([-10, 0, 5]), 316, 45))
+        text += "".join(f"line {x} {y} {x + 0.7} {y}\nline {x} {x * rise:.3f} {x + 0.5} {(x + 0.5) * rise:.3f}\n" for x in range(5))
+    return text
+
+
 audit((Path(__file__).parent / "../examples/school.hall").read_text())
 for seed in range(int(sys.argv[1]) if sys.argv[1:] else 18):
     try:
         audit(random_hall(random.Random(seed)), "--rounds", str([0, 3, 100][seed % 3]))
         audit(tight_hall(random.Random(seed)), "--rounds", "1")
+        if seed % 6 == 0:
+            audit(dashed_hall(random.Random(seed)), "--rounds", "0")
     except Exception:
         print(f"with seed {seed}:\n{Path('hall').read_text()}", file=sys.stderr)
         raise

@@ -95,6 +95,15 @@ class Line:
     def owned_stretches(self):
         return stretches(self.track, self.owned)
 
+    def bridged_stretches(self, spacing):
+        """What it owns, along with the gaps between its dashes."""
+        longest = 2 * spacing - EPSILON
+        spans = union(self.wanted, gap=longest)
+        if isinstance(self.track, Circle) and len(stretches(self.track, self.wanted)) > 1:
+            if spans[0][0] + self.track.length - spans[-1][1] < longest:
+                spans = union([(0, spans[0][0]), *spans, (spans[-1][1], self.track.length)])
+        return stretches(self.track, without(spans, without(self.wanted, self.owned)))
+
 
 def settle(hall):
     """The lines of all the courts, once those are placed, from the highest down."""
@@ -127,13 +136,14 @@ def near_parallels(hall, lines):
         for other in lines[:index]:
             if other.court is line.court or other.track == line.track:
                 continue
-            for own, theirs in itertools.product(line.owned_stretches(), other.owned_stretches()):
-                if isinstance(own.track, Straight) and isinstance(theirs.track, Straight) and own.track.slope == theirs.track.slope:
+            if isinstance(line.track, Straight) and isinstance(other.track, Straight) and line.track.slope == other.track.slope:
+                for own, theirs in itertools.product(line.owned_stretches(), other.owned_stretches()):
                     start, end = (own.track.position(theirs.at(fraction)) for fraction in (0, 1))
                     level = Stretch(own.track, max(own.start, start), min(own.end, end))
                     if level.length > EPSILON and theirs.distance(level.at(0.5)) < hall.spacing - EPSILON:
                         yield line.court, other.court, level, False
-                else:
+            else:
+                for own, theirs in itertools.product(line.bridged_stretches(hall.spacing), other.bridged_stretches(hall.spacing)):
                     for part in stretches(own.track, union(near(own, theirs, hall.spacing), gap=1)):
                         if part.length > 4 * hall.spacing - SLACK:
                             yield line.court, other.court, part, part.length < 4 * hall.spacing + SLACK
