@@ -20,3 +20,13 @@ awk 'BEGIN {
 cmp summary first/summary.txt
 diff -r first second
 [ "$(ls first | wc -l)" -eq 18 ]
+
+# A line of 3,000 dashes should take about a second.
+awk 'BEGIN {
+  print "hall 1000 20\ncourt Dashes\ncolor red\npriority 1\nmargin 1"
+  for (dash = 0; dash < 3000; dash++) print "line", dash * 0.3, 0, dash * 0.3 + 0.15, 0
+}' > dashes
+
+python3 -c 'import subprocess, sys; subprocess.run(sys.argv[1:], check=True, timeout=45)' \
+  "$PROGRAM" dashes --rounds 0 > summary
+grep -q 'Total  *450.000' summary
