@@ -78,11 +78,49 @@ pub fn Spans.intersection(self, other: Spans) -> Spans {
   @without(@without(other))
 }
 
-const everywhere = Span { start: Int.min_value(), end: Int.max_value() }
+fn Spans.with_span(self, added: Span) -> Spans {
+  claim every at: Int { result.has(at) == (@has(at) or added.has(at)) }
+
+  var earlier = List<Span>(), joined = added, later = List<Span>()
+  for index, span in @list {
+    invariant joined.start <= added.start and added.end <= joined.end
+    invariant are_apart(earlier) and are_apart(later)
+    invariant every done in earlier { done.end < joined.start }
+    invariant every done in earlier {
+      every i in index..@list.size { done.end < @list[i].start }
+    }
+
+    invariant every done in later { joined.end < done.start }
+    invariant every done in later {
+      every i in index..@list.size { done.end < @list[i].start }
+    }
+
+    invariant joined.end == added.end
+      or every i in index..@list.size { joined.end < @list[i].start }
+    invariant every at: Int {
+      (covers(earlier, at) or joined.has(at) or covers(later, at))
+        == (covers(@list[..index], at) or added.has(at))
+    }
+
+    prove every done in earlier { done.end < span.start }
+    prove every done in later { done.end < span.start }
+    if span.end < joined.start {
+      earlier.push(span)
+    } else if joined.end < span.start {
+      later.push(span)
+    } else {
+      joined = Span { start: min(joined.start, span.start), end: max(joined.end, span.end) }
+    }
+  }
+
+  Spans { list: earlier + [joined] + later }
+}
 
 pub fn Spans.union(self, other: Spans) -> Spans {
   claim every at: Int { result.has(at) == (@has(at) or other.has(at)) }
 
-  whole = Spans.of(everywhere)
-  whole.without(whole.without(self).without(other))
+  var joined = copy self
+  for added in other.list { joined = joined.with_span(added) }
+
+  joined
 }
