@@ -37,6 +37,15 @@ test "a speck of paint at the end of a shared line isn't drawn as a corner over 
   expect not plan.contains("M10000 11000h0")
 }
 
+test "a join within a line isn't drawn as a corner, over the shared stretch beside it" {
+  plan = plan_of([
+    court("blue", 3, [line(2000, 0, 4000, 0)]),
+    court("red", 2, [line(0, 0, 1990, 0)]),
+    court("red", 1, [line(0, 0, 4000, 0)]),
+  ])
+  expect plan.contains("M11990 10000L12000 10000") and not plan.contains("M11990 10000h0")
+}
+
 test "two runs that meet are drawn with a round corner" {
   plan = plan_of([court("red", 1, [line(0, 0, 1000, 0), line(0, 0, 0, 1000)])])
   expect plan.contains(`<path stroke-linecap="round" d="M10000 10000h0"`)
