@@ -1,5 +1,8 @@
 import ./halls { Court }
 import ./samples { arc, court, line, overlaid }
+import ./colors
+import ./tracks
+import ./proximity
 
 fn plan_of(courts: [Court]) -> Text { svg(overlaid(courts), Floor.of(overlaid(courts))) }
 
@@ -49,4 +52,34 @@ test "a join within a line isn't drawn as a corner, over the shared stretch besi
 test "two runs that meet are drawn with a round corner" {
   plan = plan_of([court("red", 1, [line(0, 0, 1000, 0), line(0, 0, 0, 1000)])])
   expect plan.contains(`<path stroke-linecap="round" d="M10000 10000h0"`)
+}
+
+// The round corners that are drawn for a color.
+fn dots_of(floor: Floor, color: colors.Color) -> List<Point> {
+  strokes = drawing.document("", 0.0, [drawing.strokes(floor.runs(color), "", 1.0)])
+  (_, some(rest)) = strokes.cut_text(`"round" d="`) else panic("there's a path of dots")
+  rest.cut('"').0.split('M').filter_map(dot => {
+    [x, y] = dot.cut('h').0.words().list() else return none
+    Point { x: try x.to_int(), y: try y.to_int() }
+  })
+}
+
+test "no round corner reaches the middle of another color's line" (
+  sketches: [samples.CourtSketch; 4],
+  lengths: [samples.Grid; 4],
+) {
+  // The courts also have short lines that overlap, well away from the rest.
+  courts = List.filled_by(4, index => {
+    drawn = sketches[index].court(70)
+    Court { ..drawn, marks: drawn.marks + [line(0, 5000, 10 * (lengths[index] + 1), 5000)] }
+  })
+
+  floor = Floor.of(overlaid(courts))
+  for color in floor.colors() {
+    rivals = floor.colors().filter(other => other != color).flat_map(other => floor.runs(other))
+    for dot in dots_of(floor, color) {
+      center = tracks.Stretch.of(arc(dot.x, dot.y, 1, 0, 360))
+      expect rivals.all(run => proximity.positions_near(run, center, 24).is_empty())
+    }
+  }
 }
