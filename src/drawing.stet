@@ -3,7 +3,7 @@
 import markup
 import vectors { vec2 }
 import ./shapes { Point, Vector, quarter_turn }
-import ./tracks { Stretch }
+import ./tracks { Stretch, Track }
 import ./units
 
 pub const ink = "#262626"
@@ -51,20 +51,17 @@ fn path_of(stretch: Stretch) -> Text {
   path
 }
 
-// The points where two stretches end, whose square ends would leave a notch.
+// The points where stretches of two tracks end, whose square ends would leave a notch. On one
+// track they leave none, and a dot could cover the next color's stretch.
 fn corners(stretches: [Stretch]) -> List<Point> {
-  var ends = Map<Point, Int>()
+  var ends = Map<Point, Set<Track>>()
   for stretch in stretches {
-    start = Point.nearest(stretch.start())
-    end = Point.nearest(stretch.end())
-
-    // A speck's two ends aren't a corner, and a dot there could cover a line that it shares.
-    if start == end and not stretch.is_whole_circle() { continue }
-    ends.increment(start)
-    ends.increment(end)
+    for end in [stretch.start(), stretch.end()] {
+      ends.get_or_insert(Point.nearest(end), Set()).add(stretch.track)
+    }
   }
 
-  ends.filter((_, count) => count > 1).keys()
+  ends.filter((_, meeting) => meeting.size > 1).keys()
 }
 
 // Draws in the floor's own millimeters, so it goes inside `View.hall`.
