@@ -97,6 +97,11 @@ fn bounds_about_center(radius: Int, start: Angle, sweep: Sweep) -> Bounds {
 }
 
 pub fn Mark.bounds(self) -> Bounds {
+  claim if self is :line(line) {
+    result.low == Point { x: min(line.from.x, line.to.x), y: min(line.from.y, line.to.y) }
+      and result.high == Point { x: max(line.from.x, line.to.x), y: max(line.from.y, line.to.y) }
+  }
+
   match self {
     :line(line) => Bounds.between(line.from, line.to)
     :arc(arc) => bounds_about_center(arc.radius, arc.start, arc.sweep).shifted(arc.center)
@@ -164,4 +169,13 @@ pub proof fn placing_never_stretches_or_mirrors(
 ) {
   claim squared_distance(a.placed(placement), b.placed(placement)) == squared_distance(a, b)
   claim winding(a.placed(placement), b.placed(placement), c.placed(placement)) == winding(a, b, c)
+}
+
+// An arc's ends turn by `angle`, so a court only stays in one piece if its points do too.
+pub proof fn points_turn_as_far_as_arcs(turn: Turn) {
+  spec east = Point { x: 1, y: 0 }.placed(Placement { turn, shift: origin })
+  claim (turn.angle, east.x, east.y) is (0, 1, 0)
+    | (90_000, 0, 1)
+    | (180_000, -1, 0)
+    | (270_000, 0, -1)
 }
