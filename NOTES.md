@@ -7,13 +7,23 @@
   equal courts land on top of each other. A row of badminton courts is described as one court.
 - **What if a line can't be kept from lying partly on top of another?** The higher priority is
   painted, the other is left out there, and the summary names the place. The plan isn't refused.
+  If they have one color, both are listed and counted in full, even a millimeter apart.
+- **Does a margin start at the middle of a line, or at its outer edge?** At the middle here, so the
+  bare floor is half a line's width less than the margin.
+- **Is any run too short to tape?** None is dropped here, so a sheet can list a speck whose length
+  is 0.000. Such a run could be counted as part of the break beside it.
+- **Must an arc's center be inside the hall?** Not here, so a shallow arc's sheet can give a center
+  that's beyond a wall. The sheet could give points along the arc.
+- **Does a near-parallel go on from one line to the next?** Not here. Beside a slant or an arc, each
+  line is judged alone, as is each court's part of a shared line, so a chain of short ones is missed.
+- **May a dashed line share a solid one?** It may here, and then it no longer looks dashed.
 
 ## Rules that must always hold
 1. Every court keeps its exact dimensions.
 2. Every court's safety margin stays inside the walls. If a court can't fit, there's no plan.
 3. At every crossing the higher-priority line runs unbroken, and no color is painted over another.
 4. A shared stretch of line is painted in one color and counted only once.
-5. No line goes missing: each part of it is painted, shared, or broken for a higher priority.
+5. No line goes missing: each part is painted, shared, or broken for a higher one's paint.
 6. The plan, the taping sheets and the length to paint all describe the same paint.
 
 ## Other rules that a user would notice
@@ -28,8 +38,8 @@
 - Parallel lines of two courts are near-parallels wherever they're closer than the spacing. Others
   count where they stay that close for over four times the spacing, as at a crossing under 30°.
   That's measured along the part of the lower line that isn't shared.
-- A dashed line is measured through its gaps for that, if they're under twice the spacing. Beside a
-  parallel line, just its dashes count.
+- A near-parallel goes on through a dashed line's gaps, if they're under twice the spacing. Between
+  parallel lines, just the dashes count.
 - The search gives up 3 to 6 m of sharing to avoid 1 m of near-parallel, and 30 m more for a
   long break, a swallowed mark or parallels that overlap. It settles ties by centering, and then
   centers the courts as a group.

@@ -76,7 +76,8 @@ Checked on every run, and proved never to be skipped:
 
 Only tested: reading the description, that the search finds a layout whenever the courts fit, how
 good that layout is, the Shared and Broken columns, the lists of shared stretches, the
-near-parallels and warnings, and what the files say and show.
+near-parallels and warnings, what the files say and show, which old files are removed, and what a
+failed save leaves.
 
 test/audit.py checks what the files say and show against a model that shares no code with the
 program, to within 2 mm at each run or break. It covers every row of the sheets, the summary's
