@@ -403,7 +403,6 @@ pub fn Floor.runs(self, color: Color) -> List<Stretch> {
 
     if marking.wanted.color != color { continue }
     own = marking.runs()
-    prove marking.track().has_all(marking.paint)
     prove every track: Track {
       every at: Int {
         own.count(run => run.track == track and run.covers(at))

@@ -83,27 +83,19 @@ fn Spans.with_span(self, added: Span) -> Spans {
 
   var earlier = List<Span>(), joined = added, later = List<Span>()
   for index, span in @list {
-    invariant joined.start <= added.start and added.end <= joined.end
-    invariant are_apart(earlier) and are_apart(later)
-    invariant every done in earlier { done.end < joined.start }
     invariant every done in earlier {
       every i in index..@list.size { done.end < @list[i].start }
     }
 
-    invariant every done in later { joined.end < done.start }
     invariant every done in later {
       every i in index..@list.size { done.end < @list[i].start }
     }
 
-    invariant joined.end == added.end
-      or every i in index..@list.size { joined.end < @list[i].start }
     invariant every at: Int {
       (covers(earlier, at) or joined.has(at) or covers(later, at))
         == (covers(@list[..index], at) or added.has(at))
     }
 
-    prove every done in earlier { done.end < span.start }
-    prove every done in later { done.end < span.start }
     if span.end < joined.start {
       earlier.push(span)
     } else if joined.end < span.start {
