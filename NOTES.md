@@ -49,6 +49,6 @@
 - A color whose lines are all shared still gets a sheet, with nothing to paint.
 - The same description and rounds always give the same files.
 - The description is never written over or removed, even if it's in the output folder.
-- An old sheet is known by both its name and its title. A file that only has such a name is kept,
-  unless this run saves one under that name.
+- An old sheet is known by both its name and its heading. A file that only has such a name is
+  kept, unless this run saves one under that name.
 - A save that fails or is stopped may leave files missing, but never files of two plans.

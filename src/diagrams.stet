@@ -9,8 +9,6 @@ import ./shapes { Point, Vector }
 import ./sheets { Kind }
 import ./units { meters }
 
-pub const title_start = "Taping diagram for"
-
 // These are in pixels.
 const badge_radius = 10.0
 const figure_height = 15.0
@@ -107,6 +105,9 @@ fn wall_figures(view: View, kinds: [Kind]) -> List<Html> {
   figures
 }
 
+// A later run knows an old diagram by this.
+pub fn title_start(color: Color) -> Text { "Taping diagram for {color.name()}:" }
+
 pub fn svg(hall_size: Point, floor: Floor, color: Color) -> Text {
   view = View.main(hall_size)
   lines = sheets.lines_to_tape(floor, color)
@@ -126,6 +127,6 @@ pub fn svg(hall_size: Point, floor: Floor, color: Color) -> Text {
   note = "Meters from the west and south walls to the middle of each line, and to each arc's center (+). "
     + "The taping sheet gives every run, by these numbers."
   content.push(label(note, view.southwest() + vec2(0.0, 112.0)))
-  title = "{title_start} {color.name()}: {meters(floor.length_to_paint(color))} m"
+  title = "{title_start(color)} {meters(floor.length_to_paint(color))} m"
   drawing.document(title, view.southwest().y + 145.0, content)
 }

@@ -18,17 +18,19 @@ fn sheet_name(color: Color, extension: Str) -> Text {
   "taping-{color.name().trim_prefix("#")}.{extension}"
 }
 
-fn is_sheet_name(name: Str) -> Bool {
+fn sheet_color(name: Str) -> Color? {
   word = name.trim_prefix("taping-").cut('.').0
-  color = Color.parse(word) else Color.parse("#{word}") else return false
-  name == sheet_name(color, "txt") or name == sheet_name(color, "svg")
+  color = Color.parse(word) else try Color.parse("#{word}")
+  if name == sheet_name(color, "txt") or name == sheet_name(color, "svg") { color } else { none }
 }
 
 // A name isn't enough to go by, since a date or a word can spell a color code.
-fn holds_a_sheet(path: Path) -> Bool {
+fn is_sheet(path: Path, name: Str) -> Bool {
+  color = sheet_color(name) else return false
   if io.stat(path)?.kind != :file { return false }
   contents = io.read(path)
-  contents.starts_with(sheets.title_start) or contents.contains("<title>{diagrams.title_start}")
+  contents.starts_with(sheets.opening(color))
+    or contents.contains("<title>{diagrams.title_start(color)}")
 }
 
 // The plan comes first, since `save` leaves the old one there until it's replaced.
@@ -82,18 +84,9 @@ pub fn save(folder: Path, files: [Document], description: Path) {
   // even if a color is no longer used or this run fails partway.
   for name in io.list_names(folder) {
     path: Path = "{folder}/{name}"
-    is_old = name == summary_name or (is_sheet_name(name) and holds_a_sheet(path))
+    is_old = name == summary_name or is_sheet(path, name)
     if is_old and not io.is_same_file(path, description) { io.remove(path) }
   }
 
   for file in files { io.save(file.path_in(folder), file.text) }
-}
-
-test is_sheet_name {
-  "taping-red.txt"     => true
-  "taping-00aaff.svg"  => true
-  "red.txt"            => false
-  "taping-Red.txt"     => false
-  "taping-red.txt.bak" => false
-  "taping-notes.txt"   => false
 }

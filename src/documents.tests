@@ -50,3 +50,14 @@ test "extreme measurements give a plan or a refusal, and never a crash" (
   expect files.size == 2 + 2 * count
   expect files.all(file => not file.text.contains("NaN") and not file.text.contains("inf"))
 }
+
+fn is_sheet_name(name: Str) -> Bool { sheet_color(name) is not none }
+
+test is_sheet_name {
+  "taping-red.txt"     => true
+  "taping-00aaff.svg"  => true
+  "red.txt"            => false
+  "taping-Red.txt"     => false
+  "taping-red.txt.bak" => false
+  "taping-notes.txt"   => false
+}

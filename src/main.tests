@@ -76,9 +76,10 @@ test "a sheet for a color that's no longer used is removed, and nothing else" wi
 test "a file of the user's isn't removed because its name spells a color code" with scenarios {
   with_hall(two_courts, () => {
     name = each("taping-270107.txt", "taping-facade.svg")
-    write_file(name, "mine")
+    notes = each("mine", "Taping sheet for", "Taping sheet for the old hall")
+    write_file(name, notes)
     expect run_command("hall --rounds 0 --out .").exit_code == 0
-    expect read_file(name) == "mine"
+    expect read_file(name) == notes
   })
 }
 

@@ -7,8 +7,6 @@ import ./shapes { Point, Vector, full_turn }
 import ./tracks { Stretch, Track }
 import ./units { brief, meters }
 
-pub const title_start = "Taping sheet for"
-
 // In the order that they're listed on a sheet.
 pub type Kind = west_to_east(y: Int) | south_to_north(x: Int) | slanted | curved(tracks.Circle)
 
@@ -93,11 +91,18 @@ fn left_to_others(layout: Layout, floor: Floor, color: Color) -> Text {
   }
 }
 
-pub fn text(layout: Layout, floor: Floor, color: Color) -> Text {
-  var sheet = """
-    {title_start} {color.name()}
+// A later run knows an old sheet by this.
+pub fn opening(color: Color) -> Text {
+  """
+    Taping sheet for {color.name()}
 
     W is meters from the west wall, and S is meters from the south wall, to the middle of the line.
+    """
+}
+
+pub fn text(layout: Layout, floor: Floor, color: Color) -> Text {
+  var sheet = """
+    {opening(color)}
     Lines are {brief(floor.line_width)} m wide. Arcs run counterclockwise.
     Paint only the runs that are listed. Between them, another line crosses or is shared.
 
