@@ -50,6 +50,49 @@ test "prints where the courts went and the length to paint" with scenarios {
   })
 }
 
+test "a short line that two courts already share doesn't draw a third from a long one"
+    with scenarios {
+  description = """
+    hall 14 11
+    court A
+      color red
+      priority 3
+      margin 1
+      line 0 0 12 9
+      line 0 9 12 0
+      line 3 4.5 9 4.5
+      line 6 0 6 9
+    court B
+      color blue
+      priority 2
+      margin 1
+      line 0 0 12 9
+      line 0 9 12 0
+      line 3 4.5 9 4.5
+    court C
+      color green
+      priority 1
+      margin 1
+      line 0 0 9 0
+    """
+  stdout = """
+    The hall is 14 m from west to east and 11 m from south to north. Lengths are in meters.
+
+    Court  Color  Turned   West  South  Painted  Shared  Broken
+    A      red        0°  1.000  1.000   45.000   0.000   0.000
+    B      blue       0°  1.000  1.000    0.000  36.000   0.000
+    C      green     90°  7.000  1.000    0.000   9.000   0.000
+
+    Color  To paint
+    red      45.000
+    Total    45.000
+
+    No two courts run side by side within 0.3 m.
+
+    """
+  with_hall(description, () => { expect run_command("hall") == CommandResult { stdout } })
+}
+
 test "saves the plan, the summary and a sheet for each color" with scenarios {
   with_hall(two_courts, () => {
     result = run_command("hall --rounds 1 --out plans/gym")

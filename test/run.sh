@@ -23,6 +23,13 @@ expect_exit 0 "$PROGRAM" "$school"
 expect_text out 'No two courts run side by side within 0.3 m.'
 expect_text out 'Total    585.510'
 
+# Three of these courts can share one side, but there's a floor with less paint that doesn't.
+sed -e 's/^hall .*/hall 36.5 21.8/' -e '/^court Basketball/,/^$/d' "$school" > four.hall
+expect_exit 0 "$PROGRAM" four.hall
+expect_text out 'No two courts run side by side within 0.3 m.'
+awk '$1 == "Total" && $2 <= 397.929 { print "little enough paint" } { print }' out > judged
+expect_text judged 'little enough paint'
+
 expect_exit 2 "$PROGRAM" missing
 expect_text err 'no such file or folder'
 
