@@ -95,6 +95,20 @@ test "any courts that fit are laid inside the walls" (
   }
 }
 
+test "a longer search never ends on a layout that costs more" (
+  sketches: [samples.CourtSketch; 4],
+  seed: u8,
+) {
+  hall = Hall {
+    size: Point { x: 9000, y: 8000 },
+    courts: sketches.map(sketch => sketch.court(300)),
+  }
+
+  poses = List.filled_by(4, index => spots.poses_of(hall, index))
+  costs = [6, 2, 1, 0].map(rounds => spots.total_cost(hall, one_search(hall, poses, rounds, seed)))
+  expect costs.is_sorted()
+}
+
 test "courts that creep toward each other a millimeter at a time don't hold up the search" {
   var text = "hall 1000 1000\nline-width 0.001"
   marks = ["arc 7 0.05 1000 0 0.001", "line 7 7 1000 1000", "arc 7 499.999 0.001 0 0.001"]

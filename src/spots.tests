@@ -1,7 +1,9 @@
 import ./findings
 import ./floors { Floor }
+import ./halls { Court }
 import ./layouts { Layout }
 import ./samples { CourtSketch, Rank, Sketch, arc, court, line }
+import ./tracks { Stretch }
 
 type Corner = Int where 0 <= it <= 3
 
@@ -35,11 +37,45 @@ test "courts fit once they're centered, even from the edge of their reach" (
   expect total_cost(hall, centered(spots).reversed()) == total_cost(hall, spots)
 }
 
-// Whether the search sees anything wrong with two courts that lie as they're described.
-fn is_charged(layout: Layout) -> Bool {
-  laid = [0, 1].map(index => poses_of(layout.hall, index)[0].at(origin))
-  apart = laid[0].middle.minus(laid[1].middle)
-  total_cost(layout.hall, laid) > apart.x.abs() + apart.y.abs()
+// What the search makes of courts that lie as they're described, leaving out how central they are.
+fn score_of(hall: Hall) -> Int {
+  laid = List.filled_by(hall.courts.size, index => poses_of(hall, index)[0].at(origin))
+  var cost = total_cost(hall, laid)
+  for index, spot in laid {
+    for other in laid[..index] {
+      apart = spot.middle.minus(other.middle)
+      cost -= apart.x.abs() + apart.y.abs()
+    }
+  }
+
+  cost / score_weight
+}
+
+// Whether the search sees anything wrong with courts that share nothing.
+fn is_charged(layout: Layout) -> Bool { score_of(layout.hall) > 0 }
+
+fn saved_by_sharing(floor: Floor) -> Int {
+  floor.markings.sum(marking => {
+    marking.wanted.line.length() - marking.owned_stretches().sum(stretch => stretch.length())
+  })
+}
+
+test "any number of courts score what their floor saves, and each near-parallel on it once" (
+  sketches: [CourtSketch; 5],
+  is_square: Bool,
+) {
+  // On this grid, square near-parallels are all 0.2 m apart, and so cost 4 times their length.
+  courts = sketches.map(sketch => {
+    drawn = sketch.court(200)
+    marks = drawn.marks.filter(mark => not is_square or Stretch.of(mark).track.is_square())
+    Court { ..drawn, marks: marks + [line(0, 600, 200 * drawn.marks.size, 600)] }
+  })
+
+  layout = samples.overlaid(courts)
+  floor = Floor.of(layout)
+  near = findings.near_parallels(floor, 300).sum(finding => finding.stretch.length())
+  penalty = score_of(layout.hall) + saved_by_sharing(floor)
+  if is_square { expect penalty == 4 * near } else { expect penalty >= 3 * near }
 }
 
 test "the search sees all that the summary would caution against for two marks" (
