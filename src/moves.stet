@@ -2,7 +2,7 @@
 import random { Rng }
 import ./halls { Hall }
 import ./parallels
-import ./scores { Part }
+import ./scores { Overlay, Part }
 import ./shapes { Bounds, Point, origin }
 import ./spots { Pose, Spot }
 
@@ -34,11 +34,11 @@ fn Axis.shift(self, step: Int) -> Point {
 
 data Choice { spot: Spot, cost: Int }
 
-// What a court has to fit in with. `parts` are those of all the other courts.
-data Setting { hall: read Hall, others: [Spot], parts: List<Part> }
+// What a court has to fit in with. `overlay` is that of the others.
+data Setting { hall: read Hall, others: [Spot], overlay: Overlay }
 
 fn Setting.judge(self, take spot: Spot) -> Choice {
-  Choice { cost: spot.cost(@hall, @others), spot }
+  Choice { cost: spot.cost(@hall, @others, @overlay), spot }
 }
 
 fn Choice.keep_cheaper(edit self, take other: Choice) {
@@ -63,7 +63,7 @@ fn Setting.stops(self, spot: Spot, reach: Bounds, axis: Axis) -> List<Int> {
     .map(other => axis.of(other.middle.minus(spot.middle)))
     .filter(step => low <= step <= high)
   steps.extend([low, high])
-  their_sides = sides(@parts, axis)
+  their_sides = sides(@overlay.parts, axis)
   for mine in sides(spot.parts, axis) {
     for theirs in their_sides {
       for offset in offsets {
@@ -85,7 +85,7 @@ fn Setting.estimates(self, spot: Spot, axis: Axis, steps: [Int]) -> List<Int> {
   var costs =
     steps.map(step => @others.sum(other => (axis.of(other.middle.minus(spot.middle)) - step).abs()))
   for mine in spot.parts {
-    for theirs in @parts {
+    for theirs in @overlay.parts {
       if not parallels.are_parallel(mine.stretch, theirs.stretch) { continue }
       if not (mine.is_paint() and theirs.is_paint()) { continue }
       low = theirs.bounds.low.minus(mine.bounds.high)
@@ -133,7 +133,7 @@ fn Setting.jump(self, edit choice: Choice, edit rng: Rng) {
   reach = start.reach(@others)
   var shifts = Set<Point>()
   for mine in start.parts {
-    for theirs in @parts {
+    for theirs in @overlay.parts {
       shifts.extend(shifts_to_share(mine, theirs).filter(shift => reach.has(shift)))
     }
   }
@@ -155,7 +155,7 @@ fn Setting.improve(self, edit choice: Choice, first_axis: Axis, edit rng: Rng) {
 }
 
 fn setting_of(hall: Hall, others: [Spot]) -> Setting {
-  Setting { hall, others, parts: others.flat_map(other => other.parts) }
+  Setting { hall, others, overlay: spots.overlay_of(hall, others) }
 }
 
 // Returns a spot that costs no more than this one, with the same turn.

@@ -40,6 +40,6 @@ test "a nudge never makes things worse or leaves the hall" (
   before = pose.at(pose.at(origin).reach(others).middle())
   var rng = random.new(seed)
   after = nudged(hall, before, others, edit rng)
-  expect after.cost(hall, others) <= before.cost(hall, others)
+  expect spots.total_cost(hall, others + [after]) <= spots.total_cost(hall, others + [before])
   expect after.reach(others).has(origin)
 }

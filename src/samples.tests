@@ -1,6 +1,7 @@
 // Marks and courts for tests, and plain geometry to judge them by, which doesn't use tracks.
 import vectors { vec2 }
 import ./colors { Color }
+import ./floors { Floor }
 import ./halls { Court, Hall }
 import ./layouts { Layout }
 import ./shapes { Arc, Mark, Placement, Point, Segment, Vector }
@@ -76,6 +77,12 @@ pub fn overlaid(courts: [Court], line_width: Size = 50) -> Layout {
   hall = Hall { size: Point { x: 20_000, y: 20_000 }, line_width, courts: copy courts }
   middle = Placement { turn: :unturned, shift: Point { x: 10_000, y: 10_000 } }
   Layout.of(hall, courts.map(_ => middle)) else panic("the courts are small enough")
+}
+
+pub fn saved_by_sharing(floor: Floor) -> Int {
+  floor.markings.sum(marking => {
+    marking.wanted.line.length() - marking.owned_stretches().sum(stretch => stretch.length())
+  })
 }
 
 pub type Paint = red | blue | green

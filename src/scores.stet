@@ -1,10 +1,11 @@
-// Says how badly two courts go together, which is what the search tries to lower. A score is in
-// millimeters of paint, so each one that's shared takes one off.
+// Says how badly courts go together on the floor, which is what the search tries to lower. A score
+// is in millimeters of paint, so each one that a court leaves to another takes one off.
 import ./findings
 import ./halls { Hall }
 import ./parallels { Form, Piece }
 import ./proximity
 import ./shapes { Bounds, Mark, Point }
+import ./spans { Spans }
 import ./tracks { Stretch }
 
 // A millimeter of near-parallel costs this much, and up to twice as much as the lines get closer.
@@ -18,15 +19,16 @@ pub data Part {
   stretch: Stretch,
   form: Form,
   bounds: Bounds,
-  is_whole: Bool = true,  // It isn't just what's left of a mark after sharing.
+  rank: Size,  // How many courts outrank its own.
 }
 
-pub fn parts_of(hall: Hall, marks: [Mark]) -> List<Part> {
+pub fn parts_of(hall: Hall, marks: [Mark], rank: Size) -> List<Part> {
   pieces = tracks.lines_of(marks).flat_map(line => parallels.pieces_of(line, hall.spacing))
   pieces.map(piece => Part {
     stretch: piece.stretch,
     form: piece.form,
     bounds: piece.stretch.bounds(),
+    rank,
   })
 }
 
@@ -57,45 +59,17 @@ pub fn of_stretches(hall: Hall, a: Stretch, b: Stretch) -> Int {
     return shapes.round_nearest(cost_per_millimeter(hall, gap) * F64(level.length()))
   }
 
-  if a.track == b.track {
-    return -tracks.Line {
-      track: a.track,
-      positions: a.positions().intersection(b.positions()),
-    }.length()
-  }
-
   length = parallels.alongside(a, b, hall.spacing).sum(part => part.length())
   shapes.round_nearest(confusion_cost * F64(length))
 }
 
-// Whether a part could be lost in a square crossing, or just past the end of another.
-fn Part.is_tiny(self, hall: Hall) -> Bool {
-  size = @bounds.high.minus(@bounds.low)
-  max(size.x, size.y) <= 3 * hall.line_width
-}
-
-// The length of the breaks in `a` that the summary would warn of.
-fn length_lost(hall: Hall, a: Part, b: Part) -> Int {
-  if a.stretch.track == b.stretch.track or not a.is_paint() or not b.is_paint() { return 0 }
-
-  // Parallels pay for overlapping in `cost_per_millimeter`.
-  if parallels.are_parallel(a.stretch, b.stretch) and not a.is_tiny(hall) { return 0 }
-  breaks =
-    a.stretch.track.stretches(proximity.positions_near(a.stretch, b.stretch, hall.line_width))
-  breaks
-    .filter(
-      gap => findings.is_long_break(gap, hall.line_width) or (a.is_whole and gap == a.stretch)
-    )
-    .sum(gap => gap.length())
-}
-
-fn of_pair(hall: Hall, a: Part, b: Part) -> Int {
-  var score = shapes.round_nearest(overlap_cost * F64(length_lost(hall, a, b)))
-  if parallels.are_compared(a.piece(), b.piece()) {
-    score += of_stretches(hall, a.stretch, b.stretch)
-  }
-
-  score
+// A quick way to rule out most pairs.
+fn Part.is_in_range(self, hall: Hall, other: Part) -> Bool {
+  distance = range(hall)
+  @bounds.low.x < other.bounds.high.x + distance
+    and other.bounds.low.x < @bounds.high.x + distance
+    and @bounds.low.y < other.bounds.high.y + distance
+    and other.bounds.low.y < @bounds.high.y + distance
 }
 
 fn are_at_right_angles(a: Stretch, b: Stretch) -> Bool {
@@ -103,42 +77,154 @@ fn are_at_right_angles(a: Stretch, b: Stretch) -> Bool {
   first.heading.dot(second.heading) == 0
 }
 
-// A quick way to rule out most pairs.
-fn may_interact(hall: Hall, a: Part, b: Part) -> Bool {
-  distance = range(hall)
-  a.bounds.low.x < b.bounds.high.x + distance
-    and b.bounds.low.x < a.bounds.high.x + distance
-    and a.bounds.low.y < b.bounds.high.y + distance
-    and b.bounds.low.y < a.bounds.high.y + distance
-    and (a.is_tiny(hall) or not are_at_right_angles(a.stretch, b.stretch))
+// As in the summary, a near-parallel is measured along the lower court's line.
+fn of_pair(hall: Hall, a: Part, b: Part) -> Int {
+  if a.rank == b.rank or not a.is_in_range(hall, b) { return 0 }
+  if are_at_right_angles(a.stretch, b.stretch) { return 0 }
+  if not parallels.are_compared(a.piece(), b.piece()) { return 0 }
+  if a.rank > b.rank {
+    of_stretches(hall, a.stretch, b.stretch)
+  } else {
+    of_stretches(hall, b.stretch, a.stretch)
+  }
+}
+
+fn length_of(parts: [Part]) -> Int {
+  parts.sum(part => if part.is_paint() { part.stretch.length() } else { 0 })
 }
 
 fn of_part(hall: Hall, part: Part, others: [Part]) -> Int {
-  others.sum(other => if may_interact(hall, part, other) { of_pair(hall, part, other) } else { 0 })
+  others.sum(other => of_pair(hall, part, other))
 }
 
-// What's left of a part after sharing with others on its track.
-fn Part.without(self, others: [Part]) -> List<Part> {
-  var left = @stretch.positions()
-  for other in others { left = left.without(other.stretch.positions()) }
-  @stretch.track.stretches(left).map(stretch => Part {
-    ..self,
-    stretch,
-    bounds: stretch.bounds(),
-    is_whole: stretch == @stretch,
-  })
+// The length of some parts, and their near-parallels with each other and with the rest.
+fn of_parts(hall: Hall, parts: [Part], rest: [Part]) -> Int {
+  var score = length_of(parts)
+  for index, part in parts {
+    score += of_part(hall, part, parts[..index]) + of_part(hall, part, rest)
+  }
+
+  score
 }
 
-// As in the summary, a near-parallel is measured along what the lower court doesn't share.
-pub fn of_courts(hall: Hall, lower: [Part], higher: [Part]) -> Int {
-  var score = 0
-  for part in lower {
-    in_line = higher.filter(other => other.stretch.track == part.stretch.track and other.is_paint())
-    if in_line.is_empty() {
-      score += of_part(hall, part, higher)
-    } else {
-      score += of_part(hall, part, in_line)
-      score += part.without(in_line).sum(own => of_part(hall, own, higher))
+// Whether a part is a piece of paint on the same track as another, and may overlap it.
+fn Part.is_in_line(self, hall: Hall, other: Part) -> Bool {
+  @is_in_range(hall, other) and @stretch.track == other.stretch.track and @is_paint()
+}
+
+fn Part.may_cover(self, hall: Hall, other: Part) -> Bool {
+  @rank < other.rank and @is_in_line(hall, other)
+}
+
+fn positions_of(parts: [Part], is_wanted: fn(Part) -> Bool) -> Spans {
+  var positions = Spans.empty()
+  for part in parts {
+    if is_wanted(part) { positions = positions.union(part.stretch.positions()) }
+  }
+
+  positions
+}
+
+// What's left of some parts after sharing with those of the others that outrank them.
+fn unshared(hall: Hall, parts: [Part], others: [Part]) -> List<Part> {
+  var left = List<Part>()
+  for part in parts {
+    var shared = positions_of(others, other => other.may_cover(hall, part))
+    if shared.is_empty() {
+      left.push(part)
+      continue
+    }
+
+    // The gaps between dashes can't be shared.
+    if not part.is_paint() {
+      dashes = positions_of(parts, dash => dash.rank == part.rank and dash.is_in_line(hall, part))
+      shared = shared.intersection(dashes)
+    }
+
+    for stretch in part.stretch.track.stretches(part.stretch.positions().without(shared)) {
+      left.push(Part { ..part, stretch, bounds: stretch.bounds() })
+    }
+  }
+
+  left
+}
+
+// Whether a higher part could be to blame for a warning about a mark.
+fn Part.threatens(self, hall: Hall, mark: Part) -> Bool {
+  if not (@rank < mark.rank and @is_in_range(hall, mark) and @is_paint()) { return false }
+
+  // A square crossing can only swallow a short mark, and parallels pay for overlapping in
+  // `cost_per_millimeter`.
+  is_plain =
+    are_at_right_angles(@stretch, mark.stretch) or parallels.are_parallel(@stretch, mark.stretch)
+  size = mark.bounds.high.minus(mark.bounds.low)
+  not is_plain or max(size.x, size.y) <= 3 * hall.line_width
+}
+
+// The cost of the breaks in a mark that the summary would warn of, whichever court paints it.
+fn of_losses(hall: Hall, mark: Part, parts: [Part]) -> Int {
+  var bare = Spans.empty()
+  for other in parts {
+    if not other.threatens(hall, mark) or other.stretch.track == mark.stretch.track { continue }
+    near = proximity.positions_near(mark.stretch, other.stretch, hall.line_width)
+    if near.is_empty() { continue }
+    unbroken = positions_of(parts, own => own.rank <= other.rank and own.is_in_line(hall, mark))
+    bare = bare.union(near.without(unbroken))
+  }
+
+  if bare.is_empty() { return 0 }
+  lost = mark.stretch.track.stretches(bare)
+    .filter(gap => findings.is_long_break(gap, hall.line_width) or gap == mark.stretch)
+  shapes.round_nearest(overlap_cost * F64(lost.sum(gap => gap.length())))
+}
+
+// Some courts on one floor.
+pub type Overlay {
+  marks: List<Part> = [],               // All that the courts need.
+  pub readonly parts: List<Part> = [],  // What's left of that after sharing.
+}
+
+pub fn Overlay.new() -> Overlay { Overlay {} }
+
+// What another court does to an overlay. Only the lower parts that are in line with it change.
+data Change {
+  own: List<Part>,  // What the court doesn't leave to higher ones.
+  kept: List<Part>,
+  covered: List<Part>,
+  trimmed: List<Part>,  // What's left of the covered parts.
+}
+
+fn Overlay.change_for(self, hall: Hall, court: [Part]) -> Change {
+  own = unshared(hall, court, @parts)
+  var kept = List<Part>(), covered = List<Part>()
+  for part in @parts {
+    if own.any(other => other.may_cover(hall, part)) { covered.push(part) } else { kept.push(part) }
+  }
+
+  Change { trimmed: unshared(hall, covered, own), own, kept, covered }
+}
+
+pub fn Overlay.add(edit self, hall: Hall, court: [Part]) {
+  change = @change_for(hall, court)
+  @parts = change.kept + change.trimmed + change.own
+  @marks.extend(court.filter(part => part.is_paint()))
+}
+
+// How much the score would rise with another court. The total is the same in any order.
+pub fn Overlay.score_for(self, hall: Hall, court: [Part]) -> Int {
+  Change { own, kept, covered, trimmed } = @change_for(hall, court)
+  others = kept + trimmed
+  var score = length_of(own) - length_of(court) + own.sum(part => of_part(hall, part, others))
+  score += of_parts(hall, trimmed, kept) - of_parts(hall, covered, kept)
+
+  for mark in court {
+    if mark.is_paint() { score += of_losses(hall, mark, others) }
+  }
+
+  parts = others + own
+  for mark in @marks {
+    if own.any(part => part.threatens(hall, mark) or part.may_cover(hall, mark)) {
+      score += of_losses(hall, mark, parts) - of_losses(hall, mark, @parts)
     }
   }
 

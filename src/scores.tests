@@ -3,8 +3,15 @@ import ./floors { Floor }
 import ./samples { Grid, Sketch, Sketches, arc, court, line }
 
 fn usual_hall() -> Hall { samples.overlaid([court("red", 1, [line(0, 0, 1, 0)])]).hall }
-fn usual_parts(marks: [Mark]) -> List<Part> { parts_of(usual_hall(), marks) }
-fn score(a: Mark, b: Mark) -> Int { of_courts(usual_hall(), usual_parts([a]), usual_parts([b])) }
+fn usual_parts(marks: [Mark], rank: Size = 0) -> List<Part> { parts_of(usual_hall(), marks, rank) }
+
+fn of_courts(lower: [Mark], higher: [Mark]) -> Int {
+  var overlay = Overlay.new()
+  overlay.add(usual_hall(), usual_parts(higher))
+  overlay.score_for(usual_hall(), usual_parts(lower, rank: 1))
+}
+
+fn score(a: Mark, b: Mark) -> Int { of_courts([a], [b]) }
 fn score_at_gap(gap: Int) -> Int { score(line(0, 0, 1000, 0), line(0, gap, 5000, gap)) }
 
 test score_at_gap {
@@ -16,15 +23,32 @@ test score_at_gap {
 }
 
 test "sharing a circle saves its length, and following one closely costs more" {
-  expect score(arc(0, 0, 1000, 0, 360), arc(0, 0, 1000, 270, 180)) == -3142
+  expect score(arc(0, 0, 1000, 0, 360), arc(0, 0, 1000, 270, 180)) == 3142 - 6283
   expect score(arc(0, 0, 1000, 0, 360), arc(0, 0, 1100, 0, 360)) == 3 * 6283
 }
 
 test "the pairs that are ruled out would have scored nothing" (a: Sketch, b: Sketch) {
   first = a.mark(each(40, 400))
   second = b.mark(250)
+  lower = Stretch.of(first)
+  higher = Stretch.of(second)
+  if lower.track == higher.track {
+    left = tracks.Line {
+      track: lower.track,
+      positions: lower.positions().without(higher.positions()),
+    }
+
+    expect score(first, second) == left.length() - lower.length()
+    return
+  }
+
+  // Longer parallels pay for overlapping in `of_stretches`.
+  size = first.bounds().high.minus(first.bounds().low)
+  is_paid_for = parallels.are_parallel(lower, higher) and max(size.x, size.y) > 150
+  lost = lower.track.stretches(proximity.positions_near(lower, higher, 50))
+    .filter(gap => not is_paid_for and (gap.length() > 500 or gap == lower))
   expect score(first, second)
-    == of_pair(usual_hall(), usual_parts([first])[0], usual_parts([second])[0])
+    == of_stretches(usual_hall(), lower, higher) + 30 * lost.sum(gap => gap.length())
 }
 
 test "shifting a part is the same as shifting its mark" (sketch: Sketch, x: Grid, y: Grid) {
@@ -43,8 +67,7 @@ test "two courts score just what they share, unless their floor has something to
   layout = samples.overlaid([court("red", 1, marks[0]), court("blue", 2, marks[1])])
   hall = layout.hall
   floor = Floor.of(layout)
-  shared = findings.shared_stretches(floor).sum(finding => finding.stretch.length())
-  penalty = of_courts(hall, usual_parts(marks[0]), usual_parts(marks[1])) + shared
+  penalty = of_courts(marks[0], marks[1]) + samples.saved_by_sharing(floor)
   if findings.near_parallels(floor, hall.spacing).is_empty() {
     expect penalty == 0 or not findings.losses(floor).is_empty()
   } else {

@@ -25,31 +25,45 @@ fn completed(hall: Hall, poses: [List<Pose>], take laid: List<Spot>, edit rng: R
   spots.centered(laid)
 }
 
-// Nudges each court in turn, until that stops helping.
-fn polish(hall: Hall, edit laid: List<Spot>, edit rng: Rng) {
-  for _ in 0..polish_passes {
-    before = spots.total_cost(hall, laid)
-    for _ in 0..laid.size {
-      spot = laid.remove(0)
-      laid.push(moves.nudged(hall, spot, laid, edit rng))
-    }
+data Trial { laid: List<Spot>, cost: Int }
 
-    if spots.total_cost(hall, laid) >= before { return }
-  }
+fn judged(hall: Hall, take laid: List<Spot>) -> Trial {
+  Trial { cost: spots.total_cost(hall, laid), laid }
 }
 
-// Each round lifts some of the courts and lays them again, and is kept unless it costs more.
-fn one_search(hall: Hall, poses: [List<Pose>], rounds: Size, seed: Int) -> List<Spot> {
-  var rng = random.new(seed)
-  var best = completed(hall, poses, [], edit rng)
-  for _ in 0..rounds {
-    kept = rng.sample(best, rng.below(best.size))
-    trial = completed(hall, poses, kept, edit rng)
-    if spots.total_cost(hall, trial) <= spots.total_cost(hall, best) { best = trial }
+// Nudges each court in turn, until that stops helping.
+fn polished(hall: Hall, take trial: Trial, search_rng: Rng) -> Trial {
+  var rng = copy search_rng
+  for _ in 0..polish_passes {
+    for _ in 0..trial.laid.size {
+      spot = trial.laid.remove(0)
+      trial.laid.push(moves.nudged(hall, spot, trial.laid, edit rng))
+    }
+
+    before = trial.cost
+    trial = judged(hall, spots.centered(trial.laid))
+    if trial.cost >= before { break }
   }
 
-  polish(hall, edit best, edit rng)
-  spots.centered(best)
+  trial
+}
+
+// Each round lifts some of the courts and lays them again, and is kept unless it costs more. Every
+// gain is polished on the side, so that more rounds can't end on a worse layout.
+fn one_search(hall: Hall, poses: [List<Pose>], rounds: Size, seed: Int) -> List<Spot> {
+  var rng = random.new(seed)
+  var latest = judged(hall, completed(hall, poses, [], edit rng))
+  var best = polished(hall, latest, rng)
+  for _ in 0..rounds {
+    kept = rng.sample(latest.laid, rng.below(latest.laid.size))
+    trial = judged(hall, completed(hall, poses, kept, edit rng))
+    if trial.cost > latest.cost { continue }
+    finished = if trial.cost < latest.cost { polished(hall, trial, rng) } else { trial }
+    if finished.cost <= best.cost { best = finished }
+    latest = trial
+  }
+
+  best.laid
 }
 
 pub fn find_layout(hall: Hall, rounds: Size) -> Layout {

@@ -1,10 +1,10 @@
-// The places that the search tries for a court, and what each costs beside the other courts.
+// The places that the search tries for a court, and what each adds to the cost of the floor.
 //
 // Only the courts' positions relative to each other affect the cost. So one court may go anywhere
 // that would fit once the others had slid as a group, and `centered` does that sliding afterward.
 import ./halls { Hall }
 import ./layouts
-import ./scores { Part }
+import ./scores { Overlay, Part }
 import ./shapes { Bounds, Placement, Point, Turn, origin }
 
 // A court that's been turned but not shifted. `court` is its place in the description.
@@ -16,6 +16,13 @@ fn Pose.looks_like(self, other: Pose) -> Bool {
     == Set.of(other.parts.map(part => part.stretch))
 }
 
+// How many courts outrank this one.
+fn rank_of(hall: Hall, index: Size) -> Size {
+  priority = hall.courts[index].priority
+  hall.courts[..index].count(other => other.priority >= priority)
+    + hall.courts[index + 1..].count(other => other.priority > priority)
+}
+
 // The turns with which a court fits the hall, apart from any that looks like an earlier one.
 pub fn poses_of(hall: Hall, index: Size) -> List<Pose> {
   court = hall.courts[index]
@@ -23,7 +30,7 @@ pub fn poses_of(hall: Hall, index: Size) -> List<Pose> {
   for turn in Turn.all {
     allowed = layouts.allowed_shifts(hall, court, turn) else continue
     marks = court.marks.map(mark => mark.placed(Placement { turn, shift: origin }))
-    parts = scores.parts_of(hall, marks)
+    parts = scores.parts_of(hall, marks, rank_of(hall, index))
     pose = Pose { court: index, turn, parts, outline: layouts.outline(court, turn), allowed }
     if not poses.any(earlier => earlier.looks_like(pose)) { poses.push(pose) }
   }
@@ -98,24 +105,25 @@ pub fn centered(spots: [Spot]) -> List<Spot> {
 // there to settle ties, in favor of a symmetrical floor.
 pub const score_weight = 1000
 
-fn pair_cost(hall: Hall, a: Spot, b: Spot) -> Int {
-  is_lower = (hall.courts[a.court].priority, b.court) < (hall.courts[b.court].priority, a.court)
-  score = if is_lower {
-    scores.of_courts(hall, a.parts, b.parts)
-  } else {
-    scores.of_courts(hall, b.parts, a.parts)
-  }
-
-  apart = a.middle.minus(b.middle)
-  score_weight * score + apart.x.abs() + apart.y.abs()
+pub fn overlay_of(hall: Hall, spots: [Spot]) -> Overlay {
+  var overlay = Overlay.new()
+  for spot in spots { overlay.add(hall, spot.parts) }
+  overlay
 }
 
-pub fn Spot.cost(self, hall: Hall, others: [Spot]) -> Int {
-  others.sum(other => pair_cost(hall, self, other))
+// `overlay` is that of the others.
+pub fn Spot.cost(self, hall: Hall, others: [Spot], overlay: Overlay) -> Int {
+  distance =
+    others.sum(other => (@middle.x - other.middle.x).abs() + (@middle.y - other.middle.y).abs())
+  score_weight * overlay.score_for(hall, @parts) + distance
 }
 
 pub fn total_cost(hall: Hall, spots: [Spot]) -> Int {
-  var total = 0
-  for index, spot in spots { total += spot.cost(hall, spots[..index]) }
+  var total = 0, overlay = Overlay.new()
+  for index, spot in spots {
+    total += spot.cost(hall, spots[..index], overlay)
+    overlay.add(hall, spot.parts)
+  }
+
   total
 }

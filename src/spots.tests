@@ -54,12 +54,6 @@ fn score_of(hall: Hall) -> Int {
 // Whether the search sees anything wrong with courts that share nothing.
 fn is_charged(layout: Layout) -> Bool { score_of(layout.hall) > 0 }
 
-fn saved_by_sharing(floor: Floor) -> Int {
-  floor.markings.sum(marking => {
-    marking.wanted.line.length() - marking.owned_stretches().sum(stretch => stretch.length())
-  })
-}
-
 test "any number of courts score what their floor saves, and each near-parallel on it once" (
   sketches: [CourtSketch; 5],
   is_square: Bool,
@@ -74,7 +68,7 @@ test "any number of courts score what their floor saves, and each near-parallel 
   layout = samples.overlaid(courts)
   floor = Floor.of(layout)
   near = findings.near_parallels(floor, 300).sum(finding => finding.stretch.length())
-  penalty = score_of(layout.hall) + saved_by_sharing(floor)
+  penalty = score_of(layout.hall) + samples.saved_by_sharing(floor)
   if is_square { expect penalty == 4 * near } else { expect penalty >= 3 * near }
 }
 

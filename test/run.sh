@@ -21,7 +21,7 @@ expect_text() {
 school="$(dirname "$0")/../examples/school.hall"
 expect_exit 0 "$PROGRAM" "$school"
 expect_text out 'No two courts run side by side within 0.3 m.'
-expect_text out 'Total    585.510'
+expect_text out 'Total    586.175'
 
 # Three of these courts can share one side, but there's a floor with less paint that doesn't.
 sed -e 's/^hall .*/hall 36.5 21.8/' -e '/^court Basketball/,/^$/d' "$school" > four.hall
