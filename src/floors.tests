@@ -195,20 +195,74 @@ test "what's too close is what's within a line's width of the higher line's pain
   }
 }
 
-test "all of a break is within a line's width of another color's paint" (
+// Whether the middle of a mark meets a track between two positions, found by halving.
+fn meets_between(mark: shapes.Mark, track: Track, start: F64, end: F64) -> Bool {
+  middle = (start + end) / 2.0
+  distance = distance_to_mark(mark, track.point_at(middle))
+  if distance < 0.000_01 { return true }
+  distance < (end - middle) * track.step_length() + 0.000_001
+    and (meets_between(mark, track, start, middle) or meets_between(mark, track, middle, end))
+}
+
+fn has_lower_crossing(layout: Layout, own: CourtLine, run: Stretch) -> Bool {
+  for index, placed in layout.courts {
+    if (placed.court.priority, own.court) >= (own.priority, index) { continue }
+    for mark in placed.marks {
+      if placed.court.color == own.color or Stretch.of(mark).track == run.track { continue }
+      if meets_between(mark, run.track, F64(run.span.start), F64(run.span.end)) { return true }
+    }
+  }
+
+  false
+}
+
+// Whether a crew would find a run too short to tape, with its court's line left bare beside it.
+fn looks_like_sliver(floor: Floor, own: CourtLine, run: Stretch) -> Bool {
+  runs = floor.markings.flat_map(marking => marking.runs())
+  run.length() < floor.line_width and [run.span.start - 1, run.span.end].any(at => {
+    var bare = Stretch { ..run, span: spans.Span { start: at, end: at + 1 } }.positions()
+    for other in runs + [run] {
+      if other.track == run.track { bare = bare.without(other.positions()) }
+    }
+
+    not bare.intersection(own.line.positions).is_empty()
+  })
+}
+
+test "no run is a sliver, unless it has to show over a lower line" (
   sketches: [samples.CourtSketch; 4],
   line_width: Width,
 ) {
-  floor = Floor.of(overlaid(sketches.map(sketch => sketch.court(70)), line_width))
+  layout = overlaid(sketches.map(sketch => sketch.court(70)), line_width)
+  floor = Floor.of(layout)
   for marking in floor.markings {
-    rivals = floor.colors().filter(other => other != marking.wanted.color)
+    for run in marking.runs() {
+      expect not looks_like_sliver(floor, marking.wanted, run)
+        or has_lower_crossing(layout, marking.wanted, run)
+    }
+  }
+}
+
+test "all of a break is near another color's paint, or is a sliver that no lower line crosses" (
+  sketches: [samples.CourtSketch; 4],
+  line_width: Width,
+) {
+  layout = overlaid(sketches.map(sketch => sketch.court(70)), line_width)
+  floor = Floor.of(layout)
+  for index, marking in floor.markings {
+    rivals = floor.markings[..index].filter(
+      other => other.wanted.color != marking.wanted.color and other.track() != marking.track()
+    )
     for gap in marking.breaks() {
-      var needless = gap.positions()
-      for run in rivals.flat_map(rival => floor.runs(rival)) {
-        needless = needless.without(proximity.positions_near(gap, run, line_width + 1))
+      var clear = gap.positions()
+      for run in rivals.flat_map(rival => rival.runs()) {
+        clear = clear.without(proximity.positions_near(gap, run, line_width))
       }
 
-      expect needless.is_empty()
+      expect gap.track.stretches(clear).all(run => {
+        looks_like_sliver(floor, marking.wanted, run)
+          and not has_lower_crossing(layout, marking.wanted, run)
+      })
     }
   }
 }
