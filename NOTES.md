@@ -10,8 +10,9 @@
   If they have one color, both are listed and counted in full, even a millimeter apart.
 - **Does a margin start at the middle of a line, or at its outer edge?** At the middle here, so the
   bare floor is half a line's width less than the margin.
-- **Is any run too short to tape?** None is dropped here, so a sheet can list a speck whose length
-  is 0.000. Such a run could be counted as part of the break beside it.
+- **Which lower lines keep a sliver?** Here, any that a lower court of another color has across it,
+  even where that court shares the line. One that only runs along the sliver, or carries on from its
+  end, doesn't keep it.
 - **Must an arc's center be inside the hall?** Not here, so a shallow arc's sheet can give a center
   that's beyond a wall. The sheet could give points along the arc.
 - **Does a near-parallel go on from one line to the next?** Not here. Beside a slant or an arc, each
@@ -23,13 +24,16 @@
 2. Every court's safety margin stays inside the walls. If a court can't fit, there's no plan.
 3. At every crossing the higher-priority line runs unbroken, and no color is painted over another.
 4. A shared stretch of line is painted in one color and counted only once.
-5. No line goes missing: each part is painted, shared, or broken for a higher one's paint.
+5. No line goes missing: each part is painted, shared, broken for a higher one's paint, or left out
+   as a sliver.
 6. The plan, the taping sheets and the length to paint all describe the same paint.
 
 ## Other rules that a user would notice
 - Between equal priorities, the court that's listed first wins.
 - A lower line stops one line width short of the middle of a higher one, which leaves half a width
   of bare floor on each side of a square crossing. The gap isn't counted in the length to paint.
+- A sliver that's left out makes one break with those beside it, and breaks no lower line. The break
+  at a sliver's end may be in a stretch that its court shares with a higher one.
 - Lines of one color cross without a break, and each is counted in full.
 - A shared stretch has the priority of its highest court. Where it ends, the lower line carries on
   with no gap, unless something crosses there.

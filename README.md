@@ -18,6 +18,10 @@ That prints a summary, and saves these in plan/:
 In the summary, a court is turned counterclockwise, and West and South are how far its nearest
 lines are from those walls. Taping sheets from an earlier run in the same folder are removed.
 
+A *sliver* is a run that's shorter than the line is wide, with a break at either end. It isn't
+painted, and counts as Broken. It only stays if the middle of a lower court's line of another color
+crosses or touches its middle, since the higher line has to show there.
+
 The search finds a good layout, though not always the best. The example takes about a second, and
 300 unrelated lines take about a minute. `--rounds N` trades time for quality, and is 100 by default.
 
@@ -57,9 +61,12 @@ Proved:
   lines of its courts, each with its court's color and priority.
 - Two straight marks are taken to be on one line just when they're exactly in line, and two arcs to
   be on one circle just when their centers and radii are equal.
-- A part of a line is left out just when a court that outranks it shares that part, or has paint of
+- A part of a line is left out whenever a court that outranks it shares that part, or has paint of
   another color that's too close. A court outranks those with a lower priority, and those with the
   same one that are listed after it.
+- Nothing else is left out but slivers, and a square line's sliver stays if a lower square line of
+  another color crosses or touches it. The same for slants and arcs is only tested, and so is that
+  every other sliver is left out.
 - Between two square lines, too close means less than a line width from the higher line's
   paint, rounded outward to the millimeter. So the middles of two colors' square lines are at least
   a width apart, unless they're in line. What's too close to or on a slant or an arc is only tested.

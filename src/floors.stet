@@ -1,9 +1,10 @@
-// Decides what gets painted: who owns a shared stretch, and which color breaks at a crossing.
+// Decides what gets painted: who owns a shared stretch, which color breaks at a crossing, and which
+// runs are too short to tape.
 import ./colors { Color }
 import ./layouts { Layout, PlacedCourt }
 import ./proximity
 import ./shapes { Mark }
-import ./spans { Spans }
+import ./spans { Span, Spans }
 import ./tracks { Line, Stretch, Track }
 
 // A line that a court needs. `court` is its place in the description.
@@ -12,7 +13,8 @@ pub data CourtLine { court: Size, priority: Int, color: Color, line: Line }
 pub data Marking {
   wanted: CourtLine,
   owned: Spans,  // What's left after sharing with higher lines.
-  paint: Spans,  // What's left of that after breaking for them.
+  clear: Spans,  // What's left of that after breaking for them.
+  paint: Spans,  // What's left of that without its slivers.
 }
 
 pub fn Marking.track(self) -> Track { @wanted.line.track }
@@ -113,10 +115,12 @@ spec fn is_settled(marking: Marking, higher: [Marking], line_width: Int) -> Bool
     }
 
     marking.owned.has(at) == (wanted.line.positions.has(at) and not is_shared)
-      and marking.paint.has(at) == (marking.owned.has(at) and not is_broken)
+      and marking.clear.has(at) == (marking.owned.has(at) and not is_broken)
+      and (marking.clear.has(at) or not marking.paint.has(at))
   }
 }
 
+// This leaves the slivers in.
 fn settle(wanted: CourtLine, higher: [Marking], line_width: Int) -> Marking {
   claim result.wanted == wanted and is_settled(result, higher, line_width)
 
@@ -125,24 +129,126 @@ fn settle(wanted: CourtLine, higher: [Marking], line_width: Int) -> Marking {
     if other.track() == wanted.line.track { owned = owned.without(other.wanted.line.positions) }
   }
 
-  var paint = owned
+  var clear = owned
   for other in higher {
     invariant every at: Int {
       if owned.has(at) { wanted.line.positions.has(at) }
     }
 
     if gives_way(wanted, other.wanted) {
-      paint = paint.without(too_close(wanted.line, other, line_width))
+      clear = clear.without(too_close(wanted.line, other, line_width))
     }
   }
 
-  Marking { wanted, owned, paint }
+  Marking { wanted, owned, clear, paint: clear }
+}
+
+// The parts of a line that are broken for higher paint, including those that it shares.
+fn Marking.bare(self, higher: [Marking]) -> Spans {
+  claim every at: Int { result.has(at) == @is_bare(at, higher) }
+
+  var bare = @wanted.line.positions.without(@clear)
+  for other in higher {
+    if other.track() == @track() { bare = bare.without(other.paint) }
+  }
+
+  bare
+}
+
+spec fn Marking.is_bare(self, at: Int, higher: [Marking]) -> Bool {
+  @wanted.line.positions.has(at)
+    and not @clear.has(at)
+    and not any other in higher { other.track() == @track() and other.paint.has(at) }
+}
+
+// Whether a position is in a run that's shorter than the line is wide, and ends at a break.
+spec fn Marking.is_in_sliver(self, at: Int, higher: [Marking], line_width: Int) -> Bool {
+  @track().stretches(@clear) returns _ and any run in @track().stretches(@clear) {
+    run.covers(at)
+      and run.length() returns _
+      and run.length() < line_width
+      and any next: Int { run.is_next_to(next) and @is_bare(next, higher) }
+  }
+}
+
+// Whether the middle of a lower line of another color reaches a position, if both are square.
+spec fn is_crossed(wanted: CourtLine, at: Int, lower: CourtLine) -> Bool {
+  wanted.line.track.is_square()
+    and lower.line.track.is_square()
+    and lower.line.track != wanted.line.track
+    and lower.color != wanted.color
+    and any span in lower.line.positions.list {
+      proximity.is_near(wanted.line.track, at, lower.line.track, span.start, span.end, 1)
+    }
+}
+
+// A line has to show wherever a lower one of another color crosses or touches it.
+fn must_show(run: Stretch, wanted: CourtLine, lower: CourtLine) -> Bool {
+  claim every at: Int {
+    if run.track == wanted.line.track and run.covers(at) and is_crossed(wanted, at, lower) {
+      result
+    }
+  }
+
+  gives_way(lower, wanted) and lower.line.stretches().any(other => proximity.meet(run, other))
+}
+
+// Whether a line only leaves out slivers of what's clear, and none that a lower line crosses.
+spec fn is_trimmed(
+  marking: Marking,
+  higher: [Marking],
+  lower: [CourtLine],
+  line_width: Int,
+) -> Bool {
+  every at: Int {
+    if marking.clear.has(at) and not marking.paint.has(at) {
+      marking.is_in_sliver(at, higher, line_width)
+        and every other in lower { not is_crossed(marking.wanted, at, other) }
+    }
+  }
+}
+
+fn Marking.without_slivers(
+  self,
+  higher: [Marking],
+  lower: [CourtLine],
+  line_width: Int,
+) -> Marking {
+  proved require @track().has_all(@clear)
+  claim result.wanted == @wanted and result.owned == @owned and result.clear == @clear
+  claim every at: Int {
+    if result.paint.has(at) { @clear.has(at) }
+  }
+
+  claim is_trimmed(result, higher, lower, line_width)
+
+  bare = @bare(higher)
+  var paint = copy @clear
+  for run in @track().stretches(@clear) {
+    invariant every at: Int {
+      if paint.has(at) { @clear.has(at) }
+    }
+
+    invariant is_trimmed(Marking { ..self, paint }, higher, lower, line_width)
+
+    is_sliver = run.length() < line_width and run.ends_at(bare)
+    if is_sliver and not lower.any(other => must_show(run, @wanted, other)) {
+      paint = paint.without(run.positions())
+    }
+  }
+
+  Marking { ..self, paint }
 }
 
 pub type Floor { pub readonly line_width: Int, pub readonly markings: List<Marking> }
   // Each line gives way to those before it and to no others.
   claim every i in 0..@markings.size { is_settled(@markings[i], @markings[..i], @line_width) }
-  // None of those has a lower priority, or the same one and a later place in the description.
+  // It only loses its slivers besides, and keeps those that a later line makes it show.
+  claim every i in 0..@markings.size {
+    lower = @markings.map(marking => marking.wanted)[i + 1..]
+    is_trimmed(@markings[i], @markings[..i], lower, @line_width)
+  }
+  // No earlier line has a lower priority, or the same one and a later place in the description.
   claim every i in 0..@markings.size {
     every j in 0..i {
       earlier = @markings[j].wanted
@@ -162,7 +268,19 @@ fn Floor.of_lines(lines: [CourtLine], line_width: Int) -> Floor {
   var ranked = copy lines
   ranked.sort_with((a, b) => (a.priority, b.court) > (b.priority, a.court))
   var markings = List<Marking>()
-  for wanted in ranked { markings.push(settle(wanted, markings, line_width)) }
+  for index, wanted in ranked {
+    invariant markings.map(marking => marking.wanted) == ranked[..index]
+    invariant every i in 0..index { is_settled(markings[i], markings[..i], line_width) }
+    invariant every i in 0..index {
+      is_trimmed(markings[i], markings[..i], ranked[i + 1..], line_width)
+    }
+
+    spec before = markings
+    settled = settle(wanted, markings, line_width)
+    markings.push(settled.without_slivers(markings, ranked[index + 1..], line_width))
+    prove every i in 0..=index { markings[..i] == before[..i] }
+  }
+
   Floor { line_width, markings }
 }
 
@@ -236,9 +354,14 @@ pub proof fn nothing_is_painted_twice(floor: Floor, i: Size, j: Size, at: Int) {
   claim not (floor.markings[i].paint.has(at) and floor.markings[j].paint.has(at))
 }
 
-// Whatever is missing from a line is down to another line, whose priority is at least as high.
+spec fn Floor.is_in_sliver(self, i: Int, at: Int) -> Bool {
+  @markings.get(i) is some(own) and own.is_in_sliver(at, @markings[..i], @line_width)
+}
+
+// Whatever is missing from a line is a sliver, or is down to another line, whose priority is at
+// least as high.
 pub proof fn no_line_yields_to_a_lower_one(floor: Floor, i: Size, at: Int) {
-  require i < floor.markings.size
+  require i < floor.markings.size and not floor.is_in_sliver(i, at)
   require floor.markings[i].wanted.line.positions.has(at) and not floor.markings[i].paint.has(at)
   claim any j in 0..floor.markings.size {
     own = floor.markings[i].wanted
@@ -253,19 +376,33 @@ pub proof fn no_line_yields_to_a_lower_one(floor: Floor, i: Size, at: Int) {
   }
 }
 
-// A break is always for paint that's really on the floor. With a slant or an arc, that's only
-// tested.
+// But for its slivers, a break is always for paint that's really on the floor. With a slant or an
+// arc, that's only tested.
 pub proof fn only_paint_breaks_a_line(floor: Floor, i: Size, at: Int) {
   require i < floor.markings.size
 
   spec own = floor.markings[i]
-  claim if own.owned.has(at) and not own.paint.has(at) {
+  claim if own.owned.has(at) and not own.paint.has(at) and not floor.is_in_sliver(i, at) {
     any other in floor.markings[..i] {
       not are_square(own.wanted.line, other) or any run in other.paint.list {
         proximity.is_near(own.track(), at, other.track(), run.start, run.end, floor.line_width)
       }
     }
   }
+}
+
+// Where a lower line of another color crosses or touches one that's clear of higher lines, that one
+// is painted, however short its run. With a slant or an arc, that's only tested.
+pub proof fn higher_line_shows_at_a_crossing(floor: Floor, i: Size, j: Size, at: Int) {
+  require i < j < floor.markings.size
+
+  spec higher = floor.markings[i]
+  claim if higher.clear.has(at) and is_crossed(higher.wanted, at, floor.markings[j].wanted) {
+    higher.paint.has(at)
+  }
+
+  prove floor.markings.map(marking => marking.wanted)[i + 1..][j - i - 1]
+    == floor.markings[j].wanted
 }
 
 // Whether one court of a layout has the right of way over another.
@@ -276,12 +413,12 @@ spec fn outranks(layout: Layout, court: Int, other: Int) -> Bool {
 }
 
 // Every part of every mark is painted in its court's color, unless it's shared with a court that
-// outranks it, or is too close to such a court's line of another color.
+// outranks it, is too close to such a court's line of another color, or is in a sliver.
 pub proof fn no_mark_goes_missing(layout: Layout, floor: Floor, court: Size, mark: Mark, at: Int) {
   require floor.is_of(layout)
   require court < layout.courts.size and layout.courts[court].marks.has(mark)
   claim if Stretch.of(mark).positions().has(at) {
-    any own in floor.markings {
+    any i, own in floor.markings {
       is_excused = any other in floor.markings {
         outranks(layout, other.wanted.court, court)
           and if other.track() == own.track() {
@@ -295,7 +432,11 @@ pub proof fn no_mark_goes_missing(layout: Layout, floor: Floor, court: Size, mar
       own.wanted.court == court
         and own.wanted.color == layout.courts[court].court.color
         and own.track() == Stretch.of(mark).track
-        and own.paint.has(at) != is_excused
+        and if is_excused {
+          not own.paint.has(at)
+        } else {
+          own.paint.has(at) or floor.is_in_sliver(i, at)
+        }
     }
   }
 }

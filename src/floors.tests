@@ -62,6 +62,40 @@ test "a line doesn't give way to one that's left out itself" {
   expect run_lengths(courts, "red") == [] and run_lengths(courts, "green") == [5000]
 }
 
+test "slants and arcs lose their slivers, even one that passes due east" {
+  high = court("blue", 2, [line(0, -60, 2000, -60), line(0, 60, 2000, 60)])
+  expect run_lengths([court("red", 1, [line(700, -400, 1300, 400)]), high], "red") == [362, 362]
+  expect run_lengths([court("red", 1, [arc(0, 0, 1000, 0, 360)]), high], "red") == [6063]
+}
+
+// Whether the sliver from (-20, 0) to (20, 0) is painted, given a lower court with one mark.
+fn sliver_stays(lower_color: Str, mark: shapes.Mark) -> Bool {
+  courts = [
+    court("red", 3, [line(-70, -500, -70, 500), line(70, -500, 70, 500)]),
+    court("blue", 2, [line(-1000, 0, 1000, 0)]),
+    court(lower_color, 1, [mark]),
+  ]
+  run_lengths(courts, "blue").has(40)
+}
+
+test sliver_stays {
+  "green", line(0, 0, 0, 900)         => true
+  "green", line(0, 1, 0, 900)         => false
+  "green", line(20, -900, 20, 900)    => true
+  "green", line(20, -900, 21, 900)    => false
+  "green", line(-320, -400, 280, 400) => true
+  "green", arc(0, 700, 700, 0, 360)   => true
+  "green", arc(0, 701, 700, 0, 360)   => false
+  "green", line(-900, 0, 900, 0)      => false
+  "blue", line(0, -900, 0, 900)       => false
+}
+
+test "a short run beside a shared stretch is only a sliver if that stretch is broken there" {
+  courts = [court("blue", 2, [line(0, 0, 1000, 0)]), court("green", 1, [line(0, 0, 1020, 0)])]
+  expect run_lengths(courts, "green") == [20]
+  expect run_lengths(courts + [court("red", 3, [line(940, -500, 940, 500)])], "green") == []
+}
+
 test "circles that only touch share nothing" {
   courts = [
     court("red", 1, [arc(350, 420, 490, 0, 360)]),
@@ -113,6 +147,10 @@ test "a floor agrees with looking at points along each court" (sketches: CourtSk
     runs = floor.markings
       .filter(marking => marking.wanted.court == index)
       .flat_map(marking => marking.runs())
+    slivers = floor.markings.filter(marking => marking.wanted.court == index).flat_map(own => {
+      own.track().stretches(own.clear).filter(run => looks_like_sliver(floor, own.wanted, run))
+    })
+
     for run in runs { expect is_on(placed.marks, run.middle()) }
     for mark in placed.marks {
       for step in 0..40 {
@@ -121,7 +159,7 @@ test "a floor agrees with looking at points along each court" (sketches: CourtSk
         is_covered = runs.any(run => follows(mark, fraction, at => is_on_run(run, at)))
         if higher.any(other => follows(mark, fraction, at => is_on(other.marks, at))) {
           expect not is_covered
-        } else if not is_covered {
+        } else if not is_covered and not slivers.any(run => is_on_run(run, point)) {
           expect higher.any(
             other => other.court.color != placed.court.color
               and other.marks.any(near => distance_to_mark(near, point) < 51.0)
@@ -172,7 +210,13 @@ test "what's too close is what's within a line's width of the higher line's pain
   for line in tracks.lines_of(own.map(sketch => sketch.mark(70))) {
     for other in tracks.lines_of(marks) {
       wanted = CourtLine { court: 0, priority: 1, color: color("red"), line: other }
-      higher = Marking { wanted, owned: other.positions, paint: other.positions }
+      higher = Marking {
+        wanted,
+        owned: other.positions,
+        clear: other.positions,
+        paint: other.positions,
+      }
+
       on_track = marks.filter(mark => Stretch.of(mark).track == other.track)
       near = too_close(line, higher, line_width)
       expect near.without(line.positions).is_empty()

@@ -35,6 +35,7 @@ test "a speck of paint at the end of a shared line isn't drawn as a corner over 
   plan = plan_of([
     court("red", 1, [arc(0, 0, 1000, 0, 180)]),
     court("blue", 2, [:arc(almost_a_quarter), line(-50, 500, -50, 1500)]),
+    court("green", 0, [line(0, 500, 0, 1500)]),  // The speck has to show over this.
   ])
   expect plan.contains(`<path d="M10000.35 11000A1000 1000 0 0 1 10000 11000 M`)
   expect not plan.contains("M10000 11000h0")

@@ -226,3 +226,21 @@ pub fn positions_near(stretch: Stretch, other: Stretch, distance: Int) -> Spans 
     near_by_cuts(stretch, other, distance)
   }
 }
+
+// Whether two stretches cross or touch.
+pub fn meet(stretch: Stretch, other: Stretch) -> Bool {
+  claim if stretch.track.is_square() and other.track.is_square() {
+    result == any at: Int {
+      stretch.covers(at)
+        and is_near(stretch.track, at, other.track, other.span.start, other.span.end, 1)
+    }
+  }
+
+  // Square lines that don't touch are at least a millimeter apart.
+  if stretch.track.is_square() and other.track.is_square() {
+    return not near_when_square(stretch, other, 1).is_empty()
+  }
+
+  cuts(stretch, edges_around(other, 0.0))
+    .any(position => distance_to(other, stretch.track.point_at(position)) < tolerance)
+}

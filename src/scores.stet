@@ -153,27 +153,34 @@ fn unshared(hall: Hall, parts: [Part], others: [Part]) -> List<Part> {
 fn Part.threatens(self, hall: Hall, mark: Part) -> Bool {
   if not (@rank < mark.rank and @is_in_range(hall, mark) and @is_paint()) { return false }
 
-  // A square crossing can only swallow a short mark, and parallels pay for overlapping in
+  // A square crossing can only swallow a short mark, and longer parallels pay for overlapping in
   // `cost_per_millimeter`.
-  is_plain =
-    are_at_right_angles(@stretch, mark.stretch) or parallels.are_parallel(@stretch, mark.stretch)
   size = mark.bounds.high.minus(mark.bounds.low)
-  not is_plain or max(size.x, size.y) <= 3 * hall.line_width
+  extent = max(size.x, size.y)
+  if are_at_right_angles(@stretch, mark.stretch) { return extent <= 5 * hall.line_width }
+  extent <= 3 * hall.line_width or not parallels.are_parallel(@stretch, mark.stretch)
 }
 
-// The cost of the breaks in a mark that the summary would warn of, whichever court paints it.
+// The cost of the breaks in a mark that the summary would warn of, whichever court paints it. Its
+// slivers are all taken to be left out, though a lower line might keep one.
 fn of_losses(hall: Hall, mark: Part, parts: [Part]) -> Int {
-  var bare = Spans.empty()
+  track = mark.stretch.track
+  var bare = Spans.empty(), unbroken = Spans.empty()
   for other in parts {
-    if not other.threatens(hall, mark) or other.stretch.track == mark.stretch.track { continue }
+    if not other.threatens(hall, mark) or other.stretch.track == track { continue }
     near = proximity.positions_near(mark.stretch, other.stretch, hall.line_width)
     if near.is_empty() { continue }
-    unbroken = positions_of(parts, own => own.rank <= other.rank and own.is_in_line(hall, mark))
-    bare = bare.union(near.without(unbroken))
+    higher = positions_of(parts, own => own.rank <= other.rank and own.is_in_line(hall, mark))
+    bare = bare.union(near.without(higher))
+    unbroken = unbroken.union(higher)
   }
 
   if bare.is_empty() { return 0 }
-  lost = mark.stretch.track.stretches(bare)
+  for run in track.stretches(mark.stretch.positions().without(bare).without(unbroken)) {
+    if run.length() < hall.line_width and run.ends_at(bare) { bare = bare.union(run.positions()) }
+  }
+
+  lost = track.stretches(bare)
     .filter(gap => findings.is_long_break(gap, hall.line_width) or gap == mark.stretch)
   shapes.round_nearest(overlap_cost * F64(lost.sum(gap => gap.length())))
 }

@@ -45,10 +45,9 @@ test "the pairs that are ruled out would have scored nothing" (a: Sketch, b: Ske
   // Longer parallels pay for overlapping in `of_stretches`.
   size = first.bounds().high.minus(first.bounds().low)
   is_paid_for = parallels.are_parallel(lower, higher) and max(size.x, size.y) > 150
-  lost = lower.track.stretches(proximity.positions_near(lower, higher, 50))
-    .filter(gap => not is_paid_for and (gap.length() > 500 or gap == lower))
-  expect score(first, second)
-    == of_stretches(usual_hall(), lower, higher) + 30 * lost.sum(gap => gap.length())
+  floor = Floor.of(samples.overlaid([court("red", 1, [first]), court("blue", 2, [second])]))
+  lost = if is_paid_for { 0 } else { findings.losses(floor).sum(loss => loss.stretch.length()) }
+  expect score(first, second) == of_stretches(usual_hall(), lower, higher) + 30 * lost
 }
 
 test "shifting a part is the same as shifting its mark" (sketch: Sketch, x: Grid, y: Grid) {

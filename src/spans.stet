@@ -22,6 +22,12 @@ pub type Spans { pub readonly list: List<Span> = [] }
 
 pub spec fn Spans.has(self, at: Int) -> Bool { covers(@list, at) }
 
+pub fn Spans.includes(self, at: Int) -> Bool {
+  claim result == @has(at)
+
+  @list.any(span => span.start <= at < span.end)
+}
+
 pub proof fn each_position_is_in_one_span(spans: Spans, at: Int) {
   claim spans.list.count(span => span.has(at)) == Int(spans.has(at))
 }

@@ -90,6 +90,12 @@ test "the search sees all that the summary would caution against for two marks" 
   }
 }
 
+test "the search sees a mark that's swallowed with its slivers" {
+  high = court("blue", 2, [line(0, -900, 0, 900)])
+  expect is_charged(samples.overlaid([high, court("red", 1, [line(-99, 0, 99, 0)])]))
+  expect not is_charged(samples.overlaid([high, court("red", 1, [line(-99, 0, 100, 0)])]))
+}
+
 // Cuts a mark into 15 equal pieces, and leaves out every other one.
 fn dashed(mark: shapes.Mark) -> List<shapes.Mark> {
   List.filled_by(8, index => match mark {

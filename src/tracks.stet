@@ -175,6 +175,28 @@ pub spec fn Stretch.covers(self, at: Int) -> Bool {
   }
 }
 
+// Whether one of the positions is just beyond either end.
+pub fn Stretch.ends_at(self, positions: Spans) -> Bool {
+  claim result == any at: Int { @is_next_to(at) and positions.has(at) }
+
+  var before = @span.start - 1, after = @span.end
+  if @track is :circle(_) {
+    before = before.floor_mod(full_turn)
+    after = after.floor_mod(full_turn)
+  }
+
+  prove @is_next_to(before) and @is_next_to(after)
+  positions.includes(before) or positions.includes(after)
+}
+
+pub spec fn Stretch.is_next_to(self, at: Int) -> Bool {
+  match @track {
+    :straight(_) => at == @span.start - 1 or at == @span.end
+    :circle(_) =>
+      at == (@span.start - 1).floor_mod(full_turn) or at == @span.end.floor_mod(full_turn)
+  }
+}
+
 // Whether a stretch would go around its circle and on over its own start.
 pub spec fn Stretch.laps(self) -> Bool {
   @track is :circle(_) and @span.end - @span.start > full_turn

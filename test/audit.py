@@ -29,6 +29,7 @@ seen = dict.fromkeys(
         *("a shared side", "a shared slant", "a shared arc", "a line that one color shares", "a tie", "a break"),
         *("a sheet with two courts", "a sheet with nothing to paint"),
         *("a straight near-parallel", "a curved near-parallel", "a long break", "a swallowed mark"),
+        *("a square sliver", "a slanted sliver", "a curved sliver", "a sliver that stays"),
     ],
     0,
 )
@@ -70,6 +71,12 @@ def read_row(text):
     found = re.fullmatch(rf"    from  {POINT}   to  {POINT}   length +{NUMBER}(  \(the whole circle\))?", text)
     x1, y1, x2, y2, length = map(mm, found.groups()[:5])
     return Row(complex(x1, y1), complex(x2, y2), length, bool(found[6]))
+
+
+def is_listed(court, run):
+    text = Path(f"plan/taping-{court.color.lstrip('#')}.txt").read_text().split("To paint:")[0]
+    rows = [read_row(row) for row in text.splitlines() if row.startswith("    from")]
+    return any(abs(row.start - run.at(0)) < SLACK and abs(row.end - run.at(1)) < SLACK for row in rows)
 
 
 def describe(track):
@@ -150,8 +157,9 @@ def check_harms(hall, entries):
             for point in mark.extremes() + mark.samples(150):
                 assert room <= point.real <= hall.size.real - room, f"{court.name} is too near a wall"
                 assert room <= point.imag <= hall.size.imag - room, f"{court.name} is too near a wall"
+                # A break reaches a width from a higher line, and a sliver less than a width more.
                 assert any(run.distance(point) < SLACK for run in runs) or any(
-                    other.distance(point) < hall.width + SLACK for other in higher
+                    other.distance(point) < 2 * hall.width + SLACK for other in higher
                 ), f"{court.name} is missing at {point}"
 
         rivals = runs_of(entry for entry in entries if entry.line.court.color != court.color)
@@ -224,7 +232,11 @@ def audit(text, *options):
     for court, (_, _, turn, west, south, *_) in zip(hall.courts, court_rows, strict=True):
         court.place(int(turn.rstrip("°")), complex(mm(west), mm(south)))
         seen[f"a turn of {turn}"] += 1
-    lines = settle(hall)
+    lines = settle(hall, is_listed)
+    for line in lines:
+        shape = "curved" if isinstance(line.track, Circle) else "slanted" if line.track.slope else "square"
+        seen[f"a {shape} sliver"] += len(line.slivers)
+        seen["a sliver that stays"] += len(line.shown)
 
     entries, shared = [], []
     for color in hall.colors():
@@ -282,11 +294,24 @@ def dashed_hall(rng):
     return text
 
 
+def barred_hall(rng):
+    """Each court fills the hall, and the highest has pairs of close lines, which cut slivers from the others."""
+    text = "hall 8 6\n"
+    for number, color in enumerate(["black", "red", rng.choice(["black", "red", "green"])]):
+        text += f"court Court {number}\ncolor {color}\npriority {-number}\nmargin 1\nrectangle 0 0 6 4\n"
+        offsets = [[-0.07, rng.choice([0.04, 0.07, 0.079, 0.08])], [], [rng.choice([0, 0.02, 0.025])]][number]
+        text += "".join(f"line {x + offset:.3f} 0 {x + offset:.3f} 4\n" for x in (2, 3, 4) for offset in offsets)
+        if number:
+            text += f"line 0 {number} 6 {number}\nline 0 0 6 {rng.randint(1, 4)}\ncircle 3 2 {rng.choice([1.1, 1.5, 1.9])}\n"
+    return text
+
+
 audit((Path(__file__).parent / "../examples/school.hall").read_text())
 for seed in range(int(sys.argv[1]) if sys.argv[1:] else 18):
     try:
         audit(random_hall(random.Random(seed)), "--rounds", str([0, 3, 100][seed % 3]))
         audit(tight_hall(random.Random(seed)), "--rounds", "1")
+        audit(barred_hall(random.Random(seed)), "--rounds", "0")
         if seed % 6 == 0:
             audit(dashed_hall(random.Random(seed)), "--rounds", "0")
     except Exception:

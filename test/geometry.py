@@ -152,3 +152,13 @@ def near(stretch, other, limit):
     turn = stretch.track.length
     moved = [(start - turn, end - turn) if start >= turn else (start, end) for start, end in found]
     return union(span for ends in moved for span in Stretch(stretch.track, *ends).positions())
+
+
+def meet(stretch, other):
+    """Whether two stretches cross or touch, found by halving the first."""
+    distance = other.distance(stretch.at(0.5))
+    if distance < 0.002:
+        return True
+    middle = (stretch.start + stretch.end) / 2
+    halves = Stretch(stretch.track, stretch.start, middle), Stretch(stretch.track, middle, stretch.end)
+    return distance < stretch.length / 2 + 0.001 and any(meet(half, other) for half in halves)

@@ -3,7 +3,7 @@ import itertools
 import math
 from dataclasses import dataclass, field
 
-from geometry import EPSILON, SLACK, Circle, Straight, Stretch, arc, near, segment, stretches, union, without
+from geometry import EPSILON, SLACK, Circle, Straight, Stretch, arc, meet, near, segment, stretches, union, without
 
 
 def mm(meters):
@@ -91,6 +91,8 @@ class Line:
     owned: list = None
     broken: list = None
     paint: list = None
+    slivers: list = None  # Those that are left out.
+    shown: list = field(default_factory=list)  # The slivers that stay, over a lower line.
 
     def owned_stretches(self):
         return stretches(self.track, self.owned)
@@ -105,10 +107,32 @@ class Line:
         return stretches(self.track, without(spans, without(self.wanted, self.owned)))
 
 
-def settle(hall):
-    """The lines of all the courts, once those are placed, from the highest down."""
+def slivers(hall, line, higher, lower, is_listed):
+    """Yields the runs of a line that are left out. `lower` is the marks of the courts that it outranks."""
+    bare = without(line.wanted, line.paint + [span for other in higher if other.track == line.track for span in other.paint])
+    for run in stretches(line.track, line.paint):
+        if run.length > hall.width + SLACK:
+            continue
+        if not any(gap.distance(run.at(end)) < 0.01 for gap in stretches(line.track, bare) for end in (0, 1)):
+            continue
+
+        # The program rounds each break outward, so its run may be up to a millimeter shorter at each end.
+        crossing = [mark for mark in lower if mark.track != line.track and meet(run, mark)]
+        if run.length > SLACK and any(meet(Stretch(run.track, run.start + 1, run.end - 1), mark) for mark in crossing):
+            line.shown.append(run)
+        elif not ((crossing or run.length > hall.width - 0.51) and is_listed(line.court, run)):
+            yield run
+
+
+def settle(hall, is_listed):
+    """The lines of all the courts, once those are placed, from the highest down.
+
+    `is_listed` says whether the program kept a run, and is only asked of one that's too near a limit to tell.
+    """
     lines = []
-    for court in sorted(hall.courts, key=lambda court: -court.priority):
+    ranked = sorted(hall.courts, key=lambda court: -court.priority)
+    for rank, court in enumerate(ranked):
+        lower = [mark for other in ranked[rank + 1 :] if other.color != court.color for mark in other.marks]
         higher = list(lines)
         for track in dict.fromkeys(mark.track for mark in court.marks):
             line = Line(court, track, union(span for mark in court.marks if mark.track == track for span in mark.positions()))
@@ -125,6 +149,9 @@ def settle(hall):
                 for stretch in stretches(other.track, other.paint)
             ]
             line.broken = union(span for own in line.owned_stretches() for other in crossing for span in near(own, other, hall.width))
+            line.paint = without(line.owned, line.broken)
+            line.slivers = list(slivers(hall, line, higher, lower, is_listed))
+            line.broken = union(line.broken + [span for run in line.slivers for span in run.positions()])
             line.paint = without(line.owned, line.broken)
             lines.append(line)
     return lines
