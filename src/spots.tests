@@ -96,6 +96,31 @@ test "the search sees a mark that's swallowed with its slivers" {
   expect not is_charged(samples.overlaid([high, court("red", 1, [line(-99, 0, 100, 0)])]))
 }
 
+type Pitch = Int where 60 <= it <= 170
+type Pitches = List<Pitch> where it.size <= 6
+type Overhang = Int where 1 <= it <= 150
+
+// A line that reaches some way past each side of a row of higher ones.
+fn barred(pitches: [Int], overhang: Int) -> Layout {
+  bars = List.filled_by(pitches.size + 1, index => pitches[..index].sum())
+  samples.overlaid([
+    court("blue", 2, bars.map(x => line(x, -900, x, 900))),
+    court("red", 1, [line(-overhang, 0, pitches.sum() + overhang, 0)]),
+  ])
+}
+
+test "the search sees a long break that slivers make of several square crossings" {
+  expect is_charged(barred([140, 140, 140], 2000)) and not is_charged(barred([140, 150, 140], 2000))
+}
+
+test "the search charges for a row of crossings just when the summary would warn of it" (
+  pitches: Pitches,
+  overhang: Overhang,
+) {
+  layout = barred(pitches.map(pitch => Int(pitch)), overhang)
+  expect is_charged(layout) == not findings.losses(Floor.of(layout)).is_empty()
+}
+
 // Cuts a mark into 15 equal pieces, and leaves out every other one.
 fn dashed(mark: shapes.Mark) -> List<shapes.Mark> {
   List.filled_by(8, index => match mark {
