@@ -49,7 +49,7 @@ pub fn near_parallels(floor: Floor, spacing: Int) -> List<Finding> {
 }
 
 // A square crossing breaks a line for two widths, and players can still follow it across this many.
-const longest_harmless_break = 10
+pub const longest_harmless_break = 10
 
 pub fn is_long_break(stretch: Stretch, line_width: Int) -> Bool {
   stretch.length() > longest_harmless_break * line_width

@@ -19,17 +19,32 @@ pub data Part {
   stretch: Stretch,
   form: Form,
   bounds: Bounds,
-  rank: Size,  // How many courts outrank its own.
+  rank: Size,               // How many courts outrank its own.
+  is_in_row: Bool = false,  // It and its neighbors could make one long break in a line across them.
 }
 
 pub fn parts_of(hall: Hall, marks: [Mark], rank: Size) -> List<Part> {
   pieces = tracks.lines_of(marks).flat_map(line => parallels.pieces_of(line, hall.spacing))
-  pieces.map(piece => Part {
+  parts = pieces.map(piece => Part {
     stretch: piece.stretch,
     form: piece.form,
     bounds: piece.stretch.bounds(),
     rank,
   })
+
+  parts.map(part => Part { ..part, is_in_row: has_row(hall, part, parts) })
+}
+
+// A square crossing breaks a line for two widths, and a sliver adds less than one. So it takes four
+// close together to make a long break.
+fn has_row(hall: Hall, part: Part, parts: [Part]) -> Bool {
+  neighbors = parts.count(other => {
+    other.is_within(findings.longest_harmless_break * hall.line_width, part)
+      and other.stretch.track != part.stretch.track
+      and parallels.are_parallel(other.stretch, part.stretch)
+  })
+
+  neighbors >= 3
 }
 
 fn Part.piece(self) -> Piece { Piece { stretch: @stretch, form: @form } }
@@ -64,8 +79,9 @@ pub fn of_stretches(hall: Hall, a: Stretch, b: Stretch) -> Int {
 }
 
 // A quick way to rule out most pairs.
-fn Part.is_in_range(self, hall: Hall, other: Part) -> Bool {
-  distance = range(hall)
+fn Part.is_in_range(self, hall: Hall, other: Part) -> Bool { @is_within(range(hall), other) }
+
+fn Part.is_within(self, distance: Int, other: Part) -> Bool {
   @bounds.low.x < other.bounds.high.x + distance
     and other.bounds.low.x < @bounds.high.x + distance
     and @bounds.low.y < other.bounds.high.y + distance
@@ -153,11 +169,14 @@ fn unshared(hall: Hall, parts: [Part], others: [Part]) -> List<Part> {
 fn Part.threatens(self, hall: Hall, mark: Part) -> Bool {
   if not (@rank < mark.rank and @is_in_range(hall, mark) and @is_paint()) { return false }
 
-  // A square crossing can only swallow a short mark, and longer parallels pay for overlapping in
-  // `cost_per_millimeter`.
+  // A few square crossings can only swallow a short mark, and longer parallels pay for overlapping
+  // in `cost_per_millimeter`.
   size = mark.bounds.high.minus(mark.bounds.low)
   extent = max(size.x, size.y)
-  if are_at_right_angles(@stretch, mark.stretch) { return extent <= 5 * hall.line_width }
+  if are_at_right_angles(@stretch, mark.stretch) {
+    return @is_in_row or extent <= findings.longest_harmless_break * hall.line_width
+  }
+
   extent <= 3 * hall.line_width or not parallels.are_parallel(@stretch, mark.stretch)
 }
 
@@ -165,12 +184,15 @@ fn Part.threatens(self, hall: Hall, mark: Part) -> Bool {
 // slivers are all taken to be left out, though a lower line might keep one.
 fn of_losses(hall: Hall, mark: Part, parts: [Part]) -> Int {
   track = mark.stretch.track
+  owners = parts.filter(part => part.may_cover(hall, mark))
   var bare = Spans.empty(), unbroken = Spans.empty()
   for other in parts {
     if not other.threatens(hall, mark) or other.stretch.track == track { continue }
     near = proximity.positions_near(mark.stretch, other.stretch, hall.line_width)
     if near.is_empty() { continue }
-    higher = positions_of(parts, own => own.rank <= other.rank and own.is_in_line(hall, mark))
+
+    // A shared stretch has the priority of its highest court.
+    higher = positions_of(owners, owner => owner.rank <= other.rank)
     bare = bare.union(near.without(higher))
     unbroken = unbroken.union(higher)
   }
