@@ -1,4 +1,7 @@
+import ./description
 import ./samples { arc, color, court, line, overlaid }
+import ./search
+import ./summary
 
 test "figures for lines that are close together are moved apart" {
   expect spread_out([900, 100, 104, 100], 0.5) == [(100, 50.0), (104, 65.0), (900, 450.0)]
@@ -13,4 +16,33 @@ test "a diagram measures and numbers the lines of its own color" {
   for shown in ["9.000", "7.000", "12.000", "1", "2"] { expect diagram.contains(">{shown}</text>") }
   for absent in ["10.400", "3"] { expect not diagram.contains(">{absent}</text>") }
   expect diagram.contains("Taping diagram for red: 6.471 m")
+}
+
+// Where some words are written in a diagram.
+fn place_of(diagram: Str, words: Str) -> Vector? {
+  (before, some(_)) = diagram.cut_text(">{words}</text>") else return none
+  place = try before.split_text("translate(").last()
+  [x, y] = place.cut(')').0.words().list() else return none
+  vec2(try x.to_float(), try y.to_float())
+}
+
+test "lines that crowd the south and north walls keep their figures and numbers" {
+  var hall = "hall 40 22\ncourt A\ncolor red\npriority 1\nmargin 1\nrectangle 0 0 38 20"
+  for y in 100..2000 by 100 {
+    for level in [meters(y), meters(18_000 + y)] { hall.add("\nline 0 {level} 38 {level}") }
+  }
+
+  layout = search.find_layout(description.parse(hall), 0)
+  floor = Floor.of(layout)
+  expect summary.text(layout, floor).contains("0°  1.000  1.000  1560.000   0.000   0.000")
+
+  diagram = svg(layout.hall.size, floor, color("red"))
+  for y in 19_100..=21_000 by 100 {
+    expect place_of(diagram, meters(y)) is some(place) and place.y > 70.0
+  }
+
+  places = List.filled_by(42, index => place_of(diagram, "{index + 1}") else panic("it's numbered"))
+  for index, place in places {
+    expect places[..index].all(other => (place - other).length() > 20.0)
+  }
 }
