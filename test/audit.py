@@ -306,12 +306,40 @@ def barred_hall(rng):
     return text
 
 
+def crowded_hall(rng):
+    """One court has up to 100 lines, in a few crowds that are each by a wall, in a corner or in the middle."""
+    width, height = rng.choice([(40, 22), (40, 22), (14, 30), (300, 6), (6, 200)])
+    text = f"hall {width + 0.2} {height + 0.2}\ncourt Crowds\ncolor red\npriority 1\nmargin 0.1\nrectangle 0 0 {width} {height}\n"
+    crowds = rng.randint(1, 4)
+    for _ in range(crowds):
+        kind, pitch, length = rng.randrange(7), rng.choice([0.001, 0.01, 0.03]), rng.choice([0.05, 1, 3])
+        (x, east), (y, north) = (rng.choice([(0, 1), (side / 2, 1), (side, -1)]) for side in (width, height))
+
+        def at(across, up):
+            return f"{x + east * across:.3f} {y + north * up:.3f}"
+
+        for index in range(1, 96 // crowds + 1):
+            step, radius = index * pitch, index * length + 1
+            text += [
+                f"line {at(0, step)} {at(length, step)}\n",
+                f"line {at(step, 0)} {at(step, length)}\n",
+                f"line {at(step, 0)} {at(0, length)}\n",
+                f"circle {at(1.5, 1.5)} {step / 2 + 0.001:.3f}\n",
+                f"circle {at(0.1 + index % 10 * 0.2, 0.1 + index // 10 * 0.2)} 0.04\n",
+                # These have their centers beyond a wall.
+                f"arc {at(step + 0.1 - radius, 1.5)} {radius:.3f} {90 - 90 * east - 0.2:.1f} {90 - 90 * east + 0.2:.1f}\n",
+                f"arc {at(1.5, step + 0.1 - radius)} {radius:.3f} {90 * north - 0.2:.1f} {90 * north + 0.2:.1f}\n",
+            ][kind]
+    return text
+
+
 audit((Path(__file__).parent / "../examples/school.hall").read_text())
 for seed in range(int(sys.argv[1]) if sys.argv[1:] else 18):
     try:
         audit(random_hall(random.Random(seed)), "--rounds", str([0, 3, 100][seed % 3]))
         audit(tight_hall(random.Random(seed)), "--rounds", "1")
         audit(barred_hall(random.Random(seed)), "--rounds", "0")
+        audit(crowded_hall(random.Random(seed)), "--rounds", "0")
         if seed % 6 == 0:
             audit(dashed_hall(random.Random(seed)), "--rounds", "0")
     except Exception:

@@ -1,14 +1,16 @@
 """Checks that the plan and the taping diagrams show what the sheets list, for audit.py."""
 import cmath
+import itertools
 import math
 import re
 from xml.etree import ElementTree
 
-from geometry import ROUNDING, SLACK, Circle
+from geometry import SLACK, Circle
 from model import meters
 
 CODES = {"black": "#1a1a1a", "white": "#ffffff", "red": "#d62728", "yellow": "#ffd500", "green": "#128a3c"}
 PIXEL = 0.02  # The pictures give two decimal places.
+TO_SCALE = 200  # A diagram is to scale for this many pixels beyond the walls.
 
 
 def code_of(color):
@@ -118,6 +120,57 @@ def check_plan(hall, lines, entries, shared):
             check_strokes(group, [row.on(line.track)], what)
 
 
+def point_of(part, x, y):
+    return complex(float(part.get(x)), float(part.get(y)))
+
+
+def ends_of(leader):
+    return points(leader.get("d")) if leader.get("d") else [point_of(leader, "x1", "y1"), point_of(leader, "x2", "y2")]
+
+
+def outline_of(part):
+    """The corners of what a number's circle covers, or a text in a wide font."""
+    if part.get("r"):
+        return [point_of(part, "cx", "cy") + cmath.rect(float(part.get("r")), step * math.pi / 8) for step in range(16)]
+    x, y, angle = numbers(part.get("transform"))
+    size = float(part.get("font-size"))
+    width = size * sum(0.32 if letter in " .,:'il" else 0.41 if letter in "-frt()" else 0.64 for letter in part.text)
+    left = -width * {"start": 0, "middle": 0.5, "end": 1}[part.get("text-anchor")]
+    top, bottom = -0.8j * size, 0.2j * size
+    corners = [left + top, left + width + top, left + width + bottom, left + bottom]
+    return [complex(x, y) + corner * cmath.rect(1, math.radians(angle)) for corner in corners]
+
+
+def overlap(a, b):
+    """Whether two convex outlines do more than touch. An outline of two points is a line."""
+    for shape in (a, b):
+        for start, end in zip(shape, shape[1:] + shape[:1]):
+            along = cmath.rect(1, cmath.phase(end - start))
+            first, second = ([(corner / along).imag for corner in each] for each in (a, b))
+            if max(first) < min(second) + PIXEL or max(second) < min(first) + PIXEL:
+                return False
+    return True
+
+
+def check_legible(page, what):
+    """Every title, figure and number is on the page, and no other one or leader runs over it."""
+    size = points(page.get("viewBox"))[1]
+    labels = []
+    for before, part in zip(page, page[1:]):
+        if part.get("font-size"):
+            labels.append((part.text, outline_of(before if before.get("r") else part)))
+            for corner in outline_of(part) if before.get("r") else []:
+                assert abs(corner - point_of(before, "cx", "cy")) < float(before.get("r")) + 0.5, f"{part.text} is too large"
+
+    for words, outline in labels:
+        assert all(0 < corner.real < size.real and 0 < corner.imag < size.imag for corner in outline), f"{what} has {words} off the page"
+    for (words, outline), (other_words, other) in itertools.combinations(labels, 2):
+        assert not overlap(outline, other), f"{what} has {words} over {other_words}"
+    for leader in map(ends_of, page.findall("{*}path")[1:] + page.findall("{*}line")):
+        for words, outline in labels:
+            assert not overlap(leader, outline), f"{what} has a leader through {words}"
+
+
 def check_diagram(hall, entries, color):
     what = f"the diagram for {color}"
     own = [entry for entry in entries if entry.line.court.color == color]
@@ -134,16 +187,33 @@ def check_diagram(hall, entries, color):
     def label_after(part):
         return page[list(page).index(part) + 1].text
 
-    # Each number is on the line that has it on the sheet, or just above a short run.
+    check_legible(page, what)
+
+    # Each number is on the line that has it on the sheet, or has a leader from it, and covers no other line.
     scale = (pixel(1) - pixel(0)).real
+
+    def pixels_to(entry, place):
+        return scale * min(run.distance(((place - pixel(0)) / scale).conjugate()) for run in entry.runs())
+
     for number, (entry, badge) in enumerate(zip(own, page.findall("{*}circle"), strict=True), 1):
-        point = ((complex(float(badge.get("cx")), float(badge.get("cy"))) - pixel(0)) / scale).conjugate()
-        radius = float(badge.get("r")) / scale
+        start = center = point_of(badge, "cx", "cy")
+        radius, leader = float(badge.get("r")), page[list(page).index(badge) - 1]
+        if leader.get("x1"):
+            start, end = ends_of(leader)
+            assert abs(abs(end - center) - radius) < PIXEL, f"{what} has a leader that misses {number}"
         assert label_after(badge) == str(number)
-        assert any(
-            run.distance(point) < SLACK or run.length < 3 * radius + ROUNDING and run.distance(point) < 2 * radius
-            for run in entry.runs()
-        ), f"{what} has {number} in the wrong place"
+        assert pixels_to(entry, start) < SLACK * scale + PIXEL, f"{what} has {number} in the wrong place"
+        assert all(other is entry or pixels_to(other, center) > radius for other in own), f"{what} has {number} on another line"
+
+    def shows(place, point):
+        """A point that's far beyond a wall may be drawn nearer to it, but it's on the page."""
+        true, size = pixel(point), points(page.get("viewBox"))[1]
+        for axis in (lambda z: z.real, lambda z: z.imag):
+            low, high = sorted([axis(pixel(0)), axis(pixel(hall.size))])
+            nearest, furthest = sorted([min(max(axis(true), low - TO_SCALE), high + TO_SCALE), axis(true)])
+            if not max(nearest - PIXEL, 0) < axis(place) < min(furthest + PIXEL, axis(size)):
+                return False
+        return True
 
     # Each arc's center has a cross, and each distance is written where it meets its wall.
     tracks = [entry.line.track for entry in own]
@@ -153,8 +223,8 @@ def check_diagram(hall, entries, color):
     south = {int(center.imag) for center in centers} | {int(track.intercept) for track in straight if track.slope == 0}
     crosses, *leaders = page.findall("{*}path")
     for center, cross in zip(centers, re.findall(r"M[^m]*", crosses.get("d")), strict=True):
-        assert abs(points(cross)[0] - pixel(center)) < PIXEL, f"{what} has a center in the wrong place"
+        assert shows(points(cross)[0], center), f"{what} has a center in the wrong place"
     figures = [(x, x) for x in sorted(west)] + [(y, y * 1j) for y in sorted(south)]
     for (distance, foot), leader in zip(figures, leaders, strict=True):
         assert label_after(leader) == meters(distance), f"{what} lacks {meters(distance)}"
-        assert abs(points(leader.get("d"))[0] - pixel(foot)) < PIXEL, f"{what} has {meters(distance)} in the wrong place"
+        assert shows(ends_of(leader)[0], foot), f"{what} has {meters(distance)} in the wrong place"
