@@ -53,6 +53,8 @@
 - The summary warns of a break that's over ten line widths long, or that swallows a whole mark.
   It names every court that uses the line, though only the one that paints it counts it as Broken.
 - Each run's length is rounded to the millimeter, and the totals are the sums of those.
+- A line's number in a diagram never covers another line of that color. A center that's far beyond
+  a wall is drawn nearer than it is, and its figures give the true distances.
 - A color whose lines are all shared still gets a sheet, with nothing to paint.
 - The same description and rounds always give the same files.
 - The description is never written over or removed, even if it's in the output folder.

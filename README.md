@@ -18,6 +18,10 @@ That prints a summary, and saves these in plan/:
 In the summary, a court is turned counterclockwise, and West and South are how far its nearest
 lines are from those walls. Taping sheets from an earlier run in the same folder are removed.
 
+In a diagram, each number is on its line or has a leader to it. Where lines are crowded, their
+numbers go in a row beyond the east or north wall, and the page grows. With up to 100 lines of one
+color, every figure and number is on the page and clear of the rest.
+
 A *sliver* is a run that's shorter than the line is wide, with a break at either end. It isn't
 painted, and counts as Broken. It only stays if the middle of a lower court's line of another color
 crosses or touches its middle, since the higher line has to show there.

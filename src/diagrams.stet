@@ -2,131 +2,191 @@
 // their distances written along the west and south walls.
 import markup
 import vectors { vec2 }
+import ./badges { Badge, Leader }
 import ./colors { Color }
 import ./drawing { View, coordinates, ink, label, number }
 import ./floors { Floor, Marking }
+import ./margins { Frame, Wall }
 import ./shapes { Point, Vector }
-import ./sheets { Kind }
+import ./sheets
 import ./units { meters }
 
 // These are in pixels.
-const badge_radius = 10.0
 const figure_height = 15.0
+const drawn_to_scale = 200.0  // How far beyond a wall.
+const ample_gap = 9.0         // Lines that are closer than this are drawn thinner.
+
+const largest_zoom = 4.0
 
 // The lines to tape are outlined, so that a pale color shows, and the rest are faint.
-fn floor_marks(view: View, floor: Floor, color: Color) -> List<Html> {
+fn floor_marks(view: View, floor: Floor, color: Color, weight: F64) -> List<Html> {
   others = floor.colors().filter(other => other != color).flat_map(other => floor.runs(other))
   [
     drawing.strokes(others, "#d3cbbd", 1.2 / view.scale),
-    drawing.strokes(floor.runs(color), ink, 4.4 / view.scale),
-    drawing.strokes(floor.runs(color), color.code(), 3.0 / view.scale),
+    drawing.strokes(floor.runs(color), ink, 4.4 * weight / view.scale),
+    drawing.strokes(floor.runs(color), color.code(), 3.0 * weight / view.scale),
   ]
 }
 
-// A place on a line's longest run, clear of the places that are taken if that's possible.
-fn badge_place(view: View, marking: Marking, taken: [Vector]) -> Vector {
-  run = marking.runs().max_by(run => run.length()) else panic("a line to tape has a run")
-  span = run.span
-  places = [0.5, 0.3, 0.7, 0.15, 0.85].map(fraction => {
-    view.pixel(run.track.point_at(F64(span.start) + fraction * F64(span.end - span.start)))
+// Labels are placed in pixels east and north of the hall's southwest corner, since where that is on
+// the page depends on them. A center that's far beyond a wall is drawn nearer than it is.
+fn place_in(view: View, point: Vector) -> Vector {
+  inside = point.max(vec2(0.0, 0.0)).min(view.hall_size.vector())
+  inside.scale(view.scale) + (point - inside).scale(view.scale).map(beyond => {
+    if beyond.abs() <= drawn_to_scale { return beyond }
+    beyond * (drawn_to_scale / beyond.abs()).pow(0.75)
   })
-
-  // A number would hide a short run, so it goes above.
-  if F64(run.length()) * view.scale < 3.0 * badge_radius {
-    return places[0] - vec2(0.0, 1.8 * badge_radius)
-  }
-
-  places.first_where(place => taken.all(other => (place - other).length() > 2.4 * badge_radius))
-    else places[0]
 }
 
-fn badge(at: Vector, line_number: Int) -> Html {
-  figure = label("{line_number}", at + vec2(0.0, 4.0), :middle, size: 12)
+fn on_page(view: View, place: Vector) -> Vector { view.southwest() + vec2(place.x, -place.y) }
+
+fn number_leader(view: View, leader: Leader, weight: F64) -> Html {
+  from = on_page(view, leader.from)
+  to = on_page(view, leader.to)
   """
-    <circle cx="{number(at.x)}" cy="{number(at.y)}" r="{number(badge_radius)}" fill="#ffffff" stroke="{ink}"/>
+    <line x1="{number(from.x)}" y1="{number(from.y)}" x2="{number(to.x)}" y2="{number(to.y)}"
+      stroke="{ink}" stroke-width="{number(weight)}" stroke-linecap="round"/>
+
+    """
+}
+
+fn line_number(view: View, badge: Badge, digits: Str, weight: F64) -> Html {
+  leaders: List<Html> = match badge.tie {
+    :on_line => []
+    :beside(leader) => [number_leader(view, leader, 1.0)]
+    :called_out(leader) => {
+      dot = number_leader(view, Leader { ..leader, to: leader.from }, 8.0 * weight)
+      [dot, number_leader(view, leader, 0.7)]
+    }
+  }
+
+  at = on_page(view, badge.center)
+  size = min(12, 26 / digits.size)
+  figure = label(digits, at + vec2(0.0, F64(size) / 3.0), :middle, size)
+  """
+    {leaders}<circle cx="{number(at.x)}" cy="{number(at.y)}" r="{number(badges.radius)}" fill="#ffffff" stroke="{ink}"/>
     {figure}
     """
 }
 
-fn centers(view: View, kinds: [Kind]) -> Html {
-  var crosses = ""
-  for kind in kinds {
-    if kind is :curved(circle) {
-      crosses.add("M{coordinates(view.pixel(circle.center.vector()))}m-6 0h12m-6 -6v12")
+fn crosses(view: View, centers: [Vector]) -> Html {
+  path = centers.map(center => "M{coordinates(on_page(view, center))}m-6 0h12m-6 -6v12").join("")
+  "<path stroke=\"{ink}\" d=\"{path}\"/>"
+}
+
+// A distance along a wall, and the nearest point on the floor that it measures.
+data Figure { distance: Int, target: Vector }
+
+// The figures to write along the south or the west wall, in order.
+fn figures_along(wall: Wall, lines: [Marking]) -> List<Figure> {
+  var figures = List<Figure>()
+  for marking in lines {
+    target = match (sheets.kind_of(marking.track()), wall) {
+      (:west_to_east(_), :west) | (:south_to_north(_), :south) => marking.runs()[0].start()
+      (:curved(circle), _) => circle.center.vector()
+      else => continue
     }
+
+    figures.push(Figure { distance: shapes.round_nearest(target.dot(wall.along)), target })
   }
 
-  "<path stroke=\"{ink}\" d=\"{crosses}\"/>"
-}
-
-// Pairs each distance with how far along its wall to write it, so that no two figures overlap.
-fn spread_out(distances: [Int], scale: F64) -> List<(Int, F64)> {
-  var placed = List<(Int, F64)>(), free_from = 0.0
-  for distance in Set.of(distances).keys().sorted() {
-    pixels = max(F64(distance) * scale, free_from)
-    placed.push((distance, pixels))
-    free_from = pixels + figure_height
-  }
-
-  placed
-}
-
-fn leader(from: Vector, to: Vector) -> Html {
-  "<path stroke=\"{ink}\" d=\"M{coordinates(from)}L{coordinates(to)}\"/>"
-}
-
-fn wall_figures(view: View, kinds: [Kind]) -> List<Html> {
-  var from_west = List<Int>(), from_south = List<Int>()
-  for kind in kinds {
-    match kind {
-      :west_to_east(y) => from_south.push(y)
-      :south_to_north(x) => from_west.push(x)
-      :slanted => {}
-      :curved(circle) => {
-        from_west.push(circle.center.x)
-        from_south.push(circle.center.y)
-      }
-    }
-  }
-
-  var figures = List<Html>()
-  for (x, pixels) in spread_out(from_west, view.scale) {
-    at = view.southwest() + vec2(pixels, 22.0)
-    figures.push(leader(view.pixel(Point { x, y: 0 }.vector()), at))
-    figures.push(label(meters(x), at + vec2(5.0, 4.0), :end, size: 14, angle: -90))
-  }
-
-  for (y, pixels) in spread_out(from_south, view.scale) {
-    at = view.southwest() - vec2(22.0, pixels)
-    figures.push(leader(view.pixel(Point { x: 0, y }.vector()), at))
-    figures.push(label(meters(y), at + vec2(-4.0, 5.0), :end, size: 14))
-  }
-
+  figures.sort_by(figure => (figure.distance, figure.target.dot(wall.outward).abs()))
+  figures.dedup_by(figure => figure.distance)
   figures
+}
+
+// Carries a figure's leader on to what it measures, where the eye couldn't.
+fn guide(from: Vector, to: Vector) -> Html {
+  """
+    <polyline stroke="{ink}" stroke-width="0.5" stroke-dasharray="3 2"
+      points="{coordinates(from)} {coordinates(to)}"/>
+
+    """
+}
+
+fn wall_figures(view: View, frame: Frame, wall: Wall, figures: [Figure]) -> List<Html> {
+  var content = List<Html>()
+  for index, leader in figure_leaders(view, frame, wall, figures) {
+    Figure { distance, target } = figures[index]
+    foot = on_page(view, leader.from)
+    at = on_page(view, leader.to)
+    is_crowded =
+      figures.count(other => F64((other.distance - distance).abs()) * view.scale < ample_gap) > 1
+    is_inside = shapes.Bounds.between(shapes.origin, view.hall_size).has(Point.nearest(target))
+    if is_crowded or not is_inside {
+      content.push(guide(foot, on_page(view, place_in(view, target))))
+    }
+
+    content.push("<path stroke=\"{ink}\" d=\"M{coordinates(foot)}L{coordinates(at)}\"/>")
+    content.push(
+      if wall == :south {
+        label(meters(distance), at + vec2(5.0, 4.0), :end, size: 14, angle: -90)
+      } else {
+        label(meters(distance), at + vec2(-4.0, 5.0), :end, size: 14)
+      }
+    )
+  }
+
+  content
+}
+
+fn figure_leaders(view: View, frame: Frame, wall: Wall, figures: [Figure]) -> List<Leader> {
+  feet = figures.map(figure => place_in(view, wall.along.scale(F64(figure.distance))))
+  ends = frame.row(wall, feet, figure_height)
+  List.filled_by(feet.size, index => Leader { from: feet[index], to: ends[index] })
+}
+
+// The hall is drawn larger if a wall has more lines than there's room to number along it.
+fn view_for(hall_size: Point, south: [Figure], west: [Figure]) -> View {
+  usual = View.main(hall_size)
+  needed = badges.pitch * max(F64(south.size) / F64(hall_size.x), F64(west.size) / F64(hall_size.y))
+  View { ..usual, scale: needed.clamp(usual.scale, largest_zoom * usual.scale) }
 }
 
 // A later run knows an old diagram by this.
 pub fn title_start(color: Color) -> Text { "Taping diagram for {color.name()}:" }
 
 pub fn svg(hall_size: Point, floor: Floor, color: Color) -> Text {
-  view = View.main(hall_size)
   lines = sheets.lines_to_tape(floor, color)
-  kinds = lines.map(marking => sheets.kind_of(marking.track()))
-  hall = view.hall("#f8f3e9", 6.0, floor_marks(view, floor, color))
-  var content: List<Html> = [hall, view.wall_names(), centers(view, kinds)]
-  content.append(wall_figures(view, kinds))
+  south = figures_along(:south, lines)
+  west = figures_along(:west, lines)
+  var view = view_for(hall_size, south, west)
+  size = hall_size.vector().scale(view.scale)
+  centers = lines.filter_map(marking => {
+    if marking.track() is :circle(circle) { place_in(view, circle.center.vector()) } else { none }
+  })
 
-  // At a junction, a number could belong to either line.
-  var taken = floor.runs(color).flat_map(run => [view.pixel(run.start()), view.pixel(run.end())])
-  for index, marking in lines {
-    place = badge_place(view, marking, taken)
-    content.push(badge(place, index + 1))
-    taken.push(place)
+  figure_frame = Frame { low: vec2(0.0, 0.0), high: size }.including(centers)
+    .with_room(:south, south.size, figure_height)
+    .with_room(:west, west.size, figure_height)
+  numbering = badges.numbering(lines, size, view.scale, figure_frame)
+  frame = numbering.frame
+
+  // The page has its usual borders around this, which have room for figures on short leaders.
+  leaders = figure_leaders(view, frame, :south, south) + figure_leaders(view, frame, :west, west)
+  extent = Frame {
+    low: frame.including(
+      leaders.map(leader => leader.to.map(at => at + margins.shortest_leader))
+    ).low,
+    high: frame.including(
+      numbering.badges.map(badge => badge.center.map(at => at + badges.radius))
+    ).high,
+  }
+
+  view.northwest += vec2(-extent.low.x, extent.high.y - size.y)
+  weight = ((numbering.tightest_gap else ample_gap) / ample_gap).clamp(0.25, 1.0)
+  hall = view.hall("#f8f3e9", 6.0, floor_marks(view, floor, color, weight))
+  var content: List<Html> = [hall, view.wall_names(extent.high - size), crosses(view, centers)]
+  content.append(wall_figures(view, frame, :south, south))
+  content.append(wall_figures(view, frame, :west, west))
+  for index, badge in numbering.badges {
+    content.push(line_number(view, badge, "{index + 1}", weight))
   }
 
   note = "Meters from the west and south walls to the middle of each line, and to each arc's center (+). "
     + "The taping sheet gives every run, by these numbers."
-  content.push(label(note, view.southwest() + vec2(0.0, 112.0)))
+  bottom_left = on_page(view, extent.low)
+  content.push(label(note, bottom_left + vec2(0.0, 112.0)))
   title = "{title_start(color)} {meters(floor.length_to_paint(color))} m"
-  drawing.document(title, view.southwest().y + 145.0, content)
+  drawing.document(title, bottom_left.y + 145.0, content, rightmost: on_page(view, extent.high).x)
 }

@@ -109,19 +109,20 @@ pub fn View.hall(self, floor_color: Str, wall_pixels: F64, marks: [Html]) -> Htm
     """
 }
 
-pub fn View.wall_names(self) -> Html {
+// `room` is left between the names and the east and north walls.
+pub fn View.wall_names(self, room: Vector = vec2(0.0, 0.0)) -> Html {
   middle = (@southwest() + @northeast()).scale(0.5)
   north = "North wall, {units.brief(@hall_size.x)} m"
   east = "East wall, {units.brief(@hall_size.y)} m"
   Html.join([
-    label(north, vec2(middle.x, @northwest.y - 14.0), :middle, size: 14),
-    label(east, vec2(@northeast().x + 14.0, middle.y), :middle, size: 14, angle: 90),
+    label(north, vec2(middle.x, @northwest.y - room.y - 14.0), :middle, size: 14),
+    label(east, vec2(@northeast().x + room.x + 14.0, middle.y), :middle, size: 14, angle: 90),
   ])
 }
 
-// A whole SVG file.
-pub fn document(title: Str, height: F64, content: [Html]) -> Text {
-  size = vec2(page_width, height.ceil())
+// A whole SVG file. It's widened if need be, to leave a border to the right of `rightmost`.
+pub fn document(title: Str, height: F64, content: [Html], rightmost: F64 = 0.0) -> Text {
+  size = vec2(max(page_width, (rightmost + border).round()), height.ceil())
   heading = label(title, vec2(border, 50.0), size: 26)
   page: Html = """
     <svg xmlns="http://www.w3.org/2000/svg" viewBox="0 0 {coordinates(size)}"

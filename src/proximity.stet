@@ -21,7 +21,7 @@ fn angle_after(span: Span, angle: F64) -> F64 {
   F64(span.start) + (angle - F64(span.start)).floor_mod(F64(full_turn))
 }
 
-fn distance_to(stretch: Stretch, point: Vector) -> F64 {
+pub fn distance_to(stretch: Stretch, point: Vector) -> F64 {
   position = match stretch.track {
     :straight(line) => line.heading.vector().dot(point)
     :circle(circle) => angle_after(stretch.span, angle_of(point - circle.center.vector()))

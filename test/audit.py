@@ -15,7 +15,7 @@ from dataclasses import dataclass
 from pathlib import Path
 
 sys.dont_write_bytecode = True
-from geometry import ROUNDING, SLACK, Circle, Stretch, size_of, union, without
+from geometry import EPSILON, ROUNDING, SLACK, Circle, Stretch, size_of, union, without
 from model import Line, losses, meters, mm, near_parallels, read_description, settle
 from pictures import check_diagram, check_plan, length_of, runs_of
 
@@ -54,6 +54,9 @@ class Row:
             and (not self.is_whole_circle or isinstance(track, Circle) and abs(self.length - track.length) <= 0.5)
         )
         return stretch if fits else None
+
+    def lies_exactly_on(self, track):
+        return all(abs(track.point(track.position(end)) - end) < EPSILON for end in (self.start, self.end))
 
 
 @dataclass
@@ -116,6 +119,8 @@ def check_sheet(hall, lines, color):
             for line in own
             if heading == f"{number}. {line.court.name}: {describe(line.track)}" and all(row.on(line.track) for row in rows)
         ]
+        if len(fitting) > 1:  # Slants in a crowd can be closer than the slack, so go by their exact ends.
+            fitting = [line for line in fitting if all(row.lies_exactly_on(line.track) for row in rows)]
         assert rows and len(fitting) == 1, f"this isn't one line of a court:\n{block}"
         entries.append(Entry(fitting[0], rows))
     assert total == f"To paint: {meters(length_of(entries))} m", "a sheet's rows don't add up"

@@ -49,13 +49,20 @@ def is_drawing_of(path, run):
     return abs(length - run.length) < SLACK
 
 
+def miss_of(path, run):
+    values = numbers(path)
+    return abs(complex(*values[:2]) - run.at(0)) + abs(complex(*values[-2:]) - run.at(1))
+
+
 def check_strokes(group, runs, what):
     """The group draws each run once, and nothing else but dots at their corners. Returns the dots."""
     strokes, corners = group
     paths = re.findall(r"M[^M]*", strokes.get("d"))
     assert len(paths) == len(runs), f"{what} has {len(paths)} runs, and should have {len(runs)}"
     for run in runs:
-        path = next((path for path in paths if is_drawing_of(path, run)), None)
+        # Lines in a crowd can be closer than the slack.
+        fitting = [path for path in paths if is_drawing_of(path, run)]
+        path = min(fitting, key=lambda path: miss_of(path, run), default=None)
         assert path, f"{what} lacks the run from {run.at(0)} to {run.at(1)}"
         paths.remove(path)
 
