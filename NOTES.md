@@ -1,23 +1,9 @@
 # Notes
 
 ## Open questions about the spec
-- **By what angles may a court turn?** Only by quarter turns here, which keep every measurement
-  exact and square to the walls. A court that would only fit diagonally is refused.
-- **Are two courts ever in use at once?** Not here, so courts and margins overlap freely, and two
-  equal courts land on top of each other. A row of badminton courts is described as one court.
-- **What if a line can't be kept from lying partly on top of another?** The higher priority is
-  painted, the other is left out there, and the summary names the place. The plan isn't refused.
-  If they have one color, both are listed and counted in full, even a millimeter apart.
-- **Does a margin start at the middle of a line, or at its outer edge?** At the middle here, so the
-  bare floor is half a line's width less than the margin.
 - **Which lower lines keep a sliver?** Here, any that a lower court of another color has across it,
   even where that court shares the line. One that only runs along the sliver, or carries on from its
   end, doesn't keep it.
-- **Must an arc's center be inside the hall?** Not here, so a shallow arc's sheet can give a center
-  that's beyond a wall. The sheet could give points along the arc.
-- **Does a near-parallel go on from one line to the next?** Not here. Beside a slant or an arc, each
-  line is judged alone, as is each court's part of a shared line, so a chain of short ones is missed.
-- **May a dashed line share a solid one?** It may here, and then it no longer looks dashed.
 
 ## Rules that must always hold
 1. Every court keeps its exact dimensions.
@@ -29,6 +15,10 @@
 6. The plan, the taping sheets and the length to paint all describe the same paint.
 
 ## Other rules that a user would notice
+- Courts turn by quarter turns only, so one that would only fit diagonally is refused.
+- Courts and their margins may overlap each other, and two equal courts land on top of each other.
+- A line that's partly under a higher one is left out there and reported, and the plan isn't refused.
+  Two lines of one color that aren't exactly in line are both counted in full.
 - Between equal priorities, the court that's listed first wins.
 - A lower line stops one line width short of the middle of a higher one, which leaves half a width
   of bare floor on each side of a square crossing. The gap isn't counted in the length to paint.
@@ -38,7 +28,7 @@
 - A shared stretch has the priority of its highest court. Where it ends, the lower line carries on
   with no gap, unless something crosses there.
 - Lines are only shared if they lie exactly on the same straight line or circle.
-- A margin is measured from the middle of a court's outermost lines, and is at least half a width.
+- A margin is at least half a line's width.
 - Parallel lines of two courts are near-parallels wherever they're closer than the spacing. Others
   count where they stay that close for over four times the spacing, as at a crossing under 30°.
   That's measured along the part of the lower line that isn't shared.

@@ -51,6 +51,15 @@ Lengths are in meters, up to 1,000, and angles are in degrees from east. Both ma
 places. A court has its own coordinates, with x east and y north, which give the middle of each line.
 The named colors are black, white, gray, red, orange, yellow, green, blue, purple, pink and brown.
 
+Before you tape, bear these in mind:
+- A margin starts at the middle of a court's outermost line, so the bare floor beside it is half a
+  line's width less than the margin.
+- An arc's center may be beyond a wall. Its sheet still gives that center, with a distance that's
+  negative or longer than the hall.
+- A near-parallel beside a slant or an arc is judged line by line, and for each court's part of a
+  shared line. So a chain of short ones isn't avoided or listed.
+- A dashed line may share a solid one, and then it no longer looks dashed.
+
 ## What's proved, and what isn't
 
 A *square* line is one that runs square to the walls. Slants and arcs are measured in floating
@@ -94,3 +103,5 @@ test/audit.py checks what the files say and show against a model that shares no 
 program, to within 2 mm at each run or break. It covers every row of the sheets, the summary's
 tables, near-parallels and warnings, and the lines, numbers and measurements in the plan and the
 diagrams. Its halls have several line widths and spacings, ties, and courts of the same color.
+It also checks that no label of a diagram is off the page or under another, in halls that are
+crowded with up to 100 lines.
