@@ -3,7 +3,7 @@
 ## Open questions about the spec
 - **Which lower lines keep a sliver?** Here, any that a lower court of another color has across it,
   even where that court shares the line. One that only runs along the sliver, or carries on from its
-  end, doesn't keep it.
+  end, doesn't keep it. If shared lines didn't count, about one hall in nine would lose one more sliver.
 
 ## Rules that must always hold
 1. Every court keeps its exact dimensions.

@@ -40,7 +40,7 @@ data Anchor { point: Vector, gap: F64, wall: Wall }
 // The places in the hall for one line's number, best first, and its last resort.
 data Choices { badges: List<Badge>, anchor: Anchor }
 
-// A line's longest run, among the runs of the other lines. `scale` is in pixels to the millimeter.
+// A line's longest run, and the nearby runs of other lines. `scale` is in pixels to the millimeter.
 data Site { run: Stretch, others: List<Stretch>, scale: F64 }
 
 fn Site.point(self, fraction: F64) -> Vector {
@@ -154,10 +154,17 @@ fn arranged(lines: [Choices], take frame: Frame) -> Numbering {
 }
 
 pub fn numbering(lines: [Marking], hall_size: Vector, scale: F64, frame: Frame) -> Numbering {
-  runs = lines.map(marking => marking.runs())
+  reach = shapes.round_up(2.0 * pitch / scale) + 1
+  runs = lines.map(marking => marking.runs().map(run => (run, run.bounds())))
   choices = List.filled_by(lines.size, index => {
-    run = runs[index].max_by(run => run.length()) else panic("a line to tape has a run")
-    others = (runs[..index] + runs[index + 1..]).flat_map(other => other)
+    (run, bounds) = runs[index].max_by(own => own.0.length()) else panic("a line to tape has a run")
+    var others = List<Stretch>()
+    for line, theirs in runs {
+      for (other, around) in theirs {
+        if line != index and around.is_within(reach, bounds) { others.push(other) }
+      }
+    }
+
     Site { run, others, scale }.choices(hall_size)
   })
 

@@ -39,7 +39,7 @@ pub fn parts_of(hall: Hall, marks: [Mark], rank: Size) -> List<Part> {
 // close together to make a long break.
 fn has_row(hall: Hall, part: Part, parts: [Part]) -> Bool {
   neighbors = parts.count(other => {
-    other.is_within(findings.longest_harmless_break * hall.line_width, part)
+    other.bounds.is_within(findings.longest_harmless_break * hall.line_width, part.bounds)
       and other.stretch.track != part.stretch.track
       and parallels.are_parallel(other.stretch, part.stretch)
   })
@@ -79,13 +79,8 @@ pub fn of_stretches(hall: Hall, a: Stretch, b: Stretch) -> Int {
 }
 
 // A quick way to rule out most pairs.
-fn Part.is_in_range(self, hall: Hall, other: Part) -> Bool { @is_within(range(hall), other) }
-
-fn Part.is_within(self, distance: Int, other: Part) -> Bool {
-  @bounds.low.x < other.bounds.high.x + distance
-    and other.bounds.low.x < @bounds.high.x + distance
-    and @bounds.low.y < other.bounds.high.y + distance
-    and other.bounds.low.y < @bounds.high.y + distance
+fn Part.is_in_range(self, hall: Hall, other: Part) -> Bool {
+  @bounds.is_within(range(hall), other.bounds)
 }
 
 fn are_at_right_angles(a: Stretch, b: Stretch) -> Bool {

@@ -76,6 +76,14 @@ pub fn Bounds.has(self, point: Point) -> Bool {
   @low.x <= point.x <= @high.x and @low.y <= point.y <= @high.y
 }
 
+// Whether two rectangles are less than `distance` apart along both walls.
+pub fn Bounds.is_within(self, distance: Int, other: Bounds) -> Bool {
+  @low.x < other.high.x + distance
+    and other.low.x < @high.x + distance
+    and @low.y < other.high.y + distance
+    and other.low.y < @high.y + distance
+}
+
 // The whole millimeters on either side of a point on a circle about the origin.
 fn bounds_at_angle(radius: Int, angle: Int) -> Bounds {
   point = direction(F64(angle)).scale(F64(radius))

@@ -30,3 +30,17 @@ awk 'BEGIN {
 python3 -c 'import subprocess, sys; subprocess.run(sys.argv[1:], check=True, timeout=45)' \
   "$PROGRAM" dashes --rounds 0 > summary
 grep -q 'Total  *450.000' summary
+
+# So should the diagram of 2,000 lines of one color.
+awk 'BEGIN {
+  print "hall 60 40\ncourt Many\ncolor red\npriority 1\nmargin 1"
+  for (mark = 0; mark < 1000; mark++) {
+    x = mark * 7919 % 50000 / 1000
+    y = mark * 3571 % 30000 / 1000
+    print "line", x, y, x + 1, y "\ncircle", x, y, 0.5
+  }
+}' > many
+
+python3 -c 'import subprocess, sys; subprocess.run(sys.argv[1:], check=True, timeout=45)' \
+  "$PROGRAM" many --rounds 0 --out crowded > /dev/null
+grep -q '>2000</text>' crowded/taping-red.svg
