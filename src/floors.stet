@@ -225,10 +225,6 @@ fn Marking.without_slivers(
   bare = @bare(higher)
   var paint = copy @clear
   for run in @track().stretches(@clear) {
-    invariant every at: Int {
-      if paint.has(at) { @clear.has(at) }
-    }
-
     invariant is_trimmed(Marking { ..self, paint }, higher, lower, line_width)
 
     is_sliver = run.length() < line_width and run.ends_at(bare)
@@ -275,10 +271,8 @@ fn Floor.of_lines(lines: [CourtLine], line_width: Int) -> Floor {
       is_trimmed(markings[i], markings[..i], ranked[i + 1..], line_width)
     }
 
-    spec before = markings
     settled = settle(wanted, markings, line_width)
     markings.push(settled.without_slivers(markings, ranked[index + 1..], line_width))
-    prove every i in 0..=index { markings[..i] == before[..i] }
   }
 
   Floor { line_width, markings }
@@ -400,9 +394,6 @@ pub proof fn higher_line_shows_at_a_crossing(floor: Floor, i: Size, j: Size, at:
   claim if higher.clear.has(at) and is_crossed(higher.wanted, at, floor.markings[j].wanted) {
     higher.paint.has(at)
   }
-
-  prove floor.markings.map(marking => marking.wanted)[i + 1..][j - i - 1]
-    == floor.markings[j].wanted
 }
 
 // Whether one court of a layout has the right of way over another.

@@ -185,7 +185,6 @@ pub fn Stretch.ends_at(self, positions: Spans) -> Bool {
     after = after.floor_mod(full_turn)
   }
 
-  prove @is_next_to(before) and @is_next_to(after)
   positions.includes(before) or positions.includes(after)
 }
 
