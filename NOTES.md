@@ -35,8 +35,9 @@
 - A near-parallel goes on through a dashed line's gaps, if they're under twice the spacing. Between
   parallel lines, just the dashes count.
 - The search judges a layout by its whole floor. A stretch that three courts use saves twice its
-  length, and a near-parallel or a warning counts as often as the summary lists it. A break saves
-  nothing, so more rounds never give a worse layout, but may give one with fewer gaps to leave bare.
+  length, and a near-parallel or a warning counts as often as the summary lists it.
+- More rounds never give a layout that the search judges worse. It takes no credit for a break, so
+  the length to paint can still rise a little, where fewer lines are broken.
 - The search gives up 3 to 6 m of sharing to avoid 1 m of near-parallel, and 30 m more for a
   long break, a swallowed mark or parallels that overlap. It settles ties by centering, and then
   centers the courts as a group.

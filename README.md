@@ -77,9 +77,9 @@ Proved:
 - A part of a line is left out whenever a court that outranks it shares that part, or has paint of
   another color that's too close. A court outranks those with a lower priority, and those with the
   same one that are listed after it.
-- Nothing else is left out but slivers, and a square line's sliver stays if a lower square line of
-  another color crosses or touches it. The same for slants and arcs is only tested, and so is that
-  every other sliver is left out.
+- Nothing else is left out but slivers. A square line's sliver stays if a lower square line of
+  another color crosses or touches it at a right angle. That a sliver stays where a slant or an arc
+  is involved is only tested, and so is that every other sliver is left out.
 - Between two square lines, too close means less than a line width from the higher line's
   paint, rounded outward to the millimeter. So the middles of two colors' square lines are at least
   a width apart, unless they're in line. What's too close to or on a slant or an arc is only tested.
