@@ -1,9 +1,9 @@
 # Notes
 
 ## Open questions about the spec
-- **Which lower lines keep a sliver?** Here, any that a lower court of another color has across it,
-  even where that court shares the line. One that only runs along the sliver, or carries on from its
-  end, doesn't keep it. If shared lines didn't count, about one hall in nine would lose one more sliver.
+- **What room do copies need if their outline has no width, and `between` is 0?** That's a court of
+  one straight line. Here any two Wests will do, so they may be a millimeter apart, though their paint
+  then overlaps. The search avoids that where there's room, and the summary lists it as a near-parallel.
 
 ## Rules that must always hold
 1. Every court keeps its exact dimensions.
@@ -13,10 +13,19 @@
 5. No line goes missing: each part is painted, shared, broken for a higher one's paint, or left out
    as a sliver.
 6. The plan, the taping sheets and the length to paint all describe the same paint.
+7. Every copy that's asked for is on the floor, and is a court of its own under all these rules.
+8. A court's copies have one turn, and stand in rows and columns. No two overlap, or are closer than
+   `between`.
+9. Copies that can stand in rows and columns are never refused, however few the rounds.
 
 ## Other rules that a user would notice
 - Courts turn by quarter turns only, so one that would only fit diagonally is refused.
 - Courts and their margins may overlap each other, and two equal courts land on top of each other.
+  Only the copies of one court keep apart.
+- An outline that ends on an arc is rounded outward to the millimeter, and `between` is measured from that.
+- By default, `between` is the margin as it's written, so it's 0 for `margin 0`.
+- A court can't have the name of another's copy, even if it has numbered copies itself. The mistake
+  is reported at its own `court` line.
 - A line that's partly under a higher one is left out there and reported, and the plan isn't refused.
   Two lines of one color that aren't exactly in line are both counted in full.
 - Between equal priorities, the court that's listed first wins.
@@ -24,6 +33,8 @@
   of bare floor on each side of a square crossing. The gap isn't counted in the length to paint.
 - A sliver that's left out makes one break with those beside it, and breaks no lower line. The break
   at a sliver's end may be in a stretch that its court shares with a higher one.
+- A lower court's line keeps a sliver even where that line is shared. One that only runs along the
+  sliver, or carries on from its end, doesn't keep it.
 - Lines of one color cross without a break, and each is counted in full.
 - A shared stretch has the priority of its highest court. Where it ends, the lower line carries on
   with no gap, unless something crosses there.
@@ -39,13 +50,15 @@
 - More rounds never give a layout that the search judges worse. It takes no credit for a break, so
   the length to paint can still rise a little, where fewer lines are broken.
 - The search gives up 3 to 6 m of sharing to avoid 1 m of near-parallel, and 30 m more for a
-  long break, a swallowed mark or parallels that overlap. It settles ties by centering, and then
-  centers the courts as a group.
+  long break, a swallowed mark or parallels that overlap. It settles ties by centering, and by
+  keeping a court's copies close together. Then it centers the courts as a group.
 - The summary warns of a break that's over ten line widths long, or that swallows a whole mark.
   It names every court that uses the line, though only the one that paints it counts it as Broken.
 - Each run's length is rounded to the millimeter, and the totals are the sums of those.
 - A line's number in a diagram never covers another line of that color. A center that's far beyond
   a wall is drawn nearer than it is, and its figures give the true distances.
+- In the plan, a copy's number is in its middle. If a court's copies are drawn too small for that,
+  their numbers are in a row above the picture, with leaders.
 - A color whose lines are all shared still gets a sheet, with nothing to paint.
 - The same description and rounds always give the same files.
 - The description is never written over or removed, even if it's in the output folder.
