@@ -1,6 +1,6 @@
 // Reads the contractor's description of a hall. README.md gives the format.
 import ./colors { Color }
-import ./halls { Court, Hall }
+import ./halls { Count, Court, Hall }
 import ./shapes { Arc, Mark, Point, Segment, full_turn }
 import ./units
 
@@ -19,6 +19,8 @@ data CourtDraft {
   priority: Int? = none,
   margin: Size? = none,
   marks: List<Mark> = [],
+  count: Count? = none,
+  between: Size? = none,
 }
 
 data HallDraft {
@@ -82,16 +84,22 @@ fn whole_number(word: Str) -> Int {
   word.to_int() else fail BadLine { message: "expected a whole number, but found '{word}'" }
 }
 
+fn copy_count(word: Str) -> Count {
+  Count.of(whole_number(word))
+    else fail BadLine { message: "{word} isn't from 1 to {halls.most_copies}" }
+}
+
 table operands(keyword: Str) -> Str? {
-  "hall"                                => "WEST_TO_EAST SOUTH_TO_NORTH"
-  "line-width" or "spacing" or "margin" => "METERS"
-  "court"                               => "NAME"
-  "color"                               => "COLOR"
-  "priority"                            => "NUMBER"
-  "line" or "rectangle"                 => "X1 Y1 X2 Y2"
-  "circle"                              => "X Y RADIUS"
-  "arc"                                 => "X Y RADIUS FROM_ANGLE TO_ANGLE"
-  else                                  => none
+  "hall"                => "WEST_TO_EAST SOUTH_TO_NORTH"
+  "line-width" or "spacing" or "margin" or "between" => "METERS"
+  "court"               => "NAME"
+  "color"               => "COLOR"
+  "priority"            => "NUMBER"
+  "count"               => "N"
+  "line" or "rectangle" => "X1 Y1 X2 Y2"
+  "circle"              => "X Y RADIUS"
+  "arc"                 => "X Y RADIUS FROM_ANGLE TO_ANGLE"
+  else                  => none
 }
 
 fn misuse(keyword: Str) -> BadLine {
@@ -132,6 +140,9 @@ fn HallDraft.read_line(edit self, line_number: Int, text: Str) {
     ["priority", rank] => set_once(edit @court().priority, "priority", whole_number(rank))
     ["margin", margin] =>
       set_once(edit @court().margin, "margin", number(margin, "meters", 0, longest))
+    ["count", count] => set_once(edit @court().count, "count", copy_count(count))
+    ["between", room] =>
+      set_once(edit @court().between, "between", number(room, "meters", 0, longest))
     ["line", x1, y1, x2, y2] => @court().marks.push(line(point(x1, y1), point(x2, y2)))
     ["rectangle", x1, y1, x2, y2] => @court().marks.append(rectangle(point(x1, y1), point(x2, y2)))
     ["circle", x, y, radius] => @court().marks.push(arc(point(x, y), length(radius), 0, full_turn))
@@ -148,12 +159,31 @@ fn CourtDraft.lacks(self, what: Str) -> Mistake {
 
 fn CourtDraft.finish(self) -> Court {
   if @marks.is_empty() { fail @lacks("lines or arcs") }
+  color = @color else fail @lacks("color")
+  priority = @priority else fail @lacks("priority")
+  margin = @margin else fail @lacks("margin")
   Court {
     name: @name,
-    color: @color else fail @lacks("color"),
-    priority: @priority else fail @lacks("priority"),
-    margin: @margin else fail @lacks("margin"),
+    color,
+    priority,
+    margin,
     marks: @marks,
+    count: @count else 1,
+    between: @between else margin,
+  }
+}
+
+fn CourtDraft.check_name(self, courts: [Court]) {
+  for court in courts {
+    if court.count == 1 { continue }
+    for copy_number in 1..=court.count {
+      if court.name_of_copy(copy_number) == @name {
+        fail Mistake {
+          line_number: @line_number,
+          message: "{@name} is also the name of a copy of {court.name}",
+        }
+      }
+    }
   }
 }
 
@@ -171,6 +201,7 @@ pub fn parse(text: Str) -> Hall {
   }
 
   var hall = Hall { size, courts: draft.courts.map(court => court.finish()) }
+  for court in draft.courts { court.check_name(hall.courts) }
   if draft.line_width is some(line_width) { hall.line_width = line_width }
   if draft.spacing is some(spacing) { hall.spacing = spacing }
   hall

@@ -48,6 +48,18 @@ test sweep_of {
   "-180 180" => 360
 }
 
+fn copies_of(lines: Str) -> (Int, Int) {
+  court = parse("hall 9 9\ncourt A\ncolor red\ncircle 0 0 1\n{lines}\npriority 1").courts[0]
+  (court.count, court.between)
+}
+
+test copies_of {
+  "margin 1.5"                      => (1, 1500)
+  "count 12\nmargin 1.5"            => (12, 1500)
+  "between 0\nmargin 1.5\ncount 2"  => (2, 0)
+  "margin 0\ncount 1\nbetween 1000" => (1, 1_000_000)
+}
+
 fn complaint(text: Str) -> Text {
   _ = parse(text) catch e { return "{e.line_number else 0}: {e.message}" }
   "accepted"
@@ -67,6 +79,16 @@ test complaint {
   "{start}color blue"                 => "6: 'color' is given twice"
   "{start}priority high"              => "6: expected a whole number, but found 'high'"
   "{start}margin -1"                  => "6: -1 isn't from 0 to 1000 meters"
+  "hall 20 10\ncount 2"               => "2: this has to come after a 'court' line"
+  "{start}count 0"                    => "6: 0 isn't from 1 to 12"
+  "{start}count 13"                   => "6: 13 isn't from 1 to 12"
+  "{start}count 2.0"                  => "6: expected a whole number, but found '2.0'"
+  "{start}count"                      => "6: expected 'count N'"
+  "{start}count 2\ncount 2"           => "7: 'count' is given twice"
+  "{start}between -0.001"             => "6: -0.001 isn't from 0 to 1000 meters"
+  "{start}between 1000.001"           => "6: 1000.001 isn't from 0 to 1000 meters"
+  "{start}between 1 2"                => "6: expected 'between METERS'"
+  "{start}between 1\nbetween 1"       => "7: 'between' is given twice"
   "{start}line 0 0 1"                 => "6: expected 'line X1 Y1 X2 Y2'"
   "{start}line 1 1 1 1"               => "6: a line or a side has no length"
   "{start}rectangle 0 0 0 5"          => "6: a line or a side has no length"
@@ -74,4 +96,17 @@ test complaint {
   "{start}arc 0 0 1 45 45"            => "6: the arc has no length"
   "{start}arc 0 0 1 -90 360"          => "6: the arc is over a full turn"
   "{start}oval 0 0 1 2"               => "6: 'oval' isn't a known word"
+}
+
+fn name_clash(first: Str, second: Str) -> Text {
+  rest = "color red\npriority 1\nmargin 0\ncircle 0 0 1"
+  complaint("hall 9 9\ncourt {first}\n{rest}\ncourt {second}\n{rest}")
+}
+
+test name_clash {
+  "A\ncount 2", "A 2"          => "8: A 2 is also the name of a copy of A"
+  "A  1", "A\ncount 2"         => "2: A 1 is also the name of a copy of A"
+  "A\ncount 2", "A 2\ncount 2" => "8: A 2 is also the name of a copy of A"
+  "A\ncount 2", "A 3"          => "accepted"
+  "A\ncount 1", "A 1"          => "accepted"
 }

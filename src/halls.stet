@@ -2,6 +2,9 @@
 import ./colors { Color }
 import ./shapes { Mark, Point }
 
+pub const most_copies = 12
+
+pub type Count = Int where 1 <= it <= most_copies
 pub type Marks = List<Mark> where it.size > 0
 pub type Courts = List<Court> where it.size > 0
 
@@ -10,7 +13,14 @@ pub data Court {
   color: Color,
   priority: Int,  // The higher number wins. Between equals, the court that's listed first does.
   margin: Size,
-  marks: Marks,  // These give the middle of each line, in the court's own coordinates.
+  marks: Marks,       // These give the middle of each line, in the court's own coordinates.
+  count: Count = 1,   // How many copies of it to lay.
+  between: Size = 0,  // The least room from one copy's outline to another's.
+}
+
+// Copies are numbered from 1.
+pub fn Court.name_of_copy(self, number: Int) -> Text {
+  if @count == 1 { @name } else { "{@name} {number}" }
 }
 
 pub data Hall {
