@@ -1,4 +1,5 @@
 // Where courts may lie in a hall. A Layout can't be made with a margin that's outside the walls.
+import ./grids { Grid, Pitch }
 import ./halls { Court, Hall }
 import ./shapes { Bounds, Mark, Placement, Point, Turn, origin }
 
@@ -72,6 +73,28 @@ pub fn allowed_shifts(hall: Hall, court: Court, turn: Turn) -> Bounds? {
   low = corner.minus(bounds.low)
   high = hall.size.minus(corner).minus(bounds.high)
   if low.x <= high.x and low.y <= high.y { Bounds { low, high } } else { none }
+}
+
+// Two columns or rows are at least a millimeter apart, even if the court is just one line.
+fn pitch(court: Court, turn: Turn) -> Pitch {
+  bounds = outline(court, turn)
+  size = bounds.high.minus(bounds.low)
+  Point { x: max(size.x + court.between, 1), y: max(size.y + court.between, 1) }
+}
+
+// Where a turned court's copies may stand, or none if it's too large.
+pub fn grid_for(hall: Hall, court: Court, turn: Turn) -> Grid? {
+  Grid { allowed: try allowed_shifts(hall, court, turn), pitch: pitch(court, turn) }
+}
+
+// How many copies of a court would fit, with the better turn.
+pub fn most_that_fit(hall: Hall, court: Court) -> Int {
+  var most = 0
+  for turn in Turn.all {
+    if grid_for(hall, court, turn) is some(grid) { most = max(most, grid.capacity()) }
+  }
+
+  most
 }
 
 pub data PlacedCourt { court: Court, placement: Placement, marks: List<Mark> }

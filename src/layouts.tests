@@ -36,3 +36,22 @@ test "a layout is made with just the allowed shifts" (
   is_inside = if is_high { x <= 0 and y <= 0 } else { x >= 0 and y >= 0 }
   expect (Layout.of(hall, [Placement { turn, shift }]) is not none) == is_inside
 }
+
+fn copies_that_fit(size: Str, margin: Str, lines: Str) -> Int {
+  hall = hall_with(size, margin, lines)
+  most_that_fit(hall, hall.courts[0])
+}
+
+test copies_that_fit {
+  "31.9 16.4", "1.5", "rectangle 0 0 13.4 6.1"   => 4
+  "31.899 16.4", "1.5", "rectangle 0 0 13.4 6.1" => 3
+  "31.9 16.399", "1.5", "rectangle 0 0 13.4 6.1" => 2
+  "16 16", "1.5", "rectangle 0 0 13.4 6.1"       => 0
+  "10 8", "1", "between 0\nrectangle 0 0 4 3"    => 4
+  "10 8", "1", "between 1000\nrectangle 0 0 4 3" => 1
+  "8.05 3.05", "0", "rectangle 0 0 4 3"          => 2
+  "8.049 3.05", "0", "rectangle 0 0 4 3"         => 1
+  "18 6", "1", "between 2\ncircle 0 0 2"         => 3
+  "12 2", "1", "between 0\nline 0 0 10 0"        => 1
+  "12 2.002", "1", "between 0\nline 0 0 10 0"    => 3
+}

@@ -39,6 +39,12 @@ fn read_hall(file: cli.File) -> Hall {
 fn lay_out(hall: Hall, rounds: Size) -> Layout {
   search.find_layout(hall, rounds) catch e {
     court = hall.courts[e.court]
+    if e.fitting > 0 {
+      fail Failure.bad_description(
+        "only {e.fitting} of {court.count} {court.name} courts fit the hall"
+      )
+    }
+
     needed = layouts.room_needed(hall, court)
     fail Failure.bad_description(
       "{court.name} needs {dimensions(needed)} with its margin, but the hall is {dimensions(hall.size)}"

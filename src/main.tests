@@ -231,6 +231,53 @@ test "a court that doesn't fit is refused" with scenarios {
   })
 }
 
+const four_badminton = """
+  court Badminton
+    color white
+    priority 1
+    margin 1.5
+    count 4
+    rectangle 0 0 13.4 6.1
+    line 0 0.46 13.4 0.46
+    line 0 5.64 13.4 5.64
+    line 0.76 0 0.76 6.1
+    line 12.64 0 12.64 6.1
+    line 4.72 0 4.72 6.1
+    line 8.68 0 8.68 6.1
+    line 0 3.05 4.72 3.05
+    line 8.68 3.05 13.4 3.05
+
+  """
+
+test "the first court whose copies don't all fit is refused, and nothing is saved" with scenarios {
+  three = "court A\ncolor red\npriority 1\nmargin 1\ncount 3\nrectangle 0 0 3 2\n"
+  (description, message) = each(
+    ("hall 31.899 16.4\n{four_badminton}", "only 3 of 4 Badminton courts fit the hall"),
+    ("hall 7 8\n{three}", "only 2 of 3 A courts fit the hall"),
+    ("hall 7 8\n{three}{four_badminton}", "only 2 of 3 A courts fit the hall"),
+    (
+      "hall 7 8\n{four_badminton}{three}",
+      "Badminton needs 16.4 by 9.1 m with its margin, but the hall is 7 by 8 m",
+    ),
+  )
+  with_hall(description, () => {
+    expect run_command("hall --out plan")
+      == CommandResult { exit_code: 1, stderr: "gymfloor: {message}\n" }
+    expect saved_files().is_empty()
+  })
+}
+
+test "a court that has the name of another's copy is refused" with scenarios {
+  mini = "court Mini\ncolor red\npriority 1\nmargin 1\ncount 2\nrectangle 0 0 4 3"
+  other = "court Mini 2\ncolor blue\npriority 1\nmargin 1\nrectangle 0 0 5 3"
+  with_hall("hall 30 20\n{mini}\n{other}", () => {
+    expect run_command("hall") == CommandResult {
+      exit_code: 1,
+      stderr: "gymfloor: hall:8: Mini 2 is also the name of a copy of Mini\n",
+    }
+  })
+}
+
 test "a refused description leaves an earlier plan as it was" with scenarios {
   with_hall(two_courts, () => {
     summary = run_command("hall --rounds 1 --out plan").stdout

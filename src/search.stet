@@ -15,7 +15,8 @@ const search_count = 8
 // polishing has to stop before it runs out of small gains.
 const polish_passes = 4
 
-pub data TooLarge { court: Size }
+// Only `fitting` of a court's copies fit the hall.
+pub data TooLarge { court: Size, fitting: Int }
 
 // Adds the missing courts in a random order, each where it suits those that are there already.
 fn completed(hall: Hall, poses: [List<Pose>], take laid: List<Spot>, edit rng: Rng) -> List<Spot> {
@@ -69,9 +70,12 @@ fn one_search(hall: Hall, poses: [List<Pose>], rounds: Size, seed: Int) -> List<
 pub fn find_layout(hall: Hall, rounds: Size) -> Layout {
   claim if succeeds { result.hall == hall }
 
-  poses = List.filled_by(hall.courts.size, index => spots.poses_of(hall, index))
-  if poses.find_where(turns => turns.is_empty()) is some(court) { fail TooLarge { court } }
+  for index, court in hall.courts {
+    fitting = layouts.most_that_fit(hall, court)
+    if fitting < court.count { fail TooLarge { court: index, fitting } }
+  }
 
+  poses = List.filled_by(hall.courts.size, index => spots.poses_of(hall, index))
   found = parallel.filled_by(search_count, seed => one_search(hall, poses, rounds, seed))
   best = found.min_by(laid => spots.total_cost(hall, laid)) else panic("there was a search")
   placements = best.sorted_by(spot => spot.court).map(spot => spot.placement)

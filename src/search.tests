@@ -65,7 +65,10 @@ test "a circle isn't laid just inside a dashed one, if there's room" {
 }
 
 test "a court that can't fit is named" {
-  expect laid_out("12 12", ["circle 0 0 5", "circle 0 0 5.001"]) fails TooLarge { court: 1 }
+  expect laid_out("12 12", ["circle 0 0 5", "circle 0 0 5.001"]) fails TooLarge {
+    court: 1,
+    fitting: 0,
+  }
 }
 
 type Side = Int where 2000 <= it <= 9000
