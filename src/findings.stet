@@ -1,5 +1,5 @@
 // What the contractor should know about a painted floor. Courts are given by their place in the
-// description.
+// layout.
 import ./floors { Floor }
 import ./parallels
 import ./tracks { Line, Stretch }

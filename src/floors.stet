@@ -7,7 +7,7 @@ import ./shapes { Mark }
 import ./spans { Span, Spans }
 import ./tracks { Line, Stretch, Track }
 
-// A line that a court needs. `court` is its place in the description.
+// A line that a court needs. `court` is its place in the layout.
 pub data CourtLine { court: Size, priority: Int, color: Color, line: Line }
 
 pub data Marking {
@@ -244,7 +244,7 @@ pub type Floor { pub readonly line_width: Int, pub readonly markings: List<Marki
     lower = @markings.map(marking => marking.wanted)[i + 1..]
     is_trimmed(@markings[i], @markings[..i], lower, @line_width)
   }
-  // No earlier line has a lower priority, or the same one and a later place in the description.
+  // No earlier line has a lower priority, or the same one and a later place in the layout.
   claim every i in 0..@markings.size {
     every j in 0..i {
       earlier = @markings[j].wanted

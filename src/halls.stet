@@ -31,3 +31,16 @@ pub data Hall {
 }
 
 pub fn Hall.colors(self) -> List<Color> { Set.of(@courts.map(court => court.color)).keys() }
+
+// One copy of a court. `court` is its place in the description.
+pub data CopyId { court: Size, number: Int }
+
+// Every copy of every court, in the order that they count as listed.
+pub fn Hall.copies(self) -> List<CopyId> {
+  var ids = List<CopyId>()
+  for index, court in @courts {
+    ids.append(List.filled_by(court.count, earlier => CopyId { court: index, number: earlier + 1 }))
+  }
+
+  ids
+}

@@ -1,6 +1,7 @@
-// Where courts may lie in a hall. A Layout can't be made with a margin that's outside the walls.
+// Where courts may lie in a hall. A Layout can't be made with a margin that's outside the walls,
+// or with copies that are too close.
 import ./grids { Grid, Pitch }
-import ./halls { Court, Hall }
+import ./halls { CopyId, Court, Hall }
 import ./shapes { Bounds, Mark, Placement, Point, Turn, origin }
 
 // How far the middle of a line has to be from a wall. Even with no margin, its paint needs room.
@@ -97,15 +98,27 @@ pub fn most_that_fit(hall: Hall, court: Court) -> Int {
   most
 }
 
-pub data PlacedCourt { court: Court, placement: Placement, marks: List<Mark> }
+// From here on, each copy is a court of its own.
+pub data PlacedCourt { id: CopyId, court: Court, placement: Placement, marks: List<Mark> }
+
+pub fn PlacedCourt.name(self) -> Text { @court.name_of_copy(@id.number) }
 
 pub fn PlacedCourt.outline(self) -> Bounds {
   outline(@court, @placement.turn).shifted(@placement.shift)
 }
 
+fn PlacedCourt.may_follow(self, earlier: PlacedCourt) -> Bool {
+  if @id.court != earlier.id.court { return true }
+  Placement { turn, shift } = @placement
+  turn == earlier.placement.turn
+    and grids.can_both_stand(earlier.placement.shift, shift, pitch(@court, turn))
+    and grids.numbering_order(earlier.placement.shift) < grids.numbering_order(shift)
+}
+
 pub type Layout { pub readonly hall: Hall, pub readonly courts: List<PlacedCourt> }
-  // Every court is there, and has only been turned and shifted, in one piece.
-  claim @courts.map(placed => placed.court) == @hall.courts
+  // Every copy of every court is there, and has only been turned and shifted, in one piece.
+  claim @courts.map(placed => placed.id) == @hall.copies()
+  claim every placed in @courts { @hall.courts.get(placed.id.court) == placed.court }
   claim every placed in @courts {
     placed.marks == placed.court.marks.map(mark => mark.placed(placed.placement))
   }
@@ -128,22 +141,23 @@ pub type Layout { pub readonly hall: Hall, pub readonly courts: List<PlacedCourt
     }
   }
 
-// Takes a placement for each court. Returns none if any of them doesn't fit.
+// Takes a placement for each copy. Returns none if any of them doesn't fit, or is out of place
+// among its fellows.
 pub fn Layout.of(hall: Hall, placements: [Placement]) -> Layout? {
-  require placements.size == hall.courts.size
+  require placements.size == hall.copies().size
   claim if result is some(layout) {
     layout.hall == hall and layout.courts.map(placed => placed.placement) == placements
   }
 
   var courts = List<PlacedCourt>()
-  for index, court in hall.courts {
+  for index, id in hall.copies() {
+    court = hall.courts[id.court]
     placement = placements[index]
     if not fits(hall, court, placement) { return none }
-    courts.push(PlacedCourt {
-      court,
-      placement,
-      marks: court.marks.map(mark => mark.placed(placement)),
-    })
+    marks = court.marks.map(mark => mark.placed(placement))
+    placed = PlacedCourt { id, court, placement, marks }
+    if not courts.all(earlier => placed.may_follow(earlier)) { return none }
+    courts.push(placed)
   }
 
   Layout { hall, courts }

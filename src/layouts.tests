@@ -55,3 +55,23 @@ test copies_that_fit {
   "12 2", "1", "between 0\nline 0 0 10 0"        => 1
   "12 2.002", "1", "between 0\nline 0 0 10 0"    => 3
 }
+
+// Whether a second copy may be turned and shifted like this from the first.
+fn is_laid(turn: Turn, x: Int, y: Int) -> Bool {
+  hall = hall_with("40 40", "1", "count 2\nbetween 0.5\nrectangle 0 0 4 3")
+  first = Placement { turn: :unturned, shift: Point { x: 20_000, y: 20_000 } }
+  Layout.of(hall, [first, Placement { turn, shift: first.shift.plus(Point { x, y }) }]) is not none
+}
+
+test is_laid {
+  :unturned, 4500, 0     => true
+  :unturned, 4499, 0     => false
+  :unturned, 0, 3500     => true
+  :unturned, 0, 3499     => false
+  :unturned, 0, 0        => false
+  :unturned, 9000, 1     => false
+  :unturned, -4500, 3500 => true
+  :unturned, -4500, 0    => false
+  :unturned, 4500, -3500 => false
+  :half, 9000, 9000      => false
+}

@@ -53,15 +53,17 @@ fn sides(parts: [Part], axis: Axis) -> List<Int> {
   found
 }
 
+fn Setting.steps_to_middles(self, spot: Spot, axis: Axis) -> List<Int> {
+  @others.map(other => axis.of(other.middle().minus(spot.middle())))
+}
+
 // The steps along an axis at which the cost can be lowest: where two parts line up, where they just
 // clear each other, where the court is central, and against the walls.
 fn Setting.stops(self, spot: Spot, reach: Bounds, axis: Axis) -> List<Int> {
   low = axis.of(reach.low)
   high = axis.of(reach.high)
   offsets = [0, @hall.spacing, -@hall.spacing, @hall.line_width, -@hall.line_width]
-  var steps = @others
-    .map(other => axis.of(other.middle.minus(spot.middle)))
-    .filter(step => low <= step <= high)
+  var steps = @steps_to_middles(spot, axis).filter(step => low <= step <= high)
   steps.extend([low, high])
   their_sides = sides(@overlay.parts, axis)
   for mine in sides(spot.parts, axis) {
@@ -82,8 +84,8 @@ fn Setting.stops(self, spot: Spot, reach: Bounds, axis: Axis) -> List<Int> {
 // quick to score. Each pair is only tried at the steps that bring it into range.
 fn Setting.estimates(self, spot: Spot, axis: Axis, steps: [Int]) -> List<Int> {
   range = scores.range(@hall)
-  var costs =
-    steps.map(step => @others.sum(other => (axis.of(other.middle.minus(spot.middle)) - step).abs()))
+  central = @steps_to_middles(spot, axis)
+  var costs = steps.map(step => central.sum(other => (other - step).abs()))
   for mine in spot.parts {
     for theirs in @overlay.parts {
       if not parallels.are_parallel(mine.stretch, theirs.stretch) { continue }
@@ -140,7 +142,7 @@ fn Setting.jump(self, edit choice: Choice, edit rng: Rng) {
 
   // Sliding can miss an equal court, since the estimates take close lines for near-parallels.
   for other in @others {
-    shift = other.middle.minus(start.middle)
+    shift = other.middle().minus(start.middle())
     if other.parts.size == start.parts.size and reach.has(shift) { shifts.add(shift) }
   }
 
@@ -171,13 +173,15 @@ pub fn fresh_spot(hall: Hall, poses: [Pose], others: [Spot], edit rng: Rng) -> S
   setting = setting_of(hall, others)
   var choices = List<Choice>()
   for pose in poses {
-    reach = pose.at(origin).reach(others)
+    count = hall.courts[pose.court].count
+    start = pose.at(if count == 1 { [origin] } else { pose.grid.random_shifts(count, edit rng) })
+    reach = start.reach(others)
     shift = Point {
       x: rng.between(reach.low.x, reach.high.x),
       y: rng.between(reach.low.y, reach.high.y),
     }
 
-    var choice = setting.judge(pose.at(shift))
+    var choice = setting.judge(start.shifted(shift))
     setting.improve(edit choice, if rng.chance(0.5) { :east } else { :north }, edit rng)
     choices.push(choice)
   }

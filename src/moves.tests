@@ -5,9 +5,9 @@ import ./samples { CourtSketch }
 fn fitted(size: Str, first: Str, second: Str, seed: u8) -> (shapes.Turn, Int, Int) {
   rest = "color red\npriority 1\nmargin 1"
   hall = description.parse("hall {size}\ncourt A\n{rest}\n{first}\ncourt B\n{rest}\n{second}")
-  others = [spots.poses_of(hall, 0)[0].at(origin)]
+  others = [spots.poses_of(hall, 0)[0].at([origin])]
   var rng = random.new(seed)
-  placement = fresh_spot(hall, spots.poses_of(hall, 1), others, edit rng).placement
+  placement = fresh_spot(hall, spots.poses_of(hall, 1), others, edit rng).placements()[0]
   (placement.turn, placement.shift.x, placement.shift.y)
 }
 
@@ -35,9 +35,9 @@ test "a nudge never makes things worse or leaves the hall" (
   seed: u8,
 ) {
   hall = Hall { size: Point { x: 9000, y: 8000 }, courts: [a.court(300), b.court(250)] }
-  others = [spots.poses_of(hall, 0)[0].at(origin)]
+  others = [spots.poses_of(hall, 0)[0].at([origin])]
   pose = spots.poses_of(hall, 1)[0]
-  before = pose.at(pose.at(origin).reach(others).middle())
+  before = pose.at([pose.at([origin]).reach(others).middle()])
   var rng = random.new(seed)
   after = nudged(hall, before, others, edit rng)
   expect spots.total_cost(hall, others + [after]) <= spots.total_cost(hall, others + [before])

@@ -44,7 +44,7 @@ fn inset(view: View, layout: Layout, floor: Floor, court: Size) -> Html {
     marks.push(drawing.strokes([finding.stretch], color.code(), width))
   }
 
-  caption = label(placed.court.name, view.southwest() + vec2(0.0, 22.0))
+  caption = label(placed.name(), view.southwest() + vec2(0.0, 22.0))
   Html.join([view.hall(dark_maple, 2.0, marks), caption])
 }
 

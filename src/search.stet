@@ -1,5 +1,5 @@
 // Looks for a layout that shares a lot of paint and has few near-parallels. It proposes, and
-// `Layout.of` checks the walls. The same description always gives the same layout.
+// `Layout.of` checks the walls and the copies. The same description always gives the same layout.
 import parallel
 import random { Rng }
 import ./halls { Hall }
@@ -78,6 +78,7 @@ pub fn find_layout(hall: Hall, rounds: Size) -> Layout {
   poses = List.filled_by(hall.courts.size, index => spots.poses_of(hall, index))
   found = parallel.filled_by(search_count, seed => one_search(hall, poses, rounds, seed))
   best = found.min_by(laid => spots.total_cost(hall, laid)) else panic("there was a search")
-  placements = best.sorted_by(spot => spot.court).map(spot => spot.placement)
-  Layout.of(hall, placements) else panic("the search keeps every court inside the walls")
+  placements = best.sorted_by(spot => spot.court).flat_map(spot => spot.placements())
+  Layout.of(hall, placements)
+    else panic("the search keeps courts inside the walls, and copies apart")
 }

@@ -121,3 +121,66 @@ test "courts that creep toward each other a millimeter at a time don't hold up t
 
   expect find_layout(description.parse(text), 1).courts.size == 3
 }
+
+type Gap = Int where 0 <= it <= 8
+
+// How many outlines go in a row between two walls, found by laying one after another.
+fn how_many_along(side: Int, length: Int, court: halls.Court) -> Int {
+  room = max(court.margin, 25)
+  var count = 0, start = room
+  while start + length <= side - room {
+    count += 1
+    start += max(length + court.between, 1)
+  }
+
+  count
+}
+
+fn how_many_fit(hall: Hall, court: halls.Court) -> Int {
+  outline = layouts.outline(court, :unturned)
+  Point { x, y } = outline.high.minus(outline.low)
+  max(
+    how_many_along(hall.size.x, x, court) * how_many_along(hall.size.y, y, court),
+    how_many_along(hall.size.x, y, court) * how_many_along(hall.size.y, x, court),
+  )
+}
+
+test "any copies that fit are laid in rows and columns, and the rest are refused" (
+  orders: [(samples.CourtSketch, halls.Count, Margin, Gap); 2],
+  x: Side,
+  y: Side,
+) {
+  courts = orders.map(((sketch, count, margin, gap)) => halls.Court {
+    ..sketch.court(200),
+    count,
+    margin,
+    between: 100 * gap,
+  })
+
+  hall = Hall { size: Point { x, y }, courts }
+  if courts.find_where(court => how_many_fit(hall, court) < court.count) is some(first) {
+    _ = find_layout(hall, 0) catch e {
+      expect e == TooLarge { court: first, fitting: how_many_fit(hall, courts[first]) }
+      return
+    }
+
+    panic("too many copies were laid")
+  }
+
+  layout = find_layout(hall, 0)
+  for index, court in courts {
+    outlines =
+      layout.courts.filter(placed => placed.id.court == index).map(placed => placed.outline())
+    expect outlines.size == court.count
+    for later, b in outlines {
+      for a in outlines[..later] {
+        expect a.low.x == b.low.x or max(a.low.x - b.high.x, b.low.x - a.high.x) >= court.between
+        expect if a.low.y == b.low.y {
+          a.low.x < b.low.x
+        } else {
+          b.low.y - a.high.y >= court.between
+        }
+      }
+    }
+  }
+}

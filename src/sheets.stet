@@ -78,10 +78,11 @@ fn row(stretch: Stretch) -> Text {
 fn left_to_others(layout: Layout, floor: Floor, color: Color) -> Text {
   var text = ""
   for finding in findings.shared_stretches(floor) {
-    court = layout.courts[finding.court].court
-    owner = layout.courts[finding.other].court
-    if court.color != color { continue }
-    text.add("  {court.name} uses {owner.name}'s {owner.color.name()} line\n{row(finding.stretch)}")
+    user = layout.courts[finding.court]
+    owner = layout.courts[finding.other]
+    if user.court.color != color { continue }
+    text.add("  {user.name()} uses {owner.name()}'s {owner.court.color.name()} line\n")
+    text.add(row(finding.stretch))
   }
 
   if text.is_empty() {
@@ -109,7 +110,7 @@ pub fn text(layout: Layout, floor: Floor, color: Color) -> Text {
     """
   for index, marking in lines_to_tape(floor, color) {
     sheet.add(
-      "\n{index + 1}. {layout.courts[marking.wanted.court].court.name}: {describe(marking.track())}\n"
+      "\n{index + 1}. {layout.courts[marking.wanted.court].name()}: {describe(marking.track())}\n"
     )
     for run in runs_in_order(marking) { sheet.add(row(run)) }
   }

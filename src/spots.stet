@@ -2,13 +2,14 @@
 //
 // Only the courts' positions relative to each other affect the cost. So one court may go anywhere
 // that would fit once the others had slid as a group, and `centered` does that sliding afterward.
+import ./grids { Grid }
 import ./halls { Hall }
 import ./layouts
 import ./scores { Overlay, Part }
 import ./shapes { Bounds, Placement, Point, Turn, origin }
 
 // A court that's been turned but not shifted. `court` is its place in the description.
-pub data Pose { court: Size, turn: Turn, parts: List<Part>, outline: Bounds, allowed: Bounds }
+pub data Pose { court: Size, turn: Turn, parts: List<Part>, outline: Bounds, grid: Grid }
 
 fn Pose.looks_like(self, other: Pose) -> Bool {
   shift = other.outline.low.minus(@outline.low)
@@ -16,57 +17,82 @@ fn Pose.looks_like(self, other: Pose) -> Bool {
     == Set.of(other.parts.map(part => part.stretch))
 }
 
-// How many courts outrank this one.
+// How many courts outrank this one, counting each of their copies.
 fn rank_of(hall: Hall, index: Size) -> Size {
   priority = hall.courts[index].priority
-  hall.courts[..index].count(other => other.priority >= priority)
-    + hall.courts[index + 1..].count(other => other.priority > priority)
+  hall.courts[..index].sum(other => if other.priority >= priority { other.count } else { 0 })
+    + hall.courts[index + 1..].sum(other => if other.priority > priority { other.count } else { 0 })
 }
 
-// The turns with which a court fits the hall, apart from any that looks like an earlier one.
+// The turns with which all of a court's copies fit, apart from any that looks like an earlier one.
 pub fn poses_of(hall: Hall, index: Size) -> List<Pose> {
   court = hall.courts[index]
   var poses = List<Pose>()
   for turn in Turn.all {
-    allowed = layouts.allowed_shifts(hall, court, turn) else continue
+    grid = layouts.grid_for(hall, court, turn) else continue
+    if grid.capacity() < court.count { continue }
     marks = court.marks.map(mark => mark.placed(Placement { turn, shift: origin }))
     parts = scores.parts_of(hall, marks, rank_of(hall, index))
-    pose = Pose { court: index, turn, parts, outline: layouts.outline(court, turn), allowed }
+    pose = Pose { court: index, turn, parts, outline: layouts.outline(court, turn), grid }
     if not poses.any(earlier => earlier.looks_like(pose)) { poses.push(pose) }
   }
 
   poses
 }
 
+// A court with its copies.
 pub data Spot {
   court: Size,
-  placement: Placement,
-  parts: List<Part>,
-  middle: Point,
+  turn: Turn,
+  shifts: List<Point>,  // One for each copy, in order of number.
+  parts: List<Part>,    // Those of each copy in turn.
+  outline: Bounds,
   slack: Bounds,  // The further shifts with which it fits the hall.
 }
 
-pub fn Pose.at(self, shift: Point) -> Spot {
-  unshifted = Spot {
-    court: @court,
-    placement: Placement { turn: @turn, shift: origin },
-    parts: @parts,
-    middle: @outline.middle(),
-    slack: @allowed,
+fn extent_of(shifts: [Point]) -> Bounds {
+  var extent = Bounds.between(shifts[0], shifts[0])
+  for shift in shifts { extent = extent.joined(Bounds.between(shift, shift)) }
+  extent
+}
+
+pub fn Pose.at(self, take shifts: List<Point>) -> Spot {
+  shifts.sort_by(grids.numbering_order)
+  var parts = List<Part>()
+  for index, shift in shifts {
+    parts.append(@parts.map(part => Part { ..part.shifted(shift), rank: part.rank + index }))
   }
 
-  unshifted.shifted(shift)
+  extent = extent_of(shifts)
+  allowed = @grid.allowed
+  Spot {
+    court: @court,
+    turn: @turn,
+    shifts,
+    parts,
+    outline: Bounds { low: @outline.low.plus(extent.low), high: @outline.high.plus(extent.high) },
+    slack: Bounds { low: allowed.low.minus(extent.low), high: allowed.high.minus(extent.high) },
+  }
 }
 
 pub fn Spot.shifted(self, shift: Point) -> Spot {
   Spot {
     court: @court,
-    placement: Placement { ..@placement, shift: @placement.shift.plus(shift) },
+    turn: @turn,
+    shifts: @shifts.map(own => own.plus(shift)),
     parts: @parts.map(part => part.shifted(shift)),
-    middle: @middle.plus(shift),
+    outline: @outline.shifted(shift),
     slack: @slack.shifted(origin.minus(shift)),
   }
 }
+
+pub fn Spot.middle(self) -> Point { @outline.middle() }
+
+pub fn Spot.placements(self) -> List<Placement> {
+  @shifts.map(shift => Placement { turn: @turn, shift })
+}
+
+fn Spot.parts_by_copy(self) -> List<[Part]> { @parts.chunks_by(part => part.rank) }
 
 // The further shifts with which all of these courts fit.
 fn group_slack(spots: [Spot]) -> Bounds {
@@ -101,28 +127,53 @@ pub fn centered(spots: [Spot]) -> List<Spot> {
   spots.map(spot => spot.shifted(shift))
 }
 
-// A millimeter of score counts as much as a meter between two courts' middles. That distance is
-// there to settle ties, in favor of a symmetrical floor.
+// A millimeter of score counts as much as a meter between two courts' middles, or between a court's
+// outermost copies. Those distances are there to settle ties, in favor of a symmetrical floor.
 pub const score_weight = 1000
 
 pub fn overlay_of(hall: Hall, spots: [Spot]) -> Overlay {
   var overlay = Overlay.new()
-  for spot in spots { overlay.add(hall, spot.parts) }
+  for spot in spots { spot.add_to(hall, edit overlay) }
   overlay
+}
+
+fn Spot.add_to(self, hall: Hall, edit overlay: Overlay) {
+  for parts in @parts_by_copy() { overlay.add(hall, parts) }
+}
+
+// Each copy is scored as a court of its own, on a floor that has those before it.
+fn Spot.score(self, hall: Hall, overlay: Overlay) -> Int {
+  if @shifts.size == 1 { return overlay.score_for(hall, @parts) }
+  var score = 0, so_far = copy overlay
+  for parts in @parts_by_copy() {
+    score += so_far.score_for(hall, parts)
+    so_far.add(hall, parts)
+  }
+
+  score
+}
+
+// How far it is from the first column to the last, and from the first row to the last.
+fn Spot.spread(self) -> Int {
+  Bounds { low, high } = extent_of(@shifts)
+  high.x - low.x + high.y - low.y
 }
 
 // `overlay` is that of the others.
 pub fn Spot.cost(self, hall: Hall, others: [Spot], overlay: Overlay) -> Int {
-  distance =
-    others.sum(other => (@middle.x - other.middle.x).abs() + (@middle.y - other.middle.y).abs())
-  score_weight * overlay.score_for(hall, @parts) + distance
+  distance = others.sum(other => {
+    apart = @middle().minus(other.middle())
+    apart.x.abs() + apart.y.abs()
+  })
+
+  score_weight * @score(hall, overlay) + distance + @spread()
 }
 
 pub fn total_cost(hall: Hall, spots: [Spot]) -> Int {
   var total = 0, overlay = Overlay.new()
   for index, spot in spots {
     total += spot.cost(hall, spots[..index], overlay)
-    overlay.add(hall, spot.parts)
+    spot.add_to(hall, edit overlay)
   }
 
   total

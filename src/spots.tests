@@ -29,21 +29,21 @@ test "courts fit once they're centered, even from the edge of their reach" (
   var spots = List<Spot>()
   for index, corner in corners {
     pose = poses_of(hall, index).last() else panic("each court fits")
-    Bounds { low, high } = pose.at(origin).reach(spots)
-    spots.push(pose.at(Point { x: [low.x, high.x][corner % 2], y: [low.y, high.y][corner / 2] }))
+    Bounds { low, high } = pose.at([origin]).reach(spots)
+    spots.push(pose.at([Point { x: [low.x, high.x][corner % 2], y: [low.y, high.y][corner / 2] }]))
   }
 
-  expect Layout.of(hall, centered(spots).map(spot => spot.placement)) is not none
+  expect Layout.of(hall, centered(spots).flat_map(spot => spot.placements())) is not none
   expect total_cost(hall, centered(spots).reversed()) == total_cost(hall, spots)
 }
 
 // What the search makes of courts that lie as they're described, leaving out how central they are.
 fn score_of(hall: Hall) -> Int {
-  laid = List.filled_by(hall.courts.size, index => poses_of(hall, index)[0].at(origin))
+  laid = List.filled_by(hall.courts.size, index => poses_of(hall, index)[0].at([origin]))
   var cost = total_cost(hall, laid)
   for index, spot in laid {
     for other in laid[..index] {
-      apart = spot.middle.minus(other.middle)
+      apart = spot.middle().minus(other.middle())
       cost -= apart.x.abs() + apart.y.abs()
     }
   }

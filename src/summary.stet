@@ -23,7 +23,7 @@ fn court_table(layout: Layout, floor: Floor) -> Text {
     corner = placed.outline().low
     markings = floor.markings.filter(marking => marking.wanted.court == index)
     rows.push([
-      placed.court.name,
+      placed.name(),
       placed.court.color.name(),
       "{brief(placed.placement.turn.angle)}°",
       meters(corner.x),
@@ -63,12 +63,12 @@ fn cautions(layout: Layout, floor: Floor) -> Text {
   }
 
   for finding in near {
-    names = [finding.court, finding.other].map(index => layout.courts[index].court.name)
+    names = [finding.court, finding.other].map(index => layout.courts[index].name())
     text.add("  {names[0]} and {names[1]}, for {extent(finding.stretch)}\n")
   }
 
   for loss in findings.losses(floor) {
-    name = layout.courts[loss.court].court.name
+    name = layout.courts[loss.court].name()
     text.add("Warning: a higher line leaves {name} unpainted for {extent(loss.stretch)}\n")
   }
 
