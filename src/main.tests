@@ -434,3 +434,47 @@ test "round copies keep their outlines apart, and each breaks a lower line" with
     """
   with_hall(description, () => { expect run_command("hall") == CommandResult { stdout } })
 }
+
+test "copies stand at unequal gaps to share another court's lines" with scenarios {
+  description = """
+    hall 26 8
+    court Main
+      color black
+      priority 2
+      margin 1
+      rectangle 0 0 24 6
+      line 4 0 4 6
+      line 6 0 6 6
+      line 10 0 10 6
+      line 14 0 14 6
+      line 18 0 18 6
+      line 20 0 20 6
+      line 0 3 24 3
+    court Mini
+      color blue
+      priority 1
+      margin 1
+      count 4
+      rectangle 0 0 4 6
+      line 2 0 2 6
+    """
+  stdout = """
+    The hall is 26 m from west to east and 8 m from south to north. Lengths are in meters.
+
+    Court   Color  Turned    West  South  Painted  Shared  Broken
+    Main    black      0°   1.000  1.000  120.000   0.000   0.000
+    Mini 1  blue       0°   1.000  1.000    5.800  20.000   0.200
+    Mini 2  blue       0°   7.000  1.000    5.800  20.000   0.200
+    Mini 3  blue       0°  15.000  1.000    5.800  20.000   0.200
+    Mini 4  blue       0°  21.000  1.000    5.800  20.000   0.200
+
+    Color  To paint
+    black   120.000
+    blue     23.200
+    Total   143.200
+
+    No two courts run side by side within 0.3 m.
+
+    """
+  with_hall(description, () => { expect run_command("hall") == CommandResult { stdout } })
+}

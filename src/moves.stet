@@ -1,5 +1,7 @@
-// Finds a good spot for one court while the others stay as they are.
+// Finds a good spot for one court while the others stay as they are. Its copies move all together,
+// then by columns and rows, and then one at a time.
 import random { Rng }
+import ./grids { Pitch }
 import ./halls { Hall }
 import ./parallels
 import ./scores { Overlay, Part }
@@ -34,8 +36,29 @@ fn Axis.shift(self, step: Int) -> Point {
 
 data Choice { spot: Spot, cost: Int }
 
-// What a court has to fit in with. `overlay` is that of the others.
-data Setting { hall: read Hall, others: [Spot], overlay: Overlay }
+// The copies of a court that stay where they are, while the rest of them move.
+data Fellows { shifts: List<Point>, pitch: Pitch }
+
+fn Fellows.allow(self, spot: Spot, shift: Point) -> Bool {
+  spot.shifts.all(own => @shifts.all(other => grids.can_both_stand(own.plus(shift), other, @pitch)))
+}
+
+// The steps that put a copy in a fellow's row or column, or as near beside it as it may be.
+fn Fellows.stops(self, spot: Spot, axis: Axis) -> List<Int> {
+  pitch = axis.of(@pitch)
+  in_line = spot.shifts.flat_map(own => @shifts.map(other => axis.of(other.minus(own))))
+  in_line.flat_map(step => [step - pitch, step, step + pitch])
+}
+
+// The shifts that put a copy where one of their rows meets one of their columns.
+fn Fellows.shifts_to_fill(self, spot: Spot) -> List<Point> {
+  @shifts.flat_map(
+    column => @shifts.map(row => Point { x: column.x, y: row.y }.minus(spot.shifts[0]))
+  )
+}
+
+// What a court has to fit in with. `overlay` is that of the others, which include any fellows.
+data Setting { hall: read Hall, others: [Spot], overlay: Overlay, fellows: Fellows? = none }
 
 fn Setting.judge(self, take spot: Spot) -> Choice {
   Choice { cost: spot.cost(@hall, @others, @overlay), spot }
@@ -73,6 +96,11 @@ fn Setting.stops(self, spot: Spot, reach: Bounds, axis: Axis) -> List<Int> {
         if low <= step <= high { steps.push(step) }
       }
     }
+  }
+
+  if @fellows is some(fellows) {
+    steps.append(fellows.stops(spot, axis))
+    steps.retain(step => low <= step <= high and fellows.allow(spot, axis.shift(step)))
   }
 
   steps.sort_by_int(step => step)
@@ -146,6 +174,11 @@ fn Setting.jump(self, edit choice: Choice, edit rng: Rng) {
     if other.parts.size == start.parts.size and reach.has(shift) { shifts.add(shift) }
   }
 
+  if @fellows is some(fellows) {
+    shifts.extend(fellows.shifts_to_fill(start))
+    shifts.retain(shift => reach.has(shift) and fellows.allow(start, shift))
+  }
+
   for shift in rng.sample(shifts.keys(), shortlist_size) {
     choice.keep_cheaper(@judge(start.shifted(shift)))
   }
@@ -156,15 +189,50 @@ fn Setting.improve(self, edit choice: Choice, first_axis: Axis, edit rng: Rng) {
   @jump(edit choice, edit rng)
 }
 
+// Improves some of a court's copies, as if the rest were another court.
+fn Setting.move_copies(self, edit choice: Choice, pose: Pose, moving: [Point], edit rng: Rng) {
+  if moving.size == choice.spot.shifts.size { return }
+  staying = pose.at(choice.spot.shifts.filter(shift => not moving.has(shift)))
+  var overlay = @overlay
+  staying.add_to(@hall, edit overlay)
+  fellows = Fellows { shifts: staying.shifts, pitch: pose.grid.pitch }
+  others = @others + [staying]
+  setting = Setting { hall: @hall, others, overlay, fellows }
+  var moved = setting.judge(pose.at(copy moving, after: staying.shifts.size))
+  setting.improve(edit moved, :east, edit rng)
+  if moved.spot.shifts == moving { return }
+
+  // Their numbers go by where they all stand, so the court is judged again as a whole. A tie is
+  // taken, since a middle column has to close up before the one beyond it can.
+  whole = @judge(pose.at(staying.shifts + moved.spot.shifts))
+  if whole.cost <= choice.cost { choice = whole }
+}
+
+fn Setting.rearrange(self, edit choice: Choice, pose: Pose, edit rng: Rng) {
+  if choice.spot.shifts.size == 1 { return }
+  for axis in Axis.all {
+    var lanes = choice.spot.shifts.group_by(shift => axis.of(shift)).values()
+    lanes.retain(lane => lane.size > 1)
+    rng.shuffle(edit lanes)
+    for lane in lanes { @move_copies(edit choice, pose, lane, edit rng) }
+  }
+
+  var singles = copy choice.spot.shifts
+  rng.shuffle(edit singles)
+  for single in singles { @move_copies(edit choice, pose, [single], edit rng) }
+}
+
 fn setting_of(hall: Hall, others: [Spot]) -> Setting {
   Setting { hall, others, overlay: spots.overlay_of(hall, others) }
 }
 
 // Returns a spot that costs no more than this one, with the same turn.
-pub fn nudged(hall: Hall, spot: Spot, others: [Spot], edit rng: Rng) -> Spot {
+pub fn nudged(hall: Hall, poses: [Pose], spot: Spot, others: [Spot], edit rng: Rng) -> Spot {
   setting = setting_of(hall, others)
   var choice = setting.judge(spot)
   setting.improve(edit choice, :east, edit rng)
+  pose = poses.first_where(pose => pose.turn == spot.turn) else panic("a spot comes from a pose")
+  setting.rearrange(edit choice, pose, edit rng)
   choice.spot
 }
 
@@ -183,6 +251,7 @@ pub fn fresh_spot(hall: Hall, poses: [Pose], others: [Spot], edit rng: Rng) -> S
 
     var choice = setting.judge(start.shifted(shift))
     setting.improve(edit choice, if rng.chance(0.5) { :east } else { :north }, edit rng)
+    setting.rearrange(edit choice, pose, edit rng)
     choices.push(choice)
   }
 

@@ -1,5 +1,6 @@
 import ./description
 import ./samples { CourtSketch }
+import ./layouts
 
 // Holds the first court still, and returns how the second is turned and shifted from it.
 fn fitted(size: Str, first: Str, second: Str, seed: u8) -> (shapes.Turn, Int, Int) {
@@ -39,7 +40,26 @@ test "a nudge never makes things worse or leaves the hall" (
   pose = spots.poses_of(hall, 1)[0]
   before = pose.at([pose.at([origin]).reach(others).middle()])
   var rng = random.new(seed)
-  after = nudged(hall, before, others, edit rng)
+  after = nudged(hall, [pose], before, others, edit rng)
   expect spots.total_cost(hall, others + [after]) <= spots.total_cost(hall, others + [before])
   expect after.reach(others).has(origin)
+}
+
+test "nor does a nudge of several copies, which stay in rows and columns" (
+  a: CourtSketch,
+  b: CourtSketch,
+  count: halls.Count,
+  seed: u8,
+) {
+  several = halls.Court { ..b.court(100), count, between: each(0, 200) }
+  hall = Hall { size: Point { x: 9000, y: 8000 }, courts: [a.court(300), several] }
+  others = [spots.poses_of(hall, 0)[0].at([origin])]
+  pose = spots.poses_of(hall, 1)[0]
+  var rng = random.new(seed)
+  dropped = pose.at(pose.grid.random_shifts(count, edit rng))
+  before = dropped.shifted(dropped.reach(others).high)
+  after = nudged(hall, [pose], before, others, edit rng)
+  expect spots.total_cost(hall, others + [after]) <= spots.total_cost(hall, others + [before])
+  placements = spots.centered(others + [after]).flat_map(spot => spot.placements())
+  expect layouts.Layout.of(hall, placements) is not none
 }

@@ -33,12 +33,12 @@ fn judged(hall: Hall, take laid: List<Spot>) -> Trial {
 }
 
 // Nudges each court in turn, until that stops helping.
-fn polished(hall: Hall, take trial: Trial, search_rng: Rng) -> Trial {
+fn polished(hall: Hall, poses: [List<Pose>], take trial: Trial, search_rng: Rng) -> Trial {
   var rng = copy search_rng
   for _ in 0..polish_passes {
     for _ in 0..trial.laid.size {
       spot = trial.laid.remove(0)
-      trial.laid.push(moves.nudged(hall, spot, trial.laid, edit rng))
+      trial.laid.push(moves.nudged(hall, poses[spot.court], spot, trial.laid, edit rng))
     }
 
     before = trial.cost
@@ -54,12 +54,12 @@ fn polished(hall: Hall, take trial: Trial, search_rng: Rng) -> Trial {
 fn one_search(hall: Hall, poses: [List<Pose>], rounds: Size, seed: Int) -> List<Spot> {
   var rng = random.new(seed)
   var latest = judged(hall, completed(hall, poses, [], edit rng))
-  var best = polished(hall, latest, rng)
+  var best = polished(hall, poses, latest, rng)
   for _ in 0..rounds {
     kept = rng.sample(latest.laid, rng.below(latest.laid.size))
     trial = judged(hall, completed(hall, poses, kept, edit rng))
     if trial.cost > latest.cost { continue }
-    finished = if trial.cost < latest.cost { polished(hall, trial, rng) } else { trial }
+    finished = if trial.cost < latest.cost { polished(hall, poses, trial, rng) } else { trial }
     if finished.cost <= best.cost { best = finished }
     latest = trial
   }

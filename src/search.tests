@@ -122,6 +122,32 @@ test "courts that creep toward each other a millimeter at a time don't hold up t
   expect find_layout(description.parse(text), 1).courts.size == 3
 }
 
+fn corners_of(layout: Layout) -> List<(Int, Int)> {
+  layout.courts.map(placed => (placed.outline().low.x, placed.outline().low.y))
+}
+
+test "a lone court's copies close up in the middle, and only turn if they have to" {
+  expect corners_of(laid_out("41 41", ["count 4\nrectangle 0 0 4 3"]))
+    == [(16_000, 17_000), (21_000, 17_000), (16_000, 21_000), (21_000, 21_000)]
+}
+
+test "copies that may touch share all that they can" {
+  expect shared_length(laid_out("60 60", ["count 9\nbetween 0\nrectangle 0 0 4 3"])) == 42_000
+}
+
+test "copies stand further apart than they must, to avoid a near-parallel" {
+  expect corners_of(laid_out("20.3 5", ["count 2\nbetween 0.1\nrectangle 0 0 4 3"]))
+    == [(6000, 1000), (10_300, 1000)]
+}
+
+test "copies leave holes in their rows to share another court's marks" {
+  places = [(0, 0), (12, 0), (5, 5), (0, 9), (12, 9)]
+  boxes = places.map(((x, y)) => "rectangle {x} {y} {x + 4} {y + 3}").join("\n")
+  rings = places.map(((x, y)) => "circle {x} {y} 1").join("\n")
+  expect shared_length(laid_out("20 15", [boxes, "count 5\nrectangle 0 0 4 3"])) == 5 * 14_000
+  expect shared_length(laid_out("20 15", [rings, "count 5\ncircle 0 0 1"])) == 5 * 6283
+}
+
 type Gap = Int where 0 <= it <= 8
 
 // How many outlines go in a row between two walls, found by laying one after another.

@@ -56,11 +56,15 @@ fn extent_of(shifts: [Point]) -> Bounds {
   extent
 }
 
-pub fn Pose.at(self, take shifts: List<Point>) -> Spot {
+// `after` is how many more of the court's copies outrank these.
+pub fn Pose.at(self, take shifts: List<Point>, after: Size = 0) -> Spot {
   shifts.sort_by(grids.numbering_order)
   var parts = List<Part>()
   for index, shift in shifts {
-    parts.append(@parts.map(part => Part { ..part.shifted(shift), rank: part.rank + index }))
+    parts.append(@parts.map(part => Part {
+      ..part.shifted(shift),
+      rank: part.rank + after + index,
+    }))
   }
 
   extent = extent_of(shifts)
@@ -137,7 +141,7 @@ pub fn overlay_of(hall: Hall, spots: [Spot]) -> Overlay {
   overlay
 }
 
-fn Spot.add_to(self, hall: Hall, edit overlay: Overlay) {
+pub fn Spot.add_to(self, hall: Hall, edit overlay: Overlay) {
   for parts in @parts_by_copy() { overlay.add(hall, parts) }
 }
 
@@ -166,7 +170,9 @@ pub fn Spot.cost(self, hall: Hall, others: [Spot], overlay: Overlay) -> Int {
     apart.x.abs() + apart.y.abs()
   })
 
-  score_weight * @score(hall, overlay) + distance + @spread()
+  // One court keeps the first of its best turns, but copies only find their best places by chance.
+  turning = Int(@shifts.size > 1 and @turn != :unturned)
+  score_weight * @score(hall, overlay) + distance + @spread() + turning
 }
 
 pub fn total_cost(hall: Hall, spots: [Spot]) -> Int {

@@ -72,6 +72,36 @@ test "any number of courts score what their floor saves, and each near-parallel 
   if is_square { expect penalty == 4 * near } else { expect penalty >= 3 * near }
 }
 
+test "copies score as their floor does, toward each other too" (
+  sketches: [CourtSketch; 2],
+  counts: [halls.Count; 2],
+) {
+  // The copies touch, in rows of three. As above, a near-parallel costs 4 times its length.
+  courts = List.filled_by(2, index => {
+    drawn = sketches[index].court(200)
+    marks = drawn.marks.filter(mark => Stretch.of(mark).track.is_square())
+    Court { ..drawn, marks: marks + [line(0, 0, 600, 0), line(0, 0, 0, 600)], count: counts[index] }
+  })
+
+  hall = Hall { size: Point { x: 20_000, y: 20_000 }, courts }
+  var laid = List<Spot>(), score = 0
+  for index, count in counts {
+    pose = poses_of(hall, index)[0]
+    pitch = pose.grid.pitch
+    spot = pose.at(
+      List.filled_by(count, at => Point { x: at % 3 * pitch.x, y: at / 3 * pitch.y }).reversed()
+    )
+    score += spot.score(hall, overlay_of(hall, laid))
+    laid.push(spot)
+  }
+
+  layout =
+    Layout.of(hall, centered(laid).flat_map(spot => spot.placements())) else panic("they fit")
+  floor = Floor.of(layout)
+  near = findings.near_parallels(floor, 300).sum(finding => finding.stretch.length())
+  expect score == 4 * near - samples.saved_by_sharing(floor)
+}
+
 test "the search sees all that the summary would caution against for two marks" (
   sketches: [Sketch; 8],
   priorities: [Rank; 2],
