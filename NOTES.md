@@ -58,7 +58,7 @@
 - A line's number in a diagram never covers another line of that color. A center that's far beyond
   a wall is drawn nearer than it is, and its figures give the true distances.
 - In the plan, a copy's number is in its middle. If a court's copies are drawn too small for that,
-  their numbers are in a row above the picture, with leaders.
+  their numbers are in a row beyond the east or north wall, with leaders.
 - A color whose lines are all shared still gets a sheet, with nothing to paint.
 - The same description and rounds always give the same files.
 - The description is never written over or removed, even if it's in the output folder.

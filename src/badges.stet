@@ -4,7 +4,7 @@
 import ./floors { Marking }
 import ./margins { Frame, Wall }
 import ./proximity
-import ./shapes { Vector }
+import ./shapes { Bounds, Vector }
 import ./tracks { Stretch }
 
 pub const radius = 10.0
@@ -169,4 +169,23 @@ pub fn numbering(lines: [Marking], hall_size: Vector, scale: F64, frame: Frame) 
   })
 
   arranged(choices, frame)
+}
+
+// Numbers a court's copies in a picture of the hall. Each number is in the middle of its copy,
+// unless they would hide the copies or each other. Then they're all called out.
+pub fn of_copies(outlines: [Bounds], scale: F64, hall: Frame) -> List<Badge> {
+  middles = outlines.map(outline => outline.middle().vector().scale(scale))
+  size = outlines[0].high.minus(outlines[0].low).vector().scale(scale)
+  are_apart = middles.all(own => middles.count(other => (own - other).length() < 2.1 * radius) == 1)
+  if are_apart and max(size.x, size.y) >= 3.0 * radius {
+    return middles.map(center => Badge { center, tie: :on_line })
+  }
+
+  columns = Set.of(outlines.map(outline => outline.low.x)).size
+  rows = Set.of(outlines.map(outline => outline.low.y)).size
+  wall: Wall = if columns >= rows { :north } else { :east }
+  var placed = Map<Int, Badge>()
+  anchors = List.filled_by(middles.size, index => (index, middles[index]))
+  call_out(edit placed, hall.with_room(wall, middles.size, pitch), wall, anchors)
+  List.filled_by(middles.size, index => placed.get(index) else panic("all are placed"))
 }

@@ -50,7 +50,7 @@ fn number_leader(view: View, leader: Leader, weight: F64) -> Html {
     """
 }
 
-fn line_number(view: View, badge: Badge, digits: Str, weight: F64) -> Html {
+pub fn numbered_badge(view: View, badge: Badge, digits: Str, weight: F64) -> Html {
   leaders: List<Html> = match badge.tie {
     :on_line => []
     :beside(leader) => [number_leader(view, leader, 1.0)]
@@ -180,7 +180,7 @@ pub fn svg(hall_size: Point, floor: Floor, color: Color) -> Text {
   content.append(wall_figures(view, frame, :south, south))
   content.append(wall_figures(view, frame, :west, west))
   for index, badge in numbering.badges {
-    content.push(line_number(view, badge, "{index + 1}", weight))
+    content.push(numbered_badge(view, badge, "{index + 1}", weight))
   }
 
   note = "Meters from the west and south walls to the middle of each line, and to each arc's center (+). "

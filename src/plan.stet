@@ -1,51 +1,106 @@
 // The combined plan: every color on the floor at its true width. Below it are a small picture of
-// each court, and the length to paint.
+// each court with its copies, and the length to paint.
 import markup
 import vectors { vec2 }
+import ./badges { Badge }
+import ./diagrams
 import ./drawing { View, label, number }
 import ./findings
 import ./floors { Floor }
 import ./layouts { Layout, PlacedCourt }
+import ./margins { Frame }
 import ./shapes { Point, Vector }
 import ./units { brief, meters }
 
 const maple = "#d9b382"
 const dark_maple = "#c39a66"
+const zone_edge = "#8a6a40"
 
 // These are in pixels.
 const inset_size = vec2(220.0, 200.0)
-const inset_pitch = 245.0
-const insets_per_row = 5
+const inset_gap = 25.0
+const inset_row_width = 5.0 * inset_size.x + 4.0 * inset_gap
 const key_row_height = 28.0
 
-fn safety_zone(placed: PlacedCourt) -> Html {
+fn safety_zone(placed: PlacedCourt, fill: Str) -> Html {
   margin = Point { x: placed.court.margin, y: placed.court.margin }
   low = placed.outline().low.minus(margin)
   size = placed.outline().high.plus(margin).minus(low)
   """
-    <rect x="{low.x}" y="{low.y}" width="{size.x}" height="{size.y}" fill="{maple}"/>
+    <rect x="{low.x}" y="{low.y}" width="{size.x}" height="{size.y}" fill="{fill}"/>
+
+    """
+}
+
+// The margins of copies may overlap, so each gets an edge.
+fn zone_edges(copies: [PlacedCourt], width: F64) -> Html {
+  edges = copies.map(placed => safety_zone(placed, "none"))
+  """
+    <g stroke="{zone_edge}" stroke-width="{number(width)}">
+    {edges}</g>
 
     """
 }
 
 // One court as its players will see it, with its shared lines in the colors that they're painted.
-fn inset(view: View, layout: Layout, floor: Floor, court: Size) -> Html {
-  placed = layout.courts[court]
-  width = 1.5 / view.scale
+fn lines_in_play(layout: Layout, floor: Floor, court: Size, width: F64) -> List<Html> {
   own = floor.markings
     .filter(marking => marking.wanted.court == court)
     .flat_map(marking => marking.owned_stretches())
-  var marks: List<Html> = [
-    safety_zone(placed),
-    drawing.strokes(own, placed.court.color.code(), width),
-  ]
+  var marks: List<Html> = [drawing.strokes(own, layout.courts[court].court.color.code(), width)]
   for finding in findings.shared_stretches(floor).filter(finding => finding.court == court) {
     color = layout.courts[finding.other].court.color
     marks.push(drawing.strokes([finding.stretch], color.code(), width))
   }
 
-  caption = label(placed.name(), view.southwest() + vec2(0.0, 22.0))
-  Html.join([view.hall(dark_maple, 2.0, marks), caption])
+  marks
+}
+
+// The small picture of a court in the description. `extent` holds the hall and the numbers.
+data Inset {
+  court: Size,
+  copies: List<PlacedCourt>,
+  numbers: List<Badge>,
+  hall: Frame,
+  extent: Frame,
+}
+
+fn Inset.of(layout: Layout, court: Size) -> Inset {
+  scale = View.within(layout.hall.size, vec2(0.0, 0.0), inset_size).scale
+  hall = Frame { low: vec2(0.0, 0.0), high: layout.hall.size.vector().scale(scale) }
+  copies = layout.courts.filter(placed => placed.id.court == court)
+  outlines = copies.map(placed => placed.outline())
+  numbers: List<Badge> = if copies.size > 1 { badges.of_copies(outlines, scale, hall) } else { [] }
+  corner = vec2(badges.radius, badges.radius)
+  extent = hall.including(numbers.flat_map(badge => [badge.center - corner, badge.center + corner]))
+  Inset { court, copies, numbers, hall, extent }
+}
+
+fn Inset.width(self) -> F64 { max(inset_size.x, (@extent.high.x - @extent.low.x).round()) }
+
+// Draws it from its top left corner, and returns how far down the page it reaches above its
+// caption.
+fn Inset.draw(self, edit content: List<Html>, layout: Layout, floor: Floor, corner: Vector) -> F64 {
+  northwest = corner + vec2(-@extent.low.x, @extent.high.y - @hall.high.y)
+  view = View.within(layout.hall.size, northwest, inset_size)
+
+  // The margins go first, since one may reach over another copy's lines.
+  var marks = @copies.map(placed => safety_zone(placed, maple))
+  if @copies.size > 1 { marks.push(zone_edges(@copies, 0.5 / view.scale)) }
+  for index, placed in layout.courts {
+    if placed.id.court == @court {
+      marks.append(lines_in_play(layout, floor, index, 1.5 / view.scale))
+    }
+  }
+
+  bottom_left = view.southwest() - vec2(0.0, @extent.low.y)
+  content.push(view.hall(dark_maple, 2.0, marks))
+  content.push(label(layout.hall.courts[@court].name, bottom_left + vec2(0.0, 22.0)))
+  for index, badge in @numbers {
+    content.push(diagrams.numbered_badge(view, badge, "{@copies[index].id.number}", 0.4))
+  }
+
+  bottom_left.y
 }
 
 fn key_row(at: Vector, color: Str, text: Str) -> Html {
@@ -66,13 +121,12 @@ pub fn svg(layout: Layout, floor: Floor) -> Text {
 
   content.push(label("Each court on its own. The lighter floor is its safety margin.", at))
   at.y += 16.0
-  for first in 0..layout.courts.size by insets_per_row {
-    for court in first..min(first + insets_per_row, layout.courts.size) {
-      corner = at + vec2(inset_pitch * F64(court - first), 0.0)
-      content.push(inset(View.within(layout.hall.size, corner, inset_size), layout, floor, court))
-    }
-
-    at.y = View.within(layout.hall.size, at, inset_size).southwest().y + 44.0
+  var corner = copy at
+  for court in 0..layout.hall.courts.size {
+    inset = Inset.of(layout, court)
+    if corner.x + inset.width() > at.x + inset_row_width { corner = copy at }
+    at.y = max(at.y, inset.draw(edit content, layout, floor, corner) + 44.0)
+    corner.x += inset.width() + inset_gap
   }
 
   at.y += key_row_height

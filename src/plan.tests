@@ -25,6 +25,31 @@ test "an arc is drawn counterclockwise, a quarter at a time" {
     .contains(`d="M10000 9000A1000 1000 0 0 1 11000 10000A1000 1000 0 0 1 10866.03 10500"`)
 }
 
+// The plan of a square hall with two copies of a court, which are 1 m apart.
+fn plan_of_two_copies(side: Int) -> Text {
+  twice = Court { ..court("red", 1, [line(0, 0, 4000, 3000)]), margin: 1000, count: 2 }
+  hall = halls.Hall { size: Point { x: side, y: side }, courts: [twice] }
+  placements =
+    [1000, 6000].map(x => shapes.Placement { turn: :unturned, shift: Point { x, y: 1000 } })
+  layout = Layout.of(hall, placements) else panic("they fit")
+  svg(layout, Floor.of(layout))
+}
+
+test "one small picture has all of a court's copies, each with its margin and its number" {
+  plan = plan_of_two_copies(each(11_000, 300_000))
+  expect [">red<", ">1<", ">2<"].all(text => plan.count(text) == 1)
+  expect plan.count(`fill="#c39a66"`) == 1
+  expect plan.contains("""
+    <rect x="0" y="0" width="6000" height="5000" fill="#d9b382"/>
+    <rect x="5000" y="0" width="6000" height="5000" fill="#d9b382"/>
+    """)
+}
+
+test "the numbers of copies have leaders only if the copies are drawn too small for them" {
+  expect not plan_of_two_copies(11_000).contains("<line")
+  expect plan_of_two_copies(300_000).contains("<line")
+}
+
 test "a court's name can't add markup" {
   named = Court { ..court("red", 1, [line(0, 0, 9, 9)]), name: "<b> & c" }
   expect plan_of([named]).contains("&lt;b&gt; &amp; c")
