@@ -30,6 +30,15 @@ expect_text out 'No two courts run side by side within 0.3 m.'
 awk '$1 == "Total" && $2 <= 397.929 { print "little enough paint" } { print }' out > judged
 expect_text judged 'little enough paint'
 
+# Four courts that were drawn by hand took 849.636 m of paint, with 2.863 m of near-parallel. A meter
+# of that costs 3 to 6 m, so the drawing is charged the least here, and the example the most.
+four_court="$(dirname "$0")/../examples/four-court.hall"
+expect_exit 0 "$PROGRAM" "$four_court"
+expect_text out 'Badminton 4  white'
+awk '$1 == "Total" { cost += $2 } /, for / { cost += 6 * $(NF - 4) } /^Warning/ { warned = 1 } { print }
+  END { if (!warned && cost <= 849.636 + 3 * 2.863) print "as good as the drawing" }' out > judged
+expect_text judged 'as good as the drawing'
+
 expect_exit 2 "$PROGRAM" missing
 expect_text err 'no such file or folder'
 
