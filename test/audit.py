@@ -254,6 +254,7 @@ def audit(text, *options):
     check_plan(hall, lines, entries, shared)
     for color in hall.colors():
         check_diagram(hall, entries, color)
+    return hall
 
 
 def random_court(rng):
@@ -338,17 +339,18 @@ def crowded_hall(rng):
     return text
 
 
-audit((Path(__file__).parent / "../examples/school.hall").read_text())
-for seed in range(int(sys.argv[1]) if sys.argv[1:] else 18):
-    try:
-        audit(random_hall(random.Random(seed)), "--rounds", str([0, 3, 100][seed % 3]))
-        audit(tight_hall(random.Random(seed)), "--rounds", "1")
-        audit(barred_hall(random.Random(seed)), "--rounds", "0")
-        audit(crowded_hall(random.Random(seed)), "--rounds", "0")
-        if seed % 6 == 0:
-            audit(dashed_hall(random.Random(seed)), "--rounds", "0")
-    except Exception:
-        print(f"with seed {seed}:\n{Path('hall').read_text()}", file=sys.stderr)
-        raise
+if __name__ == "__main__":
+    audit((Path(__file__).parent / "../examples/school.hall").read_text())
+    for seed in range(int(sys.argv[1]) if sys.argv[1:] else 18):
+        try:
+            audit(random_hall(random.Random(seed)), "--rounds", str([0, 3, 100][seed % 3]))
+            audit(tight_hall(random.Random(seed)), "--rounds", "1")
+            audit(barred_hall(random.Random(seed)), "--rounds", "0")
+            audit(crowded_hall(random.Random(seed)), "--rounds", "0")
+            if seed % 6 == 0:
+                audit(dashed_hall(random.Random(seed)), "--rounds", "0")
+        except Exception:
+            print(f"with seed {seed}:\n{Path('hall').read_text()}", file=sys.stderr)
+            raise
 
-assert all(seen.values()), f"some kind of case never came up: {seen}"
+    assert all(seen.values()), f"some kind of case never came up: {seen}"

@@ -1,7 +1,7 @@
 """What the floor should be, by the rules in README.md and NOTES.md, for audit.py."""
 import itertools
 import math
-from dataclasses import dataclass, field
+from dataclasses import dataclass, field, replace
 
 from geometry import EPSILON, SLACK, Circle, Straight, Stretch, arc, meet, near, segment, stretches, union, without
 
@@ -20,6 +20,8 @@ class Court:
     color: str = None
     priority: int = None
     margin: int = None
+    count: int = 1
+    between: int = None
     shapes: list = field(default_factory=list)  # As they're described.
     marks: list = None  # As they lie in the hall.
 
@@ -50,10 +52,18 @@ class Hall:
     size: complex = None
     width: int = 50
     spacing: int = 300
-    courts: list = field(default_factory=list)
+    courts: list = field(default_factory=list)  # Each copy is one.
+    copies: dict = None  # Those of each court in the description, by its name.
 
     def colors(self):
         return sorted({court.color for court in self.courts})
+
+
+def copies_of(court):
+    if court.count == 1:
+        return [court]
+    between = court.margin if court.between is None else court.between
+    return [replace(court, name=f"{court.name} {number + 1}", between=between) for number in range(court.count)]
 
 
 def read_description(text):
@@ -68,8 +78,8 @@ def read_description(text):
         elif keyword == "court":
             court = Court(" ".join(words))
             hall.courts.append(court)
-        elif keyword in ("color", "priority", "margin"):
-            setattr(court, keyword, {"color": str, "priority": int, "margin": mm}[keyword](words[0]))
+        elif keyword in ("color", "priority", "margin", "count", "between"):
+            setattr(court, keyword, {"color": str, "priority": int, "count": int}.get(keyword, mm)(words[0]))
         elif keyword in ("line", "rectangle"):
             a, c = complex(*map(mm, words[:2])), complex(*map(mm, words[2:]))
             corners = [a, c] if keyword == "line" else [a, complex(c.real, a.imag), c, complex(a.real, c.imag), a]
@@ -77,6 +87,8 @@ def read_description(text):
         else:
             start, end = map(float, words[3:] or [0, 360])
             court.shapes.append(("arc", complex(*map(mm, words[:2])), mm(words[2]), start, (end - start) % 360 or 360))
+    hall.copies = {court.name: copies_of(court) for court in hall.courts}
+    hall.courts = [court for copies in hall.copies.values() for court in copies]
     return hall
 
 

@@ -111,20 +111,49 @@ def check_plan(hall, lines, entries, shared):
         for dot in check_strokes(group, runs_of(own), f"the plan's {color}"):
             assert all(run.distance(dot) > hall.width - SLACK for run in rivals), f"{color} covers another at {dot}"
 
-    for court, inset in zip(hall.courts, insets, strict=True):
+    badges = iter(page.findall("{*}circle"))
+    walls = []
+    for (name, copies), inset in zip(hall.copies.items(), insets, strict=True):
+        pixel = check_hall(inset, hall)
+        walls.append([pixel(corner) for corner in (0, hall.size.real, hall.size, hall.size.imag * 1j)])
+        assert page[list(page).index(inset) + 1].text == name
+        check_inset(inset, copies, lines, shared)
+        for number, court in enumerate(copies, 1) if len(copies) > 1 else []:
+            check_copy_number(page, next(badges), number, court, pixel)
+    assert not list(badges), "the plan has a stray number"
+    assert not any(overlap(a, b) for a, b in itertools.combinations(walls, 2)), "the plan has one picture over another"
+    check_legible(page, "the plan")
+
+
+def check_inset(inset, copies, lines, shared):
+    """A small picture has the margin of each copy, and then its lines, so that no margin hides a line."""
+    groups = (group for group in inset.findall("{*}g") if group.find("{*}path") is not None)
+    assert inset.findall("{*}rect")[1:] == inset[1 : len(copies) + 1]
+    for court, zone in zip(copies, inset[1:]):
         what = f"the picture of {court.name}"
-        check_hall(inset, hall)
-        assert page[list(page).index(inset) + 1].text == court.name
-        x, y, width, height = (int(inset.findall("{*}rect")[1].get(name)) for name in ("x", "y", "width", "height"))
+        x, y, width, height = (int(zone.get(name)) for name in ("x", "y", "width", "height"))
         (low, high), margin = court.outline(), court.margin * (1 + 1j)
         assert (complex(x, y), complex(x + width, y + height)) == (low - margin, high + margin), f"{what} has the wrong margin"
 
-        own, *borrowed = inset.findall("{*}g")
+        own = next(groups)
         assert own.get("stroke") == code_of(court.color)
         check_strokes(own, [part for line in lines if line.court is court for part in line.owned_stretches()], what)
-        for group, (line, owner, row) in zip(borrowed, [use for use in shared if use[0].court is court], strict=True):
+        for line, owner, row in (use for use in shared if use[0].court is court):
+            group = next(groups)
             assert group.get("stroke") == code_of(owner.color)
             check_strokes(group, [row.on(line.track)], what)
+    assert not list(groups), f"{what} has stray lines"
+
+
+def check_copy_number(page, badge, number, court, pixel):
+    """A copy's number is in its middle, or has a leader from there."""
+    index = list(page).index(badge)
+    start = center = point_of(badge, "cx", "cy")
+    if page[index - 1].get("x1"):
+        start, end = ends_of(page[index - 1])
+        assert abs(abs(end - center) - float(badge.get("r"))) < PIXEL, f"the plan has a leader that misses {court.name}'s number"
+    assert page[index + 1].text == str(number) and int(page[index + 1].get("font-size")) >= 12
+    assert abs(start - pixel(sum(court.outline()) / 2)) < abs(pixel(1) - pixel(0)) + PIXEL, f"the plan misplaces {court.name}'s number"
 
 
 def point_of(part, x, y):
