@@ -37,6 +37,16 @@ pub data CopyId { court: Size, number: Int }
 
 // Every copy of every court, in the order that they count as listed.
 pub fn Hall.copies(self) -> List<CopyId> {
+  claim every id: CopyId {
+    result.has(id) == (id.court < @courts.size and 1 <= id.number <= @courts[id.court].count)
+  }
+
+  claim every j in 0..result.size {
+    every i in 0..j {
+      (result[i].court, result[i].number) < (result[j].court, result[j].number)
+    }
+  }
+
   var ids = List<CopyId>()
   for index, court in @courts {
     ids.append(List.filled_by(court.count, earlier => CopyId { court: index, number: earlier + 1 }))

@@ -19,9 +19,11 @@ fn is_clear_of_walls(bounds: Bounds, hall_size: Point, gap: Int) -> Bool {
     and bounds.high.y <= hall_size.y - gap
 }
 
+fn placed_bounds(mark: Mark, placement: Placement) -> Bounds { mark.placed(placement).bounds() }
+
 fn fits(hall: Hall, court: Court, placement: Placement) -> Bool {
   gap = clearance(hall, court)
-  court.marks.all(mark => is_clear_of_walls(mark.placed(placement).bounds(), hall.size, gap))
+  court.marks.all(mark => is_clear_of_walls(placed_bounds(mark, placement), hall.size, gap))
 }
 
 fn turned_bounds(mark: Mark, turn: Turn) -> Bounds {
@@ -38,6 +40,7 @@ pub fn outline(court: Court, turn: Turn) -> Bounds {
       and part.high.y <= result.high.y
   }
 
+  claim every mark in court.marks { turned_bounds(mark, turn) returns _ }
   claim any mark in court.marks { turned_bounds(mark, turn).low.x == result.low.x }
   claim any mark in court.marks { turned_bounds(mark, turn).low.y == result.low.y }
   claim any mark in court.marks { turned_bounds(mark, turn).high.x == result.high.x }
@@ -88,14 +91,17 @@ pub fn grid_for(hall: Hall, court: Court, turn: Turn) -> Grid? {
   Grid { allowed: try allowed_shifts(hall, court, turn), pitch: pitch(court, turn) }
 }
 
+fn how_many_fit(hall: Hall, court: Court, turn: Turn) -> Int {
+  claim grid_for(hall, court, turn) returns _
+
+  if grid_for(hall, court, turn) is some(grid) { grid.capacity() } else { 0 }
+}
+
 // How many copies of a court would fit, with the better turn.
 pub fn most_that_fit(hall: Hall, court: Court) -> Int {
-  var most = 0
-  for turn in Turn.all {
-    if grid_for(hall, court, turn) is some(grid) { most = max(most, grid.capacity()) }
-  }
+  claim every turn: Turn { how_many_fit(hall, court, turn) <= result }
 
-  most
+  Turn.all.map(turn => how_many_fit(hall, court, turn)).max() else panic("there are turns")
 }
 
 // From here on, each copy is a court of its own.
@@ -108,11 +114,31 @@ pub fn PlacedCourt.outline(self) -> Bounds {
 }
 
 fn PlacedCourt.may_follow(self, earlier: PlacedCourt) -> Bool {
+  claim if result and @court == earlier.court { are_in_order(earlier, self) }
+
   if @id.court != earlier.id.court { return true }
-  Placement { turn, shift } = @placement
-  turn == earlier.placement.turn
-    and grids.can_both_stand(earlier.placement.shift, shift, pitch(@court, turn))
-    and grids.numbering_order(earlier.placement.shift) < grids.numbering_order(shift)
+  corner = @outline().low
+  before = earlier.outline().low
+  @placement.turn == earlier.placement.turn
+    and grids.can_both_stand(before, corner, pitch(@court, @placement.turn))
+    and grids.numbering_order(before) < grids.numbering_order(corner)
+}
+
+// Whether two copies may have these outlines.
+spec fn are_in_rows_and_columns(a: Bounds, b: Bounds, between: Int) -> Bool {
+  (a.low.x == b.low.x or b.low.x - a.high.x >= between or a.low.x - b.high.x >= between)
+    and (a.low.y == b.low.y or b.low.y - a.high.y >= between or a.low.y - b.high.y >= between)
+    and a.low != b.low
+}
+
+spec fn are_in_order(first: PlacedCourt, second: PlacedCourt) -> Bool {
+  if first.id.court != second.id.court { return true }
+  first.placement.turn == second.placement.turn
+    and first.outline() returns _
+    and second.outline() returns _
+    and are_in_rows_and_columns(first.outline(), second.outline(), second.court.between)
+    and (first.outline().low.y, first.outline().low.x)
+      < (second.outline().low.y, second.outline().low.x)
 }
 
 pub type Layout { pub readonly hall: Hall, pub readonly courts: List<PlacedCourt> }
@@ -140,6 +166,10 @@ pub type Layout { pub readonly hall: Hall, pub readonly courts: List<PlacedCourt
         and 2 * min(@hall.size.x - bounds.high.x, @hall.size.y - bounds.high.y) >= @hall.line_width
     }
   }
+  // A court's copies have one turn, stand in rows and columns, and are numbered from the southwest.
+  claim every j in 0..@courts.size {
+    every i in 0..j { are_in_order(@courts[i], @courts[j]) }
+  }
 
 // Takes a placement for each copy. Returns none if any of them doesn't fit, or is out of place
 // among its fellows.
@@ -151,6 +181,11 @@ pub fn Layout.of(hall: Hall, placements: [Placement]) -> Layout? {
 
   var courts = List<PlacedCourt>()
   for index, id in hall.copies() {
+    invariant every placed in courts { hall.courts.get(placed.id.court) == placed.court }
+    invariant every j in 0..courts.size {
+      every i in 0..j { are_in_order(courts[i], courts[j]) }
+    }
+
     court = hall.courts[id.court]
     placement = placements[index]
     if not fits(hall, court, placement) { return none }
@@ -161,4 +196,52 @@ pub fn Layout.of(hall: Hall, placements: [Placement]) -> Layout? {
   }
 
   Layout { hall, courts }
+}
+
+// Any two marks of two copies are at least `between` apart, along one wall or the other.
+pub proof fn copies_keep_apart(layout: Layout, i: Size, j: Size, own: Mark, other: Mark) {
+  require i < j < layout.courts.size and layout.courts[i].id.court == layout.courts[j].id.court
+  require layout.courts[i].court.marks.has(own) and layout.courts[j].court.marks.has(other)
+
+  spec first = layout.courts[i]
+  spec second = layout.courts[j]
+  claim if placed_bounds(own, first.placement) returns a
+      and placed_bounds(other, second.placement) returns b {
+    max(max(a.low.x - b.high.x, b.low.x - a.high.x), max(a.low.y - b.high.y, b.low.y - a.high.y))
+      >= first.court.between
+  }
+
+  bounds_shift_with_a_mark(own, first.placement)
+  bounds_shift_with_a_mark(other, second.placement)
+}
+
+proof fn bounds_shift_with_a_mark(mark: Mark, placement: Placement) {
+  claim if placed_bounds(mark, placement) returns placed
+      and turned_bounds(mark, placement.turn) returns turned {
+    placed == turned.shifted(placement.shift)
+  }
+}
+
+// However many copies can stand inside the walls, `how_many_fit` counts at least that many.
+pub proof fn no_more_copies_fit(hall: Hall, court: Court, turn: Turn, shifts: [Point]) {
+  require every shift in shifts {
+    is_clear_of_walls(outline(court, turn).shifted(shift), hall.size, clearance(hall, court))
+  }
+
+  require every j in 0..shifts.size {
+    every i in 0..j {
+      are_in_rows_and_columns(
+        outline(court, turn).shifted(shifts[i]),
+        outline(court, turn).shifted(shifts[j]),
+        court.between,
+      )
+    }
+  }
+
+  claim if how_many_fit(hall, court, turn) returns most { shifts.size <= most }
+
+  if shifts.size > 0 and grid_for(hall, court, turn) returns found {
+    prove found is some(grid) and grid.allowed.has(shifts[0])
+    if found is some(grid) { grids.each_copy_needs_a_cell(grid, shifts) }
+  }
 }

@@ -78,8 +78,7 @@ fn Inset.of(layout: Layout, court: Size) -> Inset {
 
 fn Inset.width(self) -> F64 { max(inset_size.x, (@extent.high.x - @extent.low.x).round()) }
 
-// Draws it from its top left corner, and returns how far down the page it reaches above its
-// caption.
+// Draws it from its top left corner. Returns where it ends on the page, just above its caption.
 fn Inset.draw(self, edit content: List<Html>, layout: Layout, floor: Floor, corner: Vector) -> F64 {
   northwest = corner + vec2(-@extent.low.x, @extent.high.y - @hall.high.y)
   view = View.within(layout.hall.size, northwest, inset_size)

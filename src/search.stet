@@ -69,6 +69,7 @@ fn one_search(hall: Hall, poses: [List<Pose>], rounds: Size, seed: Int) -> List<
 
 pub fn find_layout(hall: Hall, rounds: Size) -> Layout {
   claim if succeeds { result.hall == hall }
+  claim fails == any court in hall.courts { layouts.most_that_fit(hall, court) < court.count }
 
   for index, court in hall.courts {
     fitting = layouts.most_that_fit(hall, court)
