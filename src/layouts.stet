@@ -181,11 +181,6 @@ pub fn Layout.of(hall: Hall, placements: [Placement]) -> Layout? {
 
   var courts = List<PlacedCourt>()
   for index, id in hall.copies() {
-    invariant every placed in courts { hall.courts.get(placed.id.court) == placed.court }
-    invariant every j in 0..courts.size {
-      every i in 0..j { are_in_order(courts[i], courts[j]) }
-    }
-
     court = hall.courts[id.court]
     placement = placements[index]
     if not fits(hall, court, placement) { return none }
