@@ -10,7 +10,7 @@ That prints a summary, and saves these in plan/:
 
 | File | What it has |
 |-|-|
-| plan.svg | The whole floor, and each court on its own with its safety margin |
+| plan.svg | The whole floor, and each court on its own with its copies and safety margins |
 | taping-red.txt, and so on | Every run of that color, measured from the west and south walls |
 | taping-red.svg, and so on | A diagram of that color, numbered like its sheet |
 | summary.txt | Where each court went, the length to paint, and any near-parallels that are left |
@@ -28,8 +28,10 @@ crosses or touches its middle, since the higher line has to show there.
 
 The search finds a good layout, though not always the best. The example takes about a second, and
 300 unrelated lines take about a minute. `--rounds N` trades time for quality, and is 100 by default.
+With four badminton courts, as in examples/four-court.hall, it takes under 3 seconds on four cores,
+and with twelve about 7. Twelve courts of each of the five sports take a few minutes.
 
-The exit code is 1 for a mistake in the description or a court that doesn't fit, 2 for a wrong
+The exit code is 1 for a mistake in the description or courts that don't fit, 2 for a wrong
 option or a file that can't be read, and 3 if the output can't be written.
 
 ## Describing a hall
@@ -42,6 +44,8 @@ option or a file that can't be read, and 3 if the output can't be written.
       color blue        // or #rrggbb
       priority 2        // the higher number runs unbroken, and owns what's shared
       margin 1          // to every wall
+      count 1           // optional, and this is the default: how many copies, up to 12
+      between 1         // optional, and the margin by default: the least room between two copies
       rectangle 0 0 14 9          // opposite corners
       line 7 0 7 9                // both ends
       circle 7 4.5 1.8            // center and radius
@@ -50,6 +54,13 @@ option or a file that can't be read, and 3 if the output can't be written.
 Lengths are in meters, up to 1,000, and angles are in degrees from east. Both may have three decimal
 places. A court has its own coordinates, with x east and y north, which give the middle of each line.
 The named colors are black, white, gray, red, orange, yellow, green, blue, purple, pink and brown.
+
+A court's copies are for play at the same time. They all have one turn, and stand in rows and
+columns, which are at least `between` apart. That's measured between their *outlines*, the smallest
+rectangles that hold the middles of their lines. The gaps may differ and a row needn't be full, which
+the search uses to share lines. If they don't all fit, the message says how many would. They're named
+`Badminton 1`, `Badminton 2` and so on, from the southernmost row, and west to east within a row. Each
+is a court of its own in the summary and the sheets, and outranks the copies with higher numbers.
 
 Before you tape, bear these in mind:
 - A margin starts at the middle of a court's outermost line, so the bare floor beside it is half a
@@ -66,10 +77,12 @@ A *square* line is one that runs square to the walls. Slants and arcs are measur
 point, which is where most of the proofs stop. None of them rules out a crash.
 
 Proved:
-- Every court is in the layout, and is only turned and shifted. Its distances, radii and sweeps
-  don't change, and it's never mirrored.
+- Every copy of every court is in the layout, once, and is only turned and shifted. Its distances,
+  radii and sweeps don't change, and it's never mirrored.
 - The shifts that are open to a turned court are exactly those that keep its margin, and its paint,
   inside the walls. How far an arc reaches is only tested.
+- Copies that can stand in rows and columns inside the walls are never refused for lack of room.
+  That as many as the message gives really do fit is only tested.
 - The floor that the summary and the files are made from has the layout's line width, and just the
   lines of its courts, each with its court's color and priority.
 - Two straight marks are taken to be on one line just when they're exactly in line, and two arcs to
@@ -92,10 +105,12 @@ Proved:
 
 Checked on every run, and proved never to be skipped:
 - The layout that the search chose keeps every margin, and all the paint, inside the walls.
+- Its copies of a court have one turn, stand in rows and columns, and are numbered in order. No two
+  have lines that are closer than `between`.
 - Before a file is written or removed, it's found not to be the description.
 
-Only tested: reading the description, that the search finds a layout whenever the courts fit, how
-good that layout is, the Shared and Broken columns, the lists of shared stretches, the
+Only tested: reading the description, that the search finds a layout whenever the courts and their
+copies fit, how good that layout is, the Shared and Broken columns, the lists of shared stretches, the
 near-parallels and warnings, what the files say and show, which old files are removed, and what a
 failed save leaves.
 
@@ -104,4 +119,5 @@ program, to within 2 mm at each run or break. It covers every row of the sheets,
 tables, near-parallels and warnings, and the lines, numbers and measurements in the plan and the
 diagrams. Its halls have several line widths and spacings, ties, and courts of the same color.
 It also checks that no label of a diagram is off the page or under another, in halls that are
-crowded with up to 100 lines.
+crowded with up to 100 lines. test/copies.py does the same for halls with copies, and checks where
+those stand and that their numbers are legible. slow/speed.sh times them, and is run by hand.
