@@ -1,9 +1,11 @@
 # Notes
 
 ## Open questions about the spec
-- **What room do copies need if their outline has no width, and `between` is 0?** That's a court of
-  one straight line. Here any two Wests will do, so they may be a millimeter apart, though their paint
-  then overlaps. The search avoids that where there's room, and the summary lists it as a near-parallel.
+- **May fixed copies be staggered, turned differently, or closer than `between`?** A fixed court "goes
+  just there", but rule 8 still stands, so such a description is refused. To mark sockets that stand
+  like that, lower `between`, or describe each copy as a court with its own name.
+- **May a fixed court's margin reach past a wall?** Rule 2 still stands, so it's refused. To mark hoops
+  that are that near a wall, lower the court's `margin`.
 
 ## Rules that must always hold
 1. Every court keeps its exact dimensions.
@@ -16,7 +18,11 @@
 7. Every copy that's asked for is on the floor, and is a court of its own under all these rules.
 8. A court's copies have one turn, and stand in rows and columns. No two overlap, or are closer than
    `between`.
-9. Copies that can stand in rows and columns are never refused, however few the rounds.
+9. Copies that can stand in rows and columns are never refused, however few the rounds. Fixed ones
+   have to stand so where they're put.
+10. In every plan, a fixed court is where its `at` puts it, to the millimeter, with the turn that's
+    given. If that would break rule 2 or 8, there's no plan.
+11. A description without `at` gives the output and files that it gave before there was `at`, as fast.
 
 ## Other rules that a user would notice
 - Courts turn by quarter turns only, so one that would only fit diagonally is refused.
@@ -24,6 +30,13 @@
   Only the copies of one court keep apart.
 - An outline that ends on an arc is rounded outward to the millimeter, and `between` is measured from that.
 - By default, `between` is the margin as it's written, so it's 0 for `margin 0`.
+- Copies of one straight line have outlines with no width. With `between 0` they may be a millimeter
+  apart, though their paint then overlaps. The search avoids that where there's room, and the summary
+  lists it as a near-parallel.
+- A turn in `at` is read like any angle, so `90.0` is 90. `90°`, `-90` and `360` are mistakes.
+- Fixed copies need the same turn as it's written, so 0 and 180 differ even if they look the same.
+- Of the courts that don't fit or can't be where they're fixed, the first that's listed is reported. If
+  it wouldn't fit anywhere, the message says that.
 - A court can't have the name of another's copy, even if it has numbered copies itself. The mistake
   is reported at its own `court` line.
 - A line that's partly under a higher one is left out there and reported, and the plan isn't refused.
@@ -52,6 +65,8 @@
 - The search gives up 3 to 6 m of sharing to avoid 1 m of near-parallel, and 30 m more for a
   long break, a swallowed mark or parallels that overlap. It settles ties by centering, and by
   keeping a court's copies close together. Then it centers the courts as a group.
+- If any court is fixed, the group isn't centered in the hall. Ties still draw the other courts toward
+  the middles of the rest, fixed ones included.
 - The summary warns of a break that's over ten line widths long, or that swallows a whole mark.
   It names every court that uses the line, though only the one that paints it counts it as Broken.
 - Each run's length is rounded to the millimeter, and the totals are the sums of those.
