@@ -1,7 +1,7 @@
 // Reads the contractor's description of a hall. README.md gives the format.
 import ./colors { Color }
-import ./halls { Count, Court, Hall }
-import ./shapes { Arc, Mark, Point, Segment, full_turn }
+import ./halls { Count, Court, Hall, Position }
+import ./shapes { Arc, Mark, Point, Segment, Turn, full_turn }
 import ./units
 
 // No measurement may be over a kilometer, which keeps the geometry well within its tolerance.
@@ -21,6 +21,7 @@ data CourtDraft {
   marks: List<Mark> = [],
   count: Count? = none,
   between: Size? = none,
+  fixed_at: List<Position> = [],
 }
 
 data HallDraft {
@@ -89,6 +90,13 @@ fn copy_count(word: Str) -> Count {
     else fail BadLine { message: "{word} isn't from 1 to {halls.most_copies}" }
 }
 
+fn position(west: Str, south: Str, degrees: Str) -> Position {
+  corner = Point { x: number(west, "meters", 0, longest), y: number(south, "meters", 0, longest) }
+  turn = Turn.all.first_where(turn => units.parse_thousandths(degrees) == turn.angle)
+    else fail BadLine { message: "expected a turn of 0, 90, 180 or 270, but found '{degrees}'" }
+  Position { corner, turn }
+}
+
 table operands(keyword: Str) -> Str? {
   "hall"                => "WEST_TO_EAST SOUTH_TO_NORTH"
   "line-width" or "spacing" or "margin" or "between" => "METERS"
@@ -96,6 +104,7 @@ table operands(keyword: Str) -> Str? {
   "color"               => "COLOR"
   "priority"            => "NUMBER"
   "count"               => "N"
+  "at"                  => "WEST SOUTH [TURN]"
   "line" or "rectangle" => "X1 Y1 X2 Y2"
   "circle"              => "X Y RADIUS"
   "arc"                 => "X Y RADIUS FROM_ANGLE TO_ANGLE"
@@ -143,6 +152,8 @@ fn HallDraft.read_line(edit self, line_number: Int, text: Str) {
     ["count", count] => set_once(edit @court().count, "count", copy_count(count))
     ["between", room] =>
       set_once(edit @court().between, "between", number(room, "meters", 0, longest))
+    ["at", west, south] => @court().fixed_at.push(position(west, south, "0"))
+    ["at", west, south, turn] => @court().fixed_at.push(position(west, south, turn))
     ["line", x1, y1, x2, y2] => @court().marks.push(line(point(x1, y1), point(x2, y2)))
     ["rectangle", x1, y1, x2, y2] => @court().marks.append(rectangle(point(x1, y1), point(x2, y2)))
     ["circle", x, y, radius] => @court().marks.push(arc(point(x, y), length(radius), 0, full_turn))
@@ -162,14 +173,25 @@ fn CourtDraft.finish(self) -> Court {
   color = @color else fail @lacks("color")
   priority = @priority else fail @lacks("priority")
   margin = @margin else fail @lacks("margin")
+  count = @count else 1
+  if not @fixed_at.is_empty() and @fixed_at.size != count {
+    copies = count.with_noun("copy", "copies")
+    given = @fixed_at.size.with_noun("'at' line", "'at' lines")
+    fail Mistake {
+      line_number: @line_number,
+      message: "{@name} has {copies} and {given}, but needs one for each copy, or none",
+    }
+  }
+
   Court {
     name: @name,
     color,
     priority,
     margin,
     marks: @marks,
-    count: @count else 1,
+    count,
     between: @between else margin,
+    fixed_at: @fixed_at,
   }
 }
 

@@ -110,3 +110,37 @@ test name_clash {
   "A\ncount 2", "A 3"          => "accepted"
   "A\ncount 1", "A 1"          => "accepted"
 }
+
+fn positions_of(lines: Str) -> Text {
+  parse("{start}{lines}\ncircle 0 0 1").courts[0].fixed_at
+    .map(at => "{at.corner.x} {at.corner.y} {at.turn.name}")
+    .join(", ")
+}
+
+test positions_of {
+  "count 2"                         => ""
+  "at 2.125 1.5"                    => "2125 1500 unturned"
+  "at 0 1000 0"                     => "0 1000000 unturned"
+  "at 1000 0 90"                    => "1000000 0 left"
+  "at 1 2 180.000"                  => "1000 2000 half"
+  "at 9 8 270\ncount 2\nat 2 2 270" => "9000 8000 right, 2000 2000 right"
+}
+
+fn complaint_at(operands: Str) -> Text { complaint("{start}at {operands}\ncircle 0 0 1") }
+
+test complaint_at {
+  "1"           => "6: expected 'at WEST SOUTH [TURN]'"
+  "1 1 90 1"    => "6: expected 'at WEST SOUTH [TURN]'"
+  "-0.001 1"    => "6: -0.001 isn't from 0 to 1000 meters"
+  "1 -0.001"    => "6: -0.001 isn't from 0 to 1000 meters"
+  "1000.001 1"  => "6: 1000.001 isn't from 0 to 1000 meters"
+  "1 1000.001"  => "6: 1000.001 isn't from 0 to 1000 meters"
+  "1.0005 1"    => "6: expected meters with at most three decimal places, but found '1.0005'"
+  "1 1 90.001"  => "6: expected a turn of 0, 90, 180 or 270, but found '90.001'"
+  "1 1 -90"     => "6: expected a turn of 0, 90, 180 or 270, but found '-90'"
+  "1 1 360"     => "6: expected a turn of 0, 90, 180 or 270, but found '360'"
+  "1 1 90°"     => "6: expected a turn of 0, 90, 180 or 270, but found '90°'"
+  "1 1\nat 1 1" => "2: A has 1 copy and 2 'at' lines, but needs one for each copy, or none"
+}
+
+expect complaint("hall 20 10\nat 1 1") == "2: this has to come after a 'court' line"

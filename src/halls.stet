@@ -1,6 +1,6 @@
 // What the contractor asks for: a hall, and the courts to mark in it. Lengths are in millimeters.
 import ./colors { Color }
-import ./shapes { Mark, Point }
+import ./shapes { Mark, Point, Turn }
 
 pub const most_copies = 12
 
@@ -8,15 +8,19 @@ pub type Count = Int where 1 <= it <= most_copies
 pub type Marks = List<Mark> where it.size > 0
 pub type Courts = List<Court> where it.size > 0
 
+// Where a court lies, as the summary gives it. `corner` is the southwest one of its turned outline.
+pub data Position { corner: Point, turn: Turn }
+
 pub data Court {
   name: Text,
   color: Color,
   priority: Int,  // The higher number wins. Between equals, the court that's listed first does.
   margin: Size,
-  marks: Marks,       // These give the middle of each line, in the court's own coordinates.
-  count: Count = 1,   // How many copies of it to lay.
+  marks: Marks,  // These give the middle of each line, in the court's own coordinates.
+  count: Count = 1,  // How many copies of it to lay.
   between: Size = 0,  // The least room from one copy's outline to another's.
-}
+  fixed_at: List<Position> = [],  // In any order. It's empty if the search lays the court.
+} where fixed_at.is_empty() or fixed_at.size == count
 
 // Copies are numbered from 1.
 pub fn Court.name_of_copy(self, number: Int) -> Text {

@@ -478,3 +478,19 @@ test "copies stand at unequal gaps to share another court's lines" with scenario
     """
   with_hall(description, () => { expect run_command("hall") == CommandResult { stdout } })
 }
+
+test "a wrong turn is reported at its line, and too few 'at' lines at their court's"
+    with scenarios {
+  (lines, message) = each(
+    ("at 5 3 45", "6: expected a turn of 0, 90, 180 or 270, but found '45'"),
+    (
+      "count 2\nat 2 2",
+      "2: Mini has 2 copies and 1 'at' line, but needs one for each copy, or none",
+    ),
+  )
+  court = "court Mini\ncolor green\npriority 1\nmargin 1\n{lines}\nrectangle 0 0 4 3"
+  with_hall("hall 20 12\n{court}", () => {
+    expect run_command("hall")
+      == CommandResult { exit_code: 1, stderr: "gymfloor: hall:{message}\n" }
+  })
+}
