@@ -1,7 +1,7 @@
 // Where courts may lie in a hall. A Layout can't be made with a margin that's outside the walls,
 // or with copies that are too close.
 import ./grids { Grid, Pitch }
-import ./halls { CopyId, Court, Hall }
+import ./halls { CopyId, Court, Hall, Position }
 import ./shapes { Bounds, Mark, Placement, Point, Turn, origin }
 
 // How far the middle of a line has to be from a wall. Even with no margin, its paint needs room.
@@ -102,6 +102,35 @@ pub fn most_that_fit(hall: Hall, court: Court) -> Int {
   claim every turn: Turn { how_many_fit(hall, court, turn) <= result }
 
   Turn.all.map(turn => how_many_fit(hall, court, turn)).max() else panic("there are turns")
+}
+
+// The shift that puts a turned court at a position.
+pub fn shift_to(court: Court, position: Position) -> Point {
+  position.corner.minus(outline(court, position.turn).low)
+}
+
+// Why a court can't be where it's fixed.
+pub type Misplacement =
+  | near_wall(Position)
+  | mixed_turns(Position, Position)
+  | out_of_line(Position, Position)
+
+pub fn misplacement(hall: Hall, court: Court) -> Misplacement? {
+  for index, position in court.fixed_at {
+    bounds = outline(court, position.turn).shifted(shift_to(court, position))
+    if not is_clear_of_walls(bounds, hall.size, clearance(hall, court)) {
+      return :near_wall(position)
+    }
+
+    for earlier in court.fixed_at[..index] {
+      if earlier.turn != position.turn { return :mixed_turns(earlier, position) }
+      if not grids.can_both_stand(earlier.corner, position.corner, pitch(court, position.turn)) {
+        return :out_of_line(earlier, position)
+      }
+    }
+  }
+
+  none
 }
 
 // From here on, each copy is a court of its own.

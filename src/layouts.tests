@@ -75,3 +75,37 @@ test is_laid {
   :unturned, 4500, -3500 => false
   :half, 9000, 9000      => false
 }
+
+// What's wrong with fixing a 4 by 3 m court at some positions, in a hall of 20 by 12 m.
+fn misplacement_at(margin: Str, positions: Str) -> Text {
+  lines = positions.split(',').map(position => "at {position}")
+  hall = hall_with("20 12", margin, "count {lines.size}\n{lines.join("\n")}\nrectangle -2 5 2 8")
+  match misplacement(hall, hall.courts[0]) {
+    none => "nothing"
+    some(:near_wall(_)) => "wall"
+    some(:mixed_turns(_, _)) => "turns"
+    some(:out_of_line(_, _)) => "rows"
+  }
+}
+
+test misplacement_at {
+  "1", "1 1, 15 8"         => "nothing"
+  "1", "0.999 1"           => "wall"
+  "1", "1 0.999"           => "wall"
+  "1", "15.001 8"          => "wall"
+  "1", "1 1, 15 8.001"     => "wall"
+  "1", "16 7 90"           => "nothing"
+  "1", "16 7.001 270"      => "wall"
+  "0", "0.025 0.025"       => "nothing"
+  "0", "0.024 0.025"       => "wall"
+  "1", "2 2, 9 2 180"      => "turns"
+  "1", "7 2, 2 6, 2 2"     => "nothing"
+  "1", "7 2, 2 6, 2.001 2" => "rows"
+  "1", "2 2, 6.999 2"      => "rows"
+  "1", "2 5.999, 2 2"      => "rows"
+  "1", "2 2, 12 2.001"     => "rows"
+  "1", "2 2 90, 6 2 90"    => "nothing"
+  "1", "2 2 90, 2 6 90"    => "rows"
+  "0", "2 2, 6 2"          => "nothing"
+  "0", "2 2, 2 2"          => "rows"
+}

@@ -5,8 +5,8 @@ import system
 import ./description
 import ./documents
 import ./floors { Floor }
-import ./halls { Hall }
-import ./layouts { Layout }
+import ./halls { Court, Hall, Position }
+import ./layouts { Layout, Misplacement }
 import ./search
 import ./shapes { Point }
 import ./summary
@@ -38,18 +38,40 @@ fn read_hall(file: cli.File) -> Hall {
 
 fn lay_out(hall: Hall, rounds: Size) -> Layout {
   search.find_layout(hall, rounds) catch e {
-    court = hall.courts[e.court]
-    if e.fitting > 0 {
-      fail Failure.bad_description(
-        "only {e.fitting} of {court.count} {court.name} courts fit the hall"
-      )
-    }
-
-    needed = layouts.room_needed(hall, court)
-    fail Failure.bad_description(
-      "{court.name} needs {dimensions(needed)} with its margin, but the hall is {dimensions(hall.size)}"
-    )
+    fail Failure.bad_description(match e {
+      search.TooLarge(found) => too_large(hall, hall.courts[found.court], found.fitting)
+      search.Misplaced(found) => misplaced(hall, hall.courts[found.court], found.reason)
+    })
   }
+}
+
+fn too_large(hall: Hall, court: Court, fitting: Int) -> Text {
+  if fitting > 0 {
+    return "only {fitting} of {court.count} {court.name} courts fit the hall"
+  }
+
+  needed = layouts.room_needed(hall, court)
+  "{court.name} needs {dimensions(needed)} with its margin, but the hall is {dimensions(hall.size)}"
+}
+
+fn misplaced(hall: Hall, court: Court, reason: Misplacement) -> Text {
+  match reason {
+    :near_wall(position) => {
+      room = brief(layouts.clearance(hall, court))
+      "{court.name} doesn't fit {at(position)}, since its lines have to be {room} m inside the walls"
+    }
+    :mixed_turns(a, b) => "the {court.name} courts {at(a)} and {at(b)} have to have the same turn"
+    :out_of_line(a, b) => {
+      room = brief(court.between)
+      "the {court.name} courts {at(a)} and {at(b)} have to stand in rows and columns, at least {room} m apart"
+    }
+  }
+}
+
+// A position, as the description gives it.
+fn at(position: Position) -> Text {
+  place = "at {brief(position.corner.x)} {brief(position.corner.y)}"
+  if position.turn == :unturned { place } else { "{place} {brief(position.turn.angle)}" }
 }
 
 fn dimensions(size: Point) -> Text { "{brief(size.x)} by {brief(size.y)} m" }

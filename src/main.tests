@@ -494,3 +494,25 @@ test "a wrong turn is reported at its line, and too few 'at' lines at their cour
       == CommandResult { exit_code: 1, stderr: "gymfloor: hall:{message}\n" }
   })
 }
+
+test "a court that can't be where it's fixed is refused, and nothing is saved" with scenarios {
+  apart = "have to stand in rows and columns, at least 1 m apart"
+  (lines, message) = each(
+    ("at 0.999 2", "Mini doesn't fit at 0.999 2, since its lines have to be 1 m inside the walls"),
+    ("at 2 8 90", "Mini doesn't fit at 2 8 90, since its lines have to be 1 m inside the walls"),
+    ("at 1 1\nline 0 0 19 0", "Mini needs 21 by 5 m with its margin, but the hall is 20 by 12 m"),
+    (
+      "count 2\nat 2 2\nat 9 2 180",
+      "the Mini courts at 2 2 and at 9 2 180 have to have the same turn",
+    ),
+    ("count 2\nat 2 2\nat 6.5 2", "the Mini courts at 2 2 and at 6.5 2 {apart}"),
+    ("count 2\nat 9 3\nat 2 2", "the Mini courts at 9 3 and at 2 2 {apart}"),
+  )
+  free = "court Free\ncolor red\npriority 2\nmargin 0\ncircle 0 0 1"
+  court = "court Mini\ncolor green\npriority 1\nmargin 1\n{lines}\nrectangle 0 0 4 3"
+  with_hall("hall 20 12\n{free}\n{court}", () => {
+    expect run_command("hall --out plan")
+      == CommandResult { exit_code: 1, stderr: "gymfloor: {message}\n" }
+    expect saved_files().is_empty()
+  })
+}

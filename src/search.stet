@@ -3,7 +3,7 @@
 import parallel
 import random { Rng }
 import ./halls { Hall }
-import ./layouts { Layout }
+import ./layouts { Layout, Misplacement }
 import ./moves
 import ./spots { Pose, Spot }
 
@@ -17,6 +17,8 @@ const polish_passes = 4
 
 // Only `fitting` of a court's copies fit the hall.
 pub data TooLarge { court: Size, fitting: Int }
+
+pub data Misplaced { court: Size, reason: Misplacement }
 
 // Adds the missing courts in a random order, each where it suits those that are there already.
 fn completed(hall: Hall, poses: [List<Pose>], take laid: List<Spot>, edit rng: Rng) -> List<Spot> {
@@ -69,11 +71,15 @@ fn one_search(hall: Hall, poses: [List<Pose>], rounds: Size, seed: Int) -> List<
 
 pub fn find_layout(hall: Hall, rounds: Size) -> Layout {
   claim if succeeds { result.hall == hall }
-  claim fails == any court in hall.courts { layouts.most_that_fit(hall, court) < court.count }
+  claim fails == any court in hall.courts {
+    layouts.most_that_fit(hall, court) < court.count
+      or layouts.misplacement(hall, court) is not none
+  }
 
   for index, court in hall.courts {
     fitting = layouts.most_that_fit(hall, court)
     if fitting < court.count { fail TooLarge { court: index, fitting } }
+    if layouts.misplacement(hall, court) is some(reason) { fail Misplaced { court: index, reason } }
   }
 
   poses = List.filled_by(hall.courts.size, index => spots.poses_of(hall, index))

@@ -82,7 +82,7 @@ test "any courts that fit are laid inside the walls" (
 ) {
   courts = sketches.map(sketch => halls.Court { ..sketch.court(300), margin })
   hall = Hall { size: Point { x, y }, courts }
-  layout = find_layout(hall, 1) catch e {
+  layout = find_layout(hall, 1) catch TooLarge(e) {
     expect shapes.Turn.all.all(turn => layouts.allowed_shifts(hall, courts[e.court], turn) is none)
     return
   }
@@ -185,7 +185,7 @@ test "any copies that fit are laid in rows and columns, and the rest are refused
 
   hall = Hall { size: Point { x, y }, courts }
   if courts.find_where(court => how_many_fit(hall, court) < court.count) is some(first) {
-    _ = find_layout(hall, 0) catch e {
+    _ = find_layout(hall, 0) catch TooLarge(e) {
       expect e == TooLarge { court: first, fitting: how_many_fit(hall, courts[first]) }
       return
     }
