@@ -65,8 +65,8 @@
 - The search gives up 3 to 6 m of sharing to avoid 1 m of near-parallel, and 30 m more for a
   long break, a swallowed mark or parallels that overlap. It settles ties by centering, and by
   keeping a court's copies close together. Then it centers the courts as a group.
-- If any court is fixed, the group isn't centered in the hall. Ties still draw the other courts toward
-  the middles of the rest, fixed ones included.
+- If any court is fixed, the group isn't centered in the hall. To settle a tie, the fixed courts count
+  as one, and the others are centered on that.
 - The summary warns of a break that's over ten line widths long, or that swallows a whole mark.
   It names every court that uses the line, though only the one that paints it counts it as Broken.
 - Each run's length is rounded to the millimeter, and the totals are the sums of those.

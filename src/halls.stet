@@ -22,6 +22,8 @@ pub data Court {
   fixed_at: List<Position> = [],  // In any order. It's empty if the search lays the court.
 } where fixed_at.is_empty() or fixed_at.size == count
 
+pub fn Court.is_fixed(self) -> Bool { not @fixed_at.is_empty() }
+
 // Copies are numbered from 1.
 pub fn Court.name_of_copy(self, number: Int) -> Text {
   if @count == 1 { @name } else { "{@name} {number}" }

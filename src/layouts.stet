@@ -1,5 +1,5 @@
 // Where courts may lie in a hall. A Layout can't be made with a margin that's outside the walls,
-// or with copies that are too close.
+// with copies that are too close, or with a fixed court that's somewhere else.
 import ./grids { Grid, Pitch }
 import ./halls { CopyId, Court, Hall, Position }
 import ./shapes { Bounds, Mark, Placement, Point, Turn, origin }
@@ -105,8 +105,15 @@ pub fn most_that_fit(hall: Hall, court: Court) -> Int {
 }
 
 // The shift that puts a turned court at a position.
-pub fn shift_to(court: Court, position: Position) -> Point {
+fn shift_to(court: Court, position: Position) -> Point {
   position.corner.minus(outline(court, position.turn).low)
+}
+
+// One for each copy of a fixed court, in order of number.
+pub fn fixed_placements(court: Court) -> List<Placement> {
+  court.fixed_at
+    .sorted_by(position => grids.numbering_order(position.corner))
+    .map(position => Placement { turn: position.turn, shift: shift_to(court, position) })
 }
 
 // Why a court can't be where it's fixed.
@@ -140,6 +147,10 @@ pub fn PlacedCourt.name(self) -> Text { @court.name_of_copy(@id.number) }
 
 pub fn PlacedCourt.outline(self) -> Bounds {
   outline(@court, @placement.turn).shifted(@placement.shift)
+}
+
+pub fn PlacedCourt.position(self) -> Position {
+  Position { corner: @outline().low, turn: @placement.turn }
 }
 
 fn PlacedCourt.may_follow(self, earlier: PlacedCourt) -> Bool {
@@ -200,8 +211,8 @@ pub type Layout { pub readonly hall: Hall, pub readonly courts: List<PlacedCourt
     every i in 0..j { are_in_order(@courts[i], @courts[j]) }
   }
 
-// Takes a placement for each copy. Returns none if any of them doesn't fit, or is out of place
-// among its fellows.
+// Takes a placement for each copy. Returns none if any of them doesn't fit, isn't where it's fixed,
+// or is out of place among its fellows.
 pub fn Layout.of(hall: Hall, placements: [Placement]) -> Layout? {
   require placements.size == hall.copies().size
   claim if result is some(layout) {
@@ -215,6 +226,7 @@ pub fn Layout.of(hall: Hall, placements: [Placement]) -> Layout? {
     if not fits(hall, court, placement) { return none }
     marks = court.marks.map(mark => mark.placed(placement))
     placed = PlacedCourt { id, court, placement, marks }
+    if court.is_fixed() and not court.fixed_at.has(placed.position()) { return none }
     if not courts.all(earlier => placed.may_follow(earlier)) { return none }
     courts.push(placed)
   }

@@ -109,3 +109,13 @@ test misplacement_at {
   "0", "2 2, 6 2"          => "nothing"
   "0", "2 2, 2 2"          => "rows"
 }
+
+test "a layout has a fixed court just where it's put, with its turn" (
+  turn: Turn,
+  x: Offset,
+  y: Offset,
+) {
+  hall = hall_with("20 12", "1", "at 5 3 180\nrectangle -2 -2 2 2")
+  placement = Placement { turn, shift: Point { x: 7000 + x, y: 5000 + y } }
+  expect (Layout.of(hall, [placement]) is not none) == (turn == :half and x == 0 and y == 0)
+}

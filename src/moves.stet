@@ -170,8 +170,10 @@ fn Setting.jump(self, edit choice: Choice, edit rng: Rng) {
 
   // Sliding can miss an equal court, since the estimates take close lines for near-parallels.
   for other in @others {
-    shift = other.middle().minus(start.middle())
-    if other.parts.size == start.parts.size and reach.has(shift) { shifts.add(shift) }
+    for middle in other.middles_to_match(@hall, start.parts.size) {
+      shift = middle.minus(start.middle())
+      if reach.has(shift) { shifts.add(shift) }
+    }
   }
 
   if @fellows is some(fellows) {
@@ -241,7 +243,7 @@ pub fn fresh_spot(hall: Hall, poses: [Pose], others: [Spot], edit rng: Rng) -> S
   setting = setting_of(hall, others)
   var choices = List<Choice>()
   for pose in poses {
-    count = hall.courts[pose.court].count
+    count = pose.count
     start = pose.at(if count == 1 { [origin] } else { pose.grid.random_shifts(count, edit rng) })
     reach = start.reach(others)
     shift = Point {

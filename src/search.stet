@@ -1,10 +1,12 @@
 // Looks for a layout that shares a lot of paint and has few near-parallels. It proposes, and
-// `Layout.of` checks the walls and the copies. The same description always gives the same layout.
+// `Layout.of` checks the walls, the copies and the fixed courts. The same description always gives
+// the same layout.
 import parallel
 import random { Rng }
 import ./halls { Hall }
 import ./layouts { Layout, Misplacement }
 import ./moves
+import ./shapes { Placement }
 import ./spots { Pose, Spot }
 
 // Independent searches, which get stuck in different places. The number is fixed so that the result
@@ -40,7 +42,9 @@ fn polished(hall: Hall, poses: [List<Pose>], take trial: Trial, search_rng: Rng)
   for _ in 0..polish_passes {
     for _ in 0..trial.laid.size {
       spot = trial.laid.remove(0)
-      trial.laid.push(moves.nudged(hall, poses[spot.court], spot, trial.laid, edit rng))
+      turns = poses.first_where(turns => turns[0].court == spot.court)
+        else panic("a spot comes from a pose")
+      trial.laid.push(moves.nudged(hall, turns, spot, trial.laid, edit rng))
     }
 
     before = trial.cost
@@ -69,6 +73,21 @@ fn one_search(hall: Hall, poses: [List<Pose>], rounds: Size, seed: Int) -> List<
   best.laid
 }
 
+// One for each copy of each court.
+fn best_placements(hall: Hall, rounds: Size) -> List<Placement> {
+  var by_court = hall.courts.map(court => layouts.fixed_placements(court))
+  if hall.courts.all(court => court.is_fixed()) { return by_court.flat_map(own => own) }
+
+  poses = spots.pieces_of(hall)
+  found = parallel.filled_by(search_count, seed => one_search(hall, poses, rounds, seed))
+  best = found.min_by(laid => spots.total_cost(hall, laid)) else panic("there was a search")
+  for spot in best {
+    if not hall.courts[spot.court].is_fixed() { by_court[spot.court] = spot.placements() }
+  }
+
+  by_court.flat_map(own => own)
+}
+
 pub fn find_layout(hall: Hall, rounds: Size) -> Layout {
   claim if succeeds { result.hall == hall }
   claim fails == any court in hall.courts {
@@ -82,10 +101,6 @@ pub fn find_layout(hall: Hall, rounds: Size) -> Layout {
     if layouts.misplacement(hall, court) is some(reason) { fail Misplaced { court: index, reason } }
   }
 
-  poses = List.filled_by(hall.courts.size, index => spots.poses_of(hall, index))
-  found = parallel.filled_by(search_count, seed => one_search(hall, poses, rounds, seed))
-  best = found.min_by(laid => spots.total_cost(hall, laid)) else panic("there was a search")
-  placements = best.sorted_by(spot => spot.court).flat_map(spot => spot.placements())
-  Layout.of(hall, placements)
-    else panic("the search keeps courts inside the walls, and copies apart")
+  Layout.of(hall, best_placements(hall, rounds))
+    else panic("the search keeps courts inside the walls, copies apart and fixed courts in place")
 }

@@ -210,3 +210,43 @@ test "any copies that fit are laid in rows and columns, and the rest are refused
     }
   }
 }
+
+test "a court shares everything with an equal one, among several that are fixed" {
+  marks =
+    "rectangle 0 0 10 6\nline 0 0.2 10 0.2\nline 0 5.8 10 5.8\nline 0.2 0 0.2 6\nline 9.8 0 9.8 6"
+  marks_apart = "{marks}\nline 0 0.1 10 0.1\nline 0.1 0 0.1 6"
+  layout = laid_out("30 20", ["at 3 2\n{marks_apart}", "at 25 15\ncircle 0 0 1", marks_apart])
+  expect corners_of(layout) == [(3000, 2000), (25_000, 15_000), (3000, 2000)]
+}
+
+test "a court that can share nothing is centered on a fixed one" {
+  expect corners_of(laid_out("30 20", ["at 1 9\ncircle 0 0 3", "rectangle 0 0 2 1"]))[1]
+    == (3000, 11_500)
+}
+
+test "fixed courts need no search, however many the rounds" {
+  hall =
+    description.parse("hall 9 9\ncourt A\ncolor red\npriority 1\nmargin 1\nat 2 3\ncircle 0 0 1")
+  expect corners_of(find_layout(hall, 1_000_000_000_000)) == [(2000, 3000)]
+}
+
+test "courts can be fixed where an earlier plan had them, and stay there" (
+  orders: [(samples.CourtSketch, halls.Count, Gap, Bool); 3],
+) {
+  courts = orders.map(((sketch, count, gap, _)) => halls.Court {
+    ..sketch.court(100),
+    count: count.ceil_div(3),
+    between: 100 * gap,
+  })
+
+  var hall = Hall { size: Point { x: 6000, y: 5000 }, courts }
+  earlier = find_layout(hall, 0)
+  for index, (_, _, _, is_fixed) in orders {
+    copies = earlier.courts.filter(placed => is_fixed and placed.id.court == index)
+    hall.courts[index].fixed_at = copies.map(placed => placed.position()).reversed()
+  }
+
+  for index, placed in find_layout(hall, 1).courts {
+    if placed.court.is_fixed() { expect placed.placement == earlier.courts[index].placement }
+  }
+}

@@ -2,14 +2,24 @@
 //
 // Only the courts' positions relative to each other affect the cost. So one court may go anywhere
 // that would fit once the others had slid as a group, and `centered` does that sliding afterward.
+//
+// The fixed courts are searched as one piece, which only fits the hall where it's been put. So
+// moving that piece really moves all the other courts the opposite way.
 import ./grids { Grid }
-import ./halls { Hall }
+import ./halls { Count, Hall }
 import ./layouts
 import ./scores { Overlay, Part }
 import ./shapes { Bounds, Placement, Point, Turn, origin }
 
 // A court that's been turned but not shifted. `court` is its place in the description.
-pub data Pose { court: Size, turn: Turn, parts: List<Part>, outline: Bounds, grid: Grid }
+pub data Pose {
+  court: Size,
+  count: Count,
+  turn: Turn,
+  parts: List<Part>,
+  outline: Bounds,
+  grid: Grid,
+}
 
 fn Pose.looks_like(self, other: Pose) -> Bool {
   shift = other.outline.low.minus(@outline.low)
@@ -33,11 +43,52 @@ pub fn poses_of(hall: Hall, index: Size) -> List<Pose> {
     if grid.capacity() < court.count { continue }
     marks = court.marks.map(mark => mark.placed(Placement { turn, shift: origin }))
     parts = scores.parts_of(hall, marks, rank_of(hall, index))
-    pose = Pose { court: index, turn, parts, outline: layouts.outline(court, turn), grid }
+    pose = Pose {
+      court: index,
+      count: court.count,
+      turn,
+      parts,
+      outline: layouts.outline(court, turn),
+      grid,
+    }
+
     if not poses.any(earlier => earlier.looks_like(pose)) { poses.push(pose) }
   }
 
   poses
+}
+
+fn outline_of(parts: [Part]) -> Bounds {
+  var outline = parts[0].bounds
+  for part in parts { outline = outline.joined(part.bounds) }
+  outline
+}
+
+// All the fixed courts as one piece, which goes by the first of them. Returns none if there are
+// none.
+fn fixed_pose(hall: Hall) -> Pose? {
+  first = try hall.courts.find_where(court => court.is_fixed())
+  var parts = List<Part>()
+  for index, court in hall.courts {
+    for earlier, placement in layouts.fixed_placements(court) {
+      marks = court.marks.map(mark => mark.placed(placement))
+      parts.append(scores.parts_of(hall, marks, rank_of(hall, index) + earlier))
+    }
+  }
+
+  grid = Grid { allowed: Bounds { low: origin, high: origin }, pitch: Point { x: 1, y: 1 } }
+  Pose { court: first, count: 1, turn: :unturned, outline: outline_of(parts), parts, grid }
+}
+
+// The poses of each piece that the search moves.
+pub fn pieces_of(hall: Hall) -> List<List<Pose>> {
+  var pieces = List<List<Pose>>()
+  for index, court in hall.courts {
+    if not court.is_fixed() { pieces.push(poses_of(hall, index)) }
+  }
+
+  if fixed_pose(hall) is some(pose) { pieces.push([pose]) }
+  pieces
 }
 
 // A court with its copies.
@@ -98,6 +149,15 @@ pub fn Spot.placements(self) -> List<Placement> {
 
 fn Spot.parts_by_copy(self) -> List<[Part]> { @parts.chunks_by(part => part.rank) }
 
+// Where a court with this many parts might find its equal: the spot's middle, or a fixed court's.
+pub fn Spot.middles_to_match(self, hall: Hall, part_count: Size) -> List<Point> {
+  if @parts.size == part_count { return [@middle()] }
+  if not hall.courts[@court].is_fixed() { return [] }
+  @parts_by_copy()
+    .filter(parts => parts.size == part_count)
+    .map(parts => outline_of(parts).middle())
+}
+
 // The further shifts with which all of these courts fit.
 fn group_slack(spots: [Spot]) -> Bounds {
   require spots.size > 0
@@ -147,9 +207,10 @@ pub fn Spot.add_to(self, hall: Hall, edit overlay: Overlay) {
 
 // Each copy is scored as a court of its own, on a floor that has those before it.
 fn Spot.score(self, hall: Hall, overlay: Overlay) -> Int {
-  if @shifts.size == 1 { return overlay.score_for(hall, @parts) }
+  copies = @parts_by_copy()
+  if copies.size == 1 { return overlay.score_for(hall, @parts) }
   var score = 0, so_far = copy overlay
-  for parts in @parts_by_copy() {
+  for parts in copies {
     score += so_far.score_for(hall, parts)
     so_far.add(hall, parts)
   }

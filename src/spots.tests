@@ -181,3 +181,26 @@ test "a near-parallel is still seen if either mark is dashed" (sketches: [Sketch
     }
   }
 }
+
+test "fixed courts score as one piece just as they do one by one" (
+  sketches: [CourtSketch; 3],
+  free: Corner,
+) {
+  hall = samples.overlaid(sketches.map(sketch => sketch.court(200))).hall
+  var fixed = copy hall
+  for index, court in hall.courts {
+    corner = layouts.outline(court, :unturned).low.plus(Point { x: 9000, y: 9000 })
+    if index != free {
+      fixed.courts[index].fixed_at = [halls.Position { corner, turn: :unturned }]
+    }
+  }
+
+  var score = 0, laid = List<Spot>()
+  for poses in pieces_of(fixed) {
+    spot = poses[0].at([if poses[0].court == free { Point { x: 9000, y: 9000 } } else { origin }])
+    score += spot.score(fixed, overlay_of(fixed, laid))
+    laid.push(spot)
+  }
+
+  expect score == score_of(hall)
+}

@@ -23,6 +23,13 @@ expect_exit 0 "$PROGRAM" "$school"
 expect_text out 'No two courts run side by side within 0.3 m.'
 expect_text out 'Total    586.175'
 
+# With a small court fixed where that floor has it, the others still find their places around it.
+awk '{ print } $0 == "court Volleyball" { print "at 8.433 5.905" }' "$school" > fixed.hall
+expect_exit 0 "$PROGRAM" fixed.hall
+expect_text out 'Volleyball  green       0°  8.433  5.905'
+expect_text out 'No two courts run side by side within 0.3 m.'
+expect_text out 'Total    586.175'
+
 # Three of these courts can share one side, but there's a floor with less paint that doesn't.
 sed -e 's/^hall .*/hall 36.5 21.8/' -e '/^court Basketball/,/^$/d' "$school" > four.hall
 expect_exit 0 "$PROGRAM" four.hall
