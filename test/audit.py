@@ -133,6 +133,8 @@ def check_sheet(hall, lines, color):
             for owner in line.shared
             if heading == f"  {line.court.name} uses {owner.name}'s {owner.color} line" and row.on(line.track)
         ]
+        if len(fitting) > 1:  # A millimeter at a corner is within the slack of both sides.
+            fitting = [(line, owner, row) for line, owner, _ in fitting if row.lies_exactly_on(line.track)]
         assert len(fitting) == 1, f"this isn't one shared line: {heading} {row}"
         shared += fitting
 

@@ -51,3 +51,11 @@ sed -e 's/^hall .*/hall 60 34.5/' -e 's/count 4/count 12/' \
 python3 -c 'import subprocess, sys; subprocess.run(sys.argv[1:], check=True, timeout=60)' \
   "$PROGRAM" twelve --rounds 5 > summary
 grep -q '^Badminton 12 ' summary
+
+# The same twelve, fixed in four rows of three, with the other sports laid around them.
+awk '{ print } $0 == "court Badminton" {
+  for (copy = 0; copy < 12; copy++) print "at", 1.5 + copy % 3 * 20, 1.5 + int(copy / 3) * 8
+}' twelve > fixed
+python3 -c 'import subprocess, sys; subprocess.run(sys.argv[1:], check=True, timeout=60)' \
+  "$PROGRAM" fixed --rounds 5 > summary
+grep -q '^Badminton 12  *white  *0°  *41.500  *25.500 ' summary

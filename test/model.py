@@ -22,6 +22,7 @@ class Court:
     margin: int = None
     count: int = 1
     between: int = None
+    fixed_at: list = field(default_factory=list)  # The turn and southwest corner of each `at`.
     shapes: list = field(default_factory=list)  # As they're described.
     marks: list = None  # As they lie in the hall.
 
@@ -80,6 +81,8 @@ def read_description(text):
             hall.courts.append(court)
         elif keyword in ("color", "priority", "margin", "count", "between"):
             setattr(court, keyword, {"color": str, "priority": int, "count": int}.get(keyword, mm)(words[0]))
+        elif keyword == "at":
+            court.fixed_at.append((int(words[2]) if words[2:] else 0, complex(*map(mm, words[:2]))))
         elif keyword in ("line", "rectangle"):
             a, c = complex(*map(mm, words[:2])), complex(*map(mm, words[2:]))
             corners = [a, c] if keyword == "line" else [a, complex(c.real, a.imag), c, complex(a.real, c.imag), a]
