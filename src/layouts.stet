@@ -122,10 +122,36 @@ pub type Misplacement =
   | mixed_turns(Position, Position)
   | out_of_line(Position, Position)
 
+// The outline of a court that's at a position.
+fn outline_at(court: Court, position: Position) -> Bounds {
+  outline(court, position.turn).shifted(shift_to(court, position))
+}
+
+spec fn may_both_be_fixed(court: Court, a: Position, b: Position) -> Bool {
+  a.turn == b.turn
+    and are_in_rows_and_columns(outline_at(court, a), outline_at(court, b), court.between)
+}
+
+// Whether a court's first `count` positions keep the rules.
+spec fn may_be_fixed(hall: Hall, court: Court, count: Int) -> Bool {
+  every j in 0..count {
+    outline_at(court, court.fixed_at[j]) returns _
+      and clearance(hall, court) returns _
+      and is_clear_of_walls(outline_at(court, court.fixed_at[j]), hall.size, clearance(hall, court))
+      and every i in 0..j {
+        may_both_be_fixed(court, court.fixed_at[i], court.fixed_at[j])
+      }
+  }
+}
+
 pub fn misplacement(hall: Hall, court: Court) -> Misplacement? {
+  // Positions are refused just if one is too near a wall, or two copies may not stand so.
+  claim (result is none) == may_be_fixed(hall, court, court.fixed_at.size)
+
   for index, position in court.fixed_at {
-    bounds = outline(court, position.turn).shifted(shift_to(court, position))
-    if not is_clear_of_walls(bounds, hall.size, clearance(hall, court)) {
+    invariant may_be_fixed(hall, court, index)
+
+    if not is_clear_of_walls(outline_at(court, position), hall.size, clearance(hall, court)) {
       return :near_wall(position)
     }
 
@@ -210,6 +236,11 @@ pub type Layout { pub readonly hall: Hall, pub readonly courts: List<PlacedCourt
   claim every j in 0..@courts.size {
     every i in 0..j { are_in_order(@courts[i], @courts[j]) }
   }
+  // Each copy of a fixed court is at one of its positions, with that turn.
+  claim every placed in @courts {
+    placed.court.fixed_at.is_empty()
+      or (placed.position() returns _ and placed.court.fixed_at.has(placed.position()))
+  }
 
 // Takes a placement for each copy. Returns none if any of them doesn't fit, isn't where it's fixed,
 // or is out of place among its fellows.
@@ -249,6 +280,28 @@ pub proof fn copies_keep_apart(layout: Layout, i: Size, j: Size, own: Mark, othe
 
   bounds_shift_with_a_mark(own, first.placement)
   bounds_shift_with_a_mark(other, second.placement)
+}
+
+// A position is how far a court's nearest marks are from the west and south walls.
+pub proof fn position_is_of_the_nearest_marks(placed: PlacedCourt) {
+  claim if placed.position() returns position {
+    position.turn == placed.placement.turn
+      and (every mark in placed.court.marks {
+        if placed_bounds(mark, placed.placement) returns bounds {
+          position.corner.x <= bounds.low.x and position.corner.y <= bounds.low.y
+        }
+      })
+      and (any mark in placed.court.marks {
+        if placed_bounds(mark, placed.placement) returns bounds {
+          bounds.low.x == position.corner.x
+        }
+      })
+      and (any mark in placed.court.marks {
+        if placed_bounds(mark, placed.placement) returns bounds {
+          bounds.low.y == position.corner.y
+        }
+      })
+  }
 }
 
 proof fn bounds_shift_with_a_mark(mark: Mark, placement: Placement) {
