@@ -31,8 +31,8 @@ The search finds a good layout, though not always the best. The example takes ab
 With four badminton courts, as in examples/four-court.hall, it takes under 3 seconds on four cores,
 and with twelve about 7. Twelve courts of each of the five sports take a few minutes.
 
-The exit code is 1 for a mistake in the description or courts that don't fit, 2 for a wrong
-option or a file that can't be read, and 3 if the output can't be written.
+The exit code is 1 for a mistake in the description or courts that don't fit or can't be where
+they're fixed, 2 for a wrong option or a file that can't be read, and 3 if the output can't be written.
 
 ## Describing a hall
 
@@ -46,6 +46,7 @@ option or a file that can't be read, and 3 if the output can't be written.
       margin 1          // to every wall
       count 1           // optional, and this is the default: how many copies, up to 12
       between 1         // optional, and the margin by default: the least room between two copies
+      at 3 1.5 0        // optional: fixes it at this West and South, with this turn
       rectangle 0 0 14 9          // opposite corners
       line 7 0 7 9                // both ends
       circle 7 4.5 1.8            // center and radius
@@ -61,6 +62,14 @@ rectangles that hold the middles of their lines. The gaps may differ and a row n
 the search uses to share lines. If they don't all fit, the message says how many would. They're named
 `Badminton 1`, `Badminton 2` and so on, from the southernmost row, and west to east within a row. Each
 is a court of its own in the summary and the sheets, and outranks the copies with higher numbers.
+
+To fix a court where its hoops or post sockets are, give it `at WEST SOUTH` or `at WEST SOUTH TURN`.
+Those are the summary's West, South and Turned, so you can copy them from an earlier plan, without the
+°. WEST and SOUTH are from 0 to 1,000, and TURN is 0, 90, 180 or 270, and 0 by default. A court has
+either no `at` or one for each copy, in any order. It goes just there, even if it then shares less or
+has a near-parallel, and the search lays the other courts around it, whatever their priorities. Its
+margin still has to be inside the walls, and its copies still need one turn, and rows and columns that
+are `between` apart. If they aren't so, there's no plan, and the message names the position.
 
 Before you tape, bear these in mind:
 - A margin starts at the middle of a court's outermost line, so the bare floor beside it is half a
@@ -83,6 +92,8 @@ Proved:
   inside the walls. How far an arc reaches is only tested.
 - Copies that can stand in rows and columns inside the walls are never refused for lack of room.
   That as many as the message gives really do fit is only tested.
+- An `at` is refused as misplaced just if it takes a margin or paint past a wall, or if two copies
+  would have different turns or be out of their rows and columns.
 - The floor that the summary and the files are made from has the layout's line width, and just the
   lines of its courts, each with its court's color and priority.
 - Two straight marks are taken to be on one line just when they're exactly in line, and two arcs to
@@ -107,12 +118,14 @@ Checked on every run, and proved never to be skipped:
 - The layout that the search chose keeps every margin, and all the paint, inside the walls.
 - Its copies of a court have one turn, stand in rows and columns, and are numbered in order. No two
   have lines that are closer than `between`.
+- Each copy of a fixed court has the turn of one of its `at` lines, and its nearest lines are just that
+  far from the west and south walls. No two copies take the same one.
 - Before a file is written or removed, it's found not to be the description.
 
 Only tested: reading the description, that the search finds a layout whenever the courts and their
-copies fit, how good that layout is, the Shared and Broken columns, the lists of shared stretches, the
-near-parallels and warnings, what the files say and show, which old files are removed, and what a
-failed save leaves.
+copies fit and may be where they're fixed, how good that layout is, the Shared and Broken columns, the
+lists of shared stretches, the near-parallels and warnings, what the files say and show, which old
+files are removed, and what a failed save leaves.
 
 test/audit.py checks what the files say and show against a model that shares no code with the
 program, to within 2 mm at each run or break. It covers every row of the sheets, the summary's
@@ -121,3 +134,5 @@ diagrams. Its halls have several line widths and spacings, ties, and courts of t
 It also checks that no label of a diagram is off the page or under another, in halls that are
 crowded with up to 100 lines. test/copies.py does the same for halls with copies, and checks where
 those stand and that their numbers are legible. slow/speed.sh times them, and is run by hand.
+test/fixed.py audits halls with fixed courts, checks which are refused, and checks that a plan's
+positions give the same files again when they're copied into `at` lines.
