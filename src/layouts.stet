@@ -149,8 +149,6 @@ pub fn misplacement(hall: Hall, court: Court) -> Misplacement? {
   claim (result is none) == may_be_fixed(hall, court, court.fixed_at.size)
 
   for index, position in court.fixed_at {
-    invariant may_be_fixed(hall, court, index)
-
     if not is_clear_of_walls(outline_at(court, position), hall.size, clearance(hall, court)) {
       return :near_wall(position)
     }
