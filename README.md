@@ -82,49 +82,53 @@ Before you tape, bear these in mind:
 
 ## What's proved, and what isn't
 
-A *square* line is one that runs square to the walls. Slants and arcs are measured in floating
-point, which is where most of the proofs stop. None of them rules out a crash.
+A *square* line is one that runs square to the walls. A court *outranks* those with a lower priority,
+and those with the same one that are listed after it.
+
+Slants and arcs are measured in floating point, and those measurements are only tested: how far an arc
+reaches, how long a slanted or curved run is, and where a slant or an arc meets or comes too close to
+another line. The rules below take them on trust. So, for example, it isn't proved that an arc keeps
+its margin, or that a slant breaks in the right place. No proof rules out a crash.
 
 Proved:
 - Every copy of every court is in the layout, once, and is only turned and shifted. Its distances,
   radii and sweeps don't change, and it's never mirrored.
-- The shifts that are open to a turned court are exactly those that keep its margin, and its paint,
-  inside the walls. How far an arc reaches is only tested.
+- A court is taken to fit at a place exactly when its margin and its paint are inside the walls there.
 - Copies that can stand in rows and columns inside the walls are never refused for lack of room.
   That as many as the message gives really do fit is only tested.
-- An `at` is refused as misplaced just if it takes a margin or paint past a wall, or if two copies
-  would have different turns or be out of their rows and columns.
+- An `at` is refused as misplaced exactly when it takes a margin or paint past a wall, or when two
+  copies would have different turns, be in one place, or not be in rows and columns `between` apart.
 - The floor that the summary and the files are made from has the layout's line width, and just the
   lines of its courts, each with its court's color and priority.
-- Two straight marks are taken to be on one line just when they're exactly in line, and two arcs to
-  be on one circle just when their centers and radii are equal.
-- A part of a line is left out whenever a court that outranks it shares that part, or has paint of
-  another color that's too close. A court outranks those with a lower priority, and those with the
-  same one that are listed after it.
-- Nothing else is left out but slivers. A square line's sliver stays if a lower square line of
-  another color crosses or touches it at a right angle. That a sliver stays where a slant or an arc
-  is involved is only tested, and so is that every other sliver is left out.
-- Between two square lines, too close means less than a line width from the higher line's
-  paint, rounded outward to the millimeter. So the middles of two colors' square lines are at least
-  a width apart, unless they're in line. What's too close to or on a slant or an arc is only tested.
+- Two straight marks count as one line exactly when they're in line, and two arcs as one circle
+  exactly when their centers and radii are equal.
+- A part of a line is left out wherever a court that outranks its own shares that part, or has paint of
+  another color too close to it. Paint on the same straight line or circle is never too close, so
+  two colors may meet end to end.
+- Between two square lines, too close means that their middles are less than a line width apart. The
+  break is rounded outward to the millimeter.
+- Nothing else is left out but slivers, so no line gives way to a lower one. It can still have a gap
+  where it crosses a lower one, if a higher one is too close there.
+- A square line's sliver stays if a lower square line of another color crosses or touches it at a right
+  angle. Which other slivers stay, and that the rest are left out, is only tested.
 - Each painted part of a line or a circle has one color, and is in exactly one run. Nothing else is
   in a run.
 - A color's length to paint counts each of its runs once, and the total counts every run once. A
-  square run's length is exact. The length of a slanted or curved run is only tested.
+  square run's length is exact. Runs of one color that cross, or overlap side by side, each count in full.
 - The lines that are picked for a color's sheet are just those that need that color, and their
   runs add up to its length to paint. Writing them out is only tested.
 
 Checked on every run, and proved never to be skipped:
-- The layout that the search chose keeps every margin, and all the paint, inside the walls.
-- Its copies of a court have one turn, stand in rows and columns, and are numbered in order. No two
+- The layout keeps every margin, and all the paint, inside the walls.
+- A court's copies have one turn, stand in rows and columns, and are numbered in order. No two
   have lines that are closer than `between`.
-- Each copy of a fixed court has the turn of one of its `at` lines, and its nearest lines are just that
-  far from the west and south walls. No two copies take the same one.
+- Each copy of a fixed court is at one of its `at` lines: it has that turn, and its outline is that
+  far from the west and south walls. No two copies are at the same one.
 - Before a file is written or removed, it's found not to be the description.
 
-Only tested: reading the description, that the search finds a layout whenever the courts and their
-copies fit and may be where they're fixed, how good that layout is, the Shared and Broken columns, the
-lists of shared stretches, the near-parallels and warnings, what the files say and show, which old
+Only tested: reading the description, that the search finds a layout whenever there is one, how it
+judges a layout and how good its choice is, the Shared and Broken columns, the lists of shared
+stretches, the near-parallels and warnings, what the summary and the files say and show, which old
 files are removed, and what a failed save leaves.
 
 test/audit.py checks what the files say and show against a model that shares no code with the
