@@ -1,11 +1,9 @@
 # Notes
 
 ## Open questions about the spec
-- **May fixed copies be staggered, turned differently, or closer than `between`?** A fixed court "goes
-  just there", but rule 8 still stands, so such a description is refused. To mark sockets that stand
-  like that, lower `between`, or describe each copy as a court with its own name.
-- **May a fixed court's margin reach past a wall?** Rule 2 still stands, so it's refused. To mark hoops
-  that are that near a wall, lower the court's `margin`.
+- **Should a named color differ even from its own code?** The owner settled that it's never the same as a
+  `#rrggbb` one, "as it works today". But today `#ffffff` is `white`, and `#d62728`, which the plan draws
+  for `red`, is `red`. That's been kept for those eleven codes.
 
 ## Rules that must always hold
 1. Every court keeps its exact dimensions.
@@ -22,12 +20,20 @@
    have to stand so where they're put.
 10. In every plan, a fixed court is where its `at` puts it, to the millimeter, with the turn that's
     given. If that would break rule 2 or 8, there's no plan.
-11. A description without `at` gives the output and files that it gave before there was `at`, as fast.
+11. With the default rounds, no plan can be bettered, by the search's trade, just by moving one court
+    that has no `at` and no copies so that it lies wholly on one other court's lines.
+12. Every court's name is on the plan's page, clear of other text and of the pictures.
+13. No change gives either example hall a plan that's worse by the search's trade, or makes it slower.
 
 ## Other rules that a user would notice
 - Courts turn by quarter turns only, so one that would only fit diagonally is refused.
-- Courts and their margins may overlap each other, and two equal courts land on top of each other.
-  Only the copies of one court keep apart.
+- Courts that are described separately may overlap, and so may their margins, with no warning. Only
+  the copies of one court keep apart.
+- A fixed court's margin may not pass a wall. Fixed copies keep one turn, their rows and columns, and
+  `between`.
+- A named color is never the same as a `#rrggbb` one, so `red` and `#ff0000` are two colors. The one
+  exception is in the open question above.
+- A lone carriage return doesn't end a comment.
 - An outline that ends on an arc is rounded outward to the millimeter, and `between` is measured from that.
 - By default, `between` is the margin as it's written, so it's 0 for `margin 0`.
 - Copies of one straight line have outlines with no width. With `between 0` they may be a millimeter
@@ -55,16 +61,19 @@
 - A margin is at least half a line's width.
 - Parallel lines of two courts are near-parallels wherever they're closer than the spacing. Others
   count where they stay that close for over four times the spacing, as at a crossing under 30°.
-  That's measured along the part of the lower line that isn't shared.
+  That's measured along the part of the lower line that isn't shared. So a circle that's no longer than
+  four times the spacing isn't listed as running beside a higher line.
 - A near-parallel goes on through a dashed line's gaps, if they're under twice the spacing. Between
   parallel lines, just the dashes count.
 - The search judges a layout by its whole floor. A stretch that three courts use saves twice its
   length, and a near-parallel or a warning counts as often as the summary lists it.
 - More rounds never give a layout that the search judges worse. It takes no credit for a break, so
   the length to paint can still rise a little, where fewer lines are broken.
-- The search gives up 3 to 6 m of sharing to avoid 1 m of near-parallel, and 30 m more for a
-  long break, a swallowed mark or parallels that overlap. It settles ties by centering, and by
-  keeping a court's copies close together. Then it centers the courts as a group.
+- The search's trade: it gives up 3 to 6 m of sharing to avoid 1 m of near-parallel, and 30 m more for
+  each meter that's lost to a long break, a swallowed mark or parallels that overlap. It may overlook a
+  long break that several courts make together, though the summary warns of it.
+- The search settles ties by centering, and by keeping a court's copies close together. Then it centers
+  the courts as a group.
 - If any court is fixed, the group isn't centered in the hall. To settle a tie, the fixed courts count
   as one, and the others are centered on that.
 - The summary warns of a break that's over ten line widths long, or that swallows a whole mark.
@@ -72,6 +81,7 @@
 - Each run's length is rounded to the millimeter, and the totals are the sums of those.
 - A line's number in a diagram never covers another line of that color. A center that's far beyond
   a wall is drawn nearer than it is, and its figures give the true distances.
+- A court's small picture shows its lines without their breaks.
 - In the plan, a copy's number is in its middle. If a court's copies are drawn too small for that,
   their numbers are in a row beyond the east or north wall, with leaders.
 - A color whose lines are all shared still gets a sheet, with nothing to paint.
