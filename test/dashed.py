@@ -1,0 +1,61 @@
+#!/usr/bin/env python3
+"""Checks that copies of a dashed court are laid quickly.
+
+The scripts run side by side, so this goes by processor time.
+"""
+import os
+import resource
+import subprocess
+from pathlib import Path
+
+CORES = 4
+
+
+def summary_within(seconds, text, *options):
+    def limit():
+        resource.setrlimit(resource.RLIMIT_CPU, (CORES * seconds, CORES * seconds))
+
+    Path("hall").write_text(text)
+    run = subprocess.run([os.environ["PROGRAM"], "hall", *options], stdout=subprocess.PIPE, encoding="utf-8", preexec_fn=limit)
+    assert run.returncode == 0, f"this ended with {run.returncode}, given {seconds} s on {CORES} cores:\n{text[:300]}"
+    return run.stdout
+
+
+def handball(hall, count):
+    text = f"hall {hall}\ncourt Handball\ncolor red\npriority 1\nmargin 1\ncount {count}\n"
+    text += "rectangle 0 0 40 20\nline 20 0 20 20\nline 6 8.5 6 11.5\nline 34 8.5 34 11.5\nline 7 9.5 7 10.5\nline 33 9.5 33 10.5\n"
+    for x, y, solid, dashed in (0, 11.5, 0, 0), (0, 8.5, 270, 290), (40, 11.5, 90, 110), (40, 8.5, 180, 180):
+        text += f"arc {x} {y} 6 {solid} {solid + 90}\n"
+        text += "".join(f"arc {x} {y} 9 {dashed + 1.91 * dash:.3f} {dashed + 1.91 * dash + 0.955:.3f}\n" for dash in range(37))
+    return text + "".join(f"line {x} {8.55 + 0.3 * dash:.2f} {x} {8.7 + 0.3 * dash:.2f}\n" for x in (9, 31) for dash in range(10))
+
+
+assert summary_within(5, handball("46 44", 2)) == """\
+The hall is 46 m from west to east and 44 m from south to north. Lengths are in meters.
+
+Court       Color  Turned   West   South  Painted  Shared  Broken
+Handball 1  red        0°  3.000   1.500  210.900   0.000   0.000
+Handball 2  red        0°  3.000  22.500  210.900   0.000   0.000
+
+Color  To paint
+red     421.800
+Total   421.800
+
+No two courts run side by side within 0.3 m.
+"""
+
+assert summary_within(10, handball("86 46", 4)) == """\
+The hall is 86 m from west to east and 46 m from south to north. Lengths are in meters.
+
+Court       Color  Turned    West   South  Painted  Shared  Broken
+Handball 1  red        0°   2.500   2.500  210.900   0.000   0.000
+Handball 2  red        0°  43.500   2.500  210.900   0.000   0.000
+Handball 3  red        0°   2.500  23.500  210.900   0.000   0.000
+Handball 4  red        0°  43.500  23.500  210.900   0.000   0.000
+
+Color  To paint
+red     843.600
+Total   843.600
+
+No two courts run side by side within 0.3 m.
+"""
