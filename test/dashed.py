@@ -4,6 +4,7 @@
 The scripts run side by side, so this goes by processor time.
 """
 import os
+import random
 import resource
 import subprocess
 from pathlib import Path
@@ -28,6 +29,27 @@ def handball(hall, count):
         text += f"arc {x} {y} 6 {solid} {solid + 90}\n"
         text += "".join(f"arc {x} {y} 9 {dashed + 1.91 * dash:.3f} {dashed + 1.91 * dash + 0.955:.3f}\n" for dash in range(37))
     return text + "".join(f"line {x} {8.55 + 0.3 * dash:.2f} {x} {8.7 + 0.3 * dash:.2f}\n" for x in (9, 31) for dash in range(10))
+
+
+def dashed_line(start, end, count):
+    points = [start + (end - start) * step / (2 * count) for step in range(2 * count)]
+    return "".join(f"line {a.real:.3f} {a.imag:.3f} {b.real:.3f} {b.imag:.3f}\n" for a, b in zip(points[::2], points[1::2]))
+
+
+# Each of these has about as many dashes as a handball court.
+DASHES = [
+    "".join(f"arc 9 9 8 {2 * dash} {2 * dash + 1}\n" for dash in range(180)),
+    "".join(dashed_line(at, at + 18j, 45) + dashed_line(at * 1j, at * 1j + 18, 45) for at in (3, 15)),
+    dashed_line(0, 18 + 9j, 90) + dashed_line(18j, 18, 90),
+]
+
+
+def dashed_hall(rng, dashes):
+    """The hall may be tight or roomy, the copies may touch, and the dashes may be too far apart to count as one line."""
+    text = f"hall {rng.choice(['40 40', '80 21', '150 100'])}\nspacing {rng.choice([0.04, 0.3])}\n"
+    text += f"court Dashed\ncolor red\npriority 1\nmargin 1\ncount {rng.randint(3, 4)}\nbetween {rng.choice([0, 0.1, 1])}\n"
+    text += "rectangle 0 0 18 18\n" + dashes
+    return text + rng.choice(["", "court Other\ncolor green\npriority 2\nmargin 1\nrectangle 0 0 16 9\n"])
 
 
 assert summary_within(5, handball("46 44", 2)) == """\
@@ -59,3 +81,6 @@ Total   843.600
 
 No two courts run side by side within 0.3 m.
 """
+
+for seed in range(9):
+    summary_within(2, dashed_hall(random.Random(seed), DASHES[seed % 3]), "--rounds", "5")
