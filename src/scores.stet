@@ -54,6 +54,12 @@ pub fn Part.shifted(self, shift: Point) -> Part {
   Part { ..self, stretch: @stretch.shifted(shift), bounds: @bounds.shifted(shift) }
 }
 
+pub fn outline_of(parts: [Part]) -> Bounds {
+  var outline = parts[0].bounds
+  for part in parts { outline = outline.joined(part.bounds) }
+  outline
+}
+
 // Parts that are at least this far apart have no effect on each other.
 pub fn range(hall: Hall) -> Int { max(hall.spacing, hall.line_width) }
 
@@ -81,6 +87,14 @@ pub fn of_stretches(hall: Hall, a: Stretch, b: Stretch) -> Int {
 // A quick way to rule out most pairs.
 fn Part.is_in_range(self, hall: Hall, other: Part) -> Bool {
   @bounds.is_within(range(hall), other.bounds)
+}
+
+// Leaves out the parts that are too far from all of the others to have any effect on them. Copies
+// stand apart, so this saves comparing each part of one with each part of the next.
+fn close_to(hall: Hall, parts: [Part], others: [Part]) -> List<Part> {
+  if others.is_empty() { return [] }
+  outline = outline_of(others)
+  parts.filter(part => part.bounds.is_within(range(hall), outline))
 }
 
 fn are_at_right_angles(a: Stretch, b: Stretch) -> Bool {
@@ -218,35 +232,52 @@ data Change {
   trimmed: List<Part>,  // What's left of the covered parts.
 }
 
+fn Overlay.is_clear_of(self, hall: Hall, court: [Part]) -> Bool {
+  close_to(hall, @parts, court).is_empty()
+}
+
 fn Overlay.change_for(self, hall: Hall, court: [Part]) -> Change {
-  own = unshared(hall, court, @parts)
+  close = close_to(hall, @parts, court)
+  own = unshared(hall, court, close)
+  covering = close_to(hall, own, close.filter(part => part.rank > court[0].rank))
   var kept = List<Part>(), covered = List<Part>()
   for part in @parts {
-    if own.any(other => other.may_cover(hall, part)) { covered.push(part) } else { kept.push(part) }
+    if covering.any(other => other.may_cover(hall, part)) {
+      covered.push(part)
+    } else {
+      kept.push(part)
+    }
   }
 
   Change { trimmed: unshared(hall, covered, own), own, kept, covered }
 }
 
 pub fn Overlay.add(edit self, hall: Hall, court: [Part]) {
-  change = @change_for(hall, court)
-  @parts = change.kept + change.trimmed + change.own
+  if @is_clear_of(hall, court) {
+    @parts.extend(court)
+  } else {
+    change = @change_for(hall, court)
+    @parts = change.kept + change.trimmed + change.own
+  }
+
   @marks.extend(court.filter(part => part.is_paint()))
 }
 
 // How much the score would rise with another court. The total is the same in any order.
 pub fn Overlay.score_for(self, hall: Hall, court: [Part]) -> Int {
+  if @is_clear_of(hall, court) { return 0 }
   Change { own, kept, covered, trimmed } = @change_for(hall, court)
   others = kept + trimmed
-  var score = length_of(own) - length_of(court) + own.sum(part => of_part(hall, part, others))
+  close = close_to(hall, others, court)
+  var score = length_of(own) - length_of(court) + own.sum(part => of_part(hall, part, close))
   score += of_parts(hall, trimmed, kept) - of_parts(hall, covered, kept)
 
   for mark in court {
-    if mark.is_paint() { score += of_losses(hall, mark, others) }
+    if mark.is_paint() { score += of_losses(hall, mark, close) }
   }
 
   parts = others + own
-  for mark in @marks {
+  for mark in close_to(hall, @marks, own) {
     if own.any(part => part.threatens(hall, mark) or part.may_cover(hall, mark)) {
       score += of_losses(hall, mark, parts) - of_losses(hall, mark, @parts)
     }

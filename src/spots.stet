@@ -58,12 +58,6 @@ pub fn poses_of(hall: Hall, index: Size) -> List<Pose> {
   poses
 }
 
-fn outline_of(parts: [Part]) -> Bounds {
-  var outline = parts[0].bounds
-  for part in parts { outline = outline.joined(part.bounds) }
-  outline
-}
-
 // All the fixed courts as one piece, which goes by the first of them. Returns none if there are
 // none.
 fn fixed_pose(hall: Hall) -> Pose? {
@@ -77,7 +71,7 @@ fn fixed_pose(hall: Hall) -> Pose? {
   }
 
   grid = Grid { allowed: Bounds { low: origin, high: origin }, pitch: Point { x: 1, y: 1 } }
-  Pose { court: first, count: 1, turn: :unturned, outline: outline_of(parts), parts, grid }
+  Pose { court: first, count: 1, turn: :unturned, outline: scores.outline_of(parts), parts, grid }
 }
 
 // The poses of each piece that the search moves.
@@ -155,7 +149,7 @@ pub fn Spot.middles_to_match(self, hall: Hall, part_count: Size) -> List<Point> 
   if not hall.courts[@court].is_fixed() { return [] }
   @parts_by_copy()
     .filter(parts => parts.size == part_count)
-    .map(parts => outline_of(parts).middle())
+    .map(parts => scores.outline_of(parts).middle())
 }
 
 // The further shifts with which all of these courts fit.
