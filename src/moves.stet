@@ -1,7 +1,7 @@
 // Finds a good spot for one court while the others stay as they are. Its copies move all together,
 // then by columns and rows, and then one at a time.
 import random { Rng }
-import ./grids { Pitch }
+import ./grids
 import ./halls { Hall }
 import ./parallels
 import ./scores { Overlay, Part }
@@ -37,17 +37,36 @@ fn Axis.shift(self, step: Int) -> Point {
 data Choice { spot: Spot, cost: Int }
 
 // The copies of a court that stay where they are, while the rest of them move.
-data Fellows { shifts: List<Point>, pitch: Pitch }
+data Fellows { shifts: List<Point>, pose: read Pose }
 
 fn Fellows.allow(self, spot: Spot, shift: Point) -> Bool {
-  spot.shifts.all(own => @shifts.all(other => grids.can_both_stand(own.plus(shift), other, @pitch)))
+  pitch = @pose.grid.pitch
+  spot.shifts.all(own => @shifts.all(other => grids.can_both_stand(own.plus(shift), other, pitch)))
 }
 
-// The steps that put a copy in a fellow's row or column, or as near beside it as it may be.
-fn Fellows.stops(self, spot: Spot, axis: Axis) -> List<Int> {
-  pitch = axis.of(@pitch)
+// How far one copy might best be from the next along an axis: as near as it may be, or where their
+// parts just clear each other.
+fn Fellows.distances(self, hall: Hall, axis: Axis) -> List<Int> {
+  pitch = axis.of(@pose.grid.pitch)
+  own_sides = sides(@pose.parts, axis)
+  var found: List<Int> = [pitch]
+  for gap in [hall.spacing, hall.line_width] {
+    for front in own_sides {
+      for back in own_sides {
+        if front + gap - back <= pitch { break }
+        found.push(front + gap - back)
+      }
+    }
+  }
+
+  found
+}
+
+// The steps that put a copy in a fellow's row or column, or just beside it.
+fn Fellows.stops(self, hall: Hall, spot: Spot, axis: Axis) -> List<Int> {
+  offsets = @distances(hall, axis).flat_map(distance => [-distance, distance]) + [0]
   in_line = spot.shifts.flat_map(own => @shifts.map(other => axis.of(other.minus(own))))
-  in_line.flat_map(step => [step - pitch, step, step + pitch])
+  Set.of(in_line).keys().flat_map(step => offsets.map(offset => step + offset))
 }
 
 // The shifts that put a copy where one of their rows meets one of their columns.
@@ -57,8 +76,15 @@ fn Fellows.shifts_to_fill(self, spot: Spot) -> List<Point> {
   )
 }
 
-// What a court has to fit in with. `overlay` is that of the others, which include any fellows.
-data Setting { hall: read Hall, others: [Spot], overlay: Overlay, fellows: Fellows? = none }
+// What a court has to fit in with.
+data Setting {
+  hall: read Hall,
+  others: [Spot],    // These include any fellows.
+  overlay: Overlay,  // That of the others.
+  // What to line up with. A copy can't lie on a fellow, so their parts are left out.
+  guides: List<Part>,
+  fellows: Fellows? = none,
+}
 
 fn Setting.judge(self, take spot: Spot) -> Choice {
   Choice { cost: spot.cost(@hall, @others, @overlay), spot }
@@ -88,7 +114,7 @@ fn Setting.stops(self, spot: Spot, reach: Bounds, axis: Axis) -> List<Int> {
   offsets = [0, @hall.spacing, -@hall.spacing, @hall.line_width, -@hall.line_width]
   var steps = @steps_to_middles(spot, axis).filter(step => low <= step <= high)
   steps.extend([low, high])
-  their_sides = sides(@overlay.parts, axis)
+  their_sides = sides(@guides, axis)
   for mine in sides(spot.parts, axis) {
     for theirs in their_sides {
       for offset in offsets {
@@ -99,7 +125,7 @@ fn Setting.stops(self, spot: Spot, reach: Bounds, axis: Axis) -> List<Int> {
   }
 
   if @fellows is some(fellows) {
-    steps.append(fellows.stops(spot, axis))
+    steps.append(fellows.stops(@hall, spot, axis))
     steps.retain(step => low <= step <= high and fellows.allow(spot, axis.shift(step)))
   }
 
@@ -108,21 +134,35 @@ fn Setting.stops(self, spot: Spot, reach: Bounds, axis: Axis) -> List<Int> {
   steps
 }
 
+fn straight_paint(parts: [Part]) -> List<Part> {
+  parts.filter(part => part.is_paint() and part.stretch.track is :straight(_))
+}
+
+// Where the steps that bring one rectangle into range of another begin and end, in a sorted list.
+fn Setting.window(self, mine: Bounds, theirs: Bounds, axis: Axis, steps: [Int]) -> (Size, Size) {
+  range = scores.range(@hall)
+  low = theirs.low.minus(mine.high)
+  high = theirs.high.minus(mine.low)
+  if axis.across().of(low) >= range or axis.across().of(high) <= -range { return (0, 0) }
+  (
+    steps.partition_point(step => step <= axis.of(low) - range),
+    steps.partition_point(step => step < axis.of(high) + range),
+  )
+}
+
 // Estimates the cost at each step from parallel straight lines alone, which are most of it and are
 // quick to score. Each pair is only tried at the steps that bring it into range.
 fn Setting.estimates(self, spot: Spot, axis: Axis, steps: [Int]) -> List<Int> {
-  range = scores.range(@hall)
   central = @steps_to_middles(spot, axis)
   var costs = steps.map(step => central.sum(other => (other - step).abs()))
-  for mine in spot.parts {
-    for theirs in @overlay.parts {
+  my_lines = straight_paint(spot.parts)
+  for theirs in straight_paint(@overlay.parts) {
+    (nearing, past) = @window(spot.outline, theirs.bounds, axis, steps)
+    if nearing == past { continue }
+    for mine in my_lines {
       if not parallels.are_parallel(mine.stretch, theirs.stretch) { continue }
-      if not (mine.is_paint() and theirs.is_paint()) { continue }
-      low = theirs.bounds.low.minus(mine.bounds.high)
-      high = theirs.bounds.high.minus(mine.bounds.low)
-      if axis.across().of(low) >= range or axis.across().of(high) <= -range { continue }
-      first = steps.partition_point(step => step <= axis.of(low) - range)
-      for index in first..steps.partition_point(step => step < axis.of(high) + range) {
+      (first, end) = @window(mine.bounds, theirs.bounds, axis, steps)
+      for index in first..end {
         moved = mine.stretch.shifted(axis.shift(steps[index]))
         costs[index] += spots.score_weight * scores.of_stretches(@hall, moved, theirs.stretch)
       }
@@ -163,7 +203,7 @@ fn Setting.jump(self, edit choice: Choice, edit rng: Rng) {
   reach = start.reach(@others)
   var shifts = Set<Point>()
   for mine in start.parts {
-    for theirs in @overlay.parts {
+    for theirs in @guides {
       shifts.extend(shifts_to_share(mine, theirs).filter(shift => reach.has(shift)))
     }
   }
@@ -197,9 +237,9 @@ fn Setting.move_copies(self, edit choice: Choice, pose: Pose, moving: [Point], e
   staying = pose.at(choice.spot.shifts.filter(shift => not moving.has(shift)))
   var overlay = @overlay
   staying.add_to(@hall, edit overlay)
-  fellows = Fellows { shifts: staying.shifts, pitch: pose.grid.pitch }
+  fellows = Fellows { shifts: staying.shifts, pose }
   others = @others + [staying]
-  setting = Setting { hall: @hall, others, overlay, fellows }
+  setting = Setting { hall: @hall, others, overlay, guides: @guides, fellows }
   var moved = setting.judge(pose.at(copy moving, after: staying.shifts.size))
   setting.improve(edit moved, :east, edit rng)
   if moved.spot.shifts == moving { return }
@@ -225,7 +265,8 @@ fn Setting.rearrange(self, edit choice: Choice, pose: Pose, edit rng: Rng) {
 }
 
 fn setting_of(hall: Hall, others: [Spot]) -> Setting {
-  Setting { hall, others, overlay: spots.overlay_of(hall, others) }
+  overlay = spots.overlay_of(hall, others)
+  Setting { hall, others, guides: overlay.parts, overlay }
 }
 
 // Returns a spot that costs no more than this one, with the same turn.

@@ -140,6 +140,11 @@ test "copies stand further apart than they must, to avoid a near-parallel" {
     == [(6000, 1000), (10_300, 1000)]
 }
 
+test "copies stand no further apart than it takes for their inner lines to clear each other" {
+  marks = "count 2\nbetween 0\nrectangle 0 0 4 3\nline -0.1 1 0 1"
+  expect corners_of(laid_out("20.4 5", [marks])) == [(6000, 1000), (10_300, 1000)]
+}
+
 test "copies leave holes in their rows to share another court's marks" {
   places = [(0, 0), (12, 0), (5, 5), (0, 9), (12, 9)]
   boxes = places.map(((x, y)) => "rectangle {x} {y} {x + 4} {y + 3}").join("\n")
