@@ -120,6 +120,32 @@ test "the search sees all that the summary would caution against for two marks" 
   }
 }
 
+// What the search holds against a floor, before the credit for sharing.
+fn penalty_of(layout: Layout) -> Int {
+  score_of(layout.hall) + samples.saved_by_sharing(Floor.of(layout))
+}
+
+test "courts of one color pay for their near-parallels, and for nothing else" (
+  sketches: [CourtSketch; 4],
+) {
+  unit = each(20, 100)
+  red = samples.color("red")
+  layout = samples.overlaid(sketches.map(sketch => Court { ..sketch.court(unit), color: red }))
+  near = findings.near_parallels(Floor.of(layout), 300).sum(finding => finding.stretch.length())
+  expect 3 * near <= penalty_of(layout) <= 6 * near
+}
+
+test "a shared mark costs just what it loses, whatever the colors and priorities" (
+  courts: [(samples.Paint, Rank); 3],
+) {
+  marks = [line(0, -900, 0, 900), line(each(-900, 0), 0, 900, 0), line(-40, 0, 40, 0)]
+  layout = samples.overlaid(
+    List.filled_by(3, index => court(courts[index].0.name, courts[index].1, [marks[index]]))
+  )
+  lost = findings.losses(Floor.of(layout)).sum(loss => loss.stretch.length())
+  expect penalty_of(layout) == 30 * lost
+}
+
 test "the search sees a mark that's swallowed with its slivers" {
   high = court("blue", 2, [line(0, -900, 0, 900)])
   expect is_charged(samples.overlaid([high, court("red", 1, [line(-99, 0, 99, 0)])]))
