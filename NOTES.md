@@ -4,6 +4,8 @@
 - **Should a named color differ even from its own code?** The owner settled that it's never the same as a
   `#rrggbb` one, "as it works today". But today `#ffffff` is `white`, and `#d62728`, which the plan draws
   for `red`, is `red`. That's been kept for those eleven codes.
+- **Should parallels of one color whose paint overlaps still cost 30 m a meter?** They used to. Now they
+  count as a near-parallel alone, since the 30 m is "for each meter that's lost", and both are painted.
 
 ## Rules that must always hold
 1. Every court keeps its exact dimensions.
@@ -72,6 +74,7 @@
 - The search's trade: it gives up 3 to 6 m of sharing to avoid 1 m of near-parallel, and 30 m more for
   each meter that's lost to a long break, a swallowed mark or parallels that overlap. It may overlook a
   long break that several courts make together, though the summary warns of it.
+- Lines of one color lose nothing to each other, so they only pay for near-parallels, even if they overlap.
 - The search settles ties by centering, and by keeping a court's copies close together. Then it centers
   the courts as a group.
 - If any court is fixed, the group isn't centered in the hall. To settle a tie, the fixed courts count

@@ -164,7 +164,8 @@ fn Setting.estimates(self, spot: Spot, axis: Axis, steps: [Int]) -> List<Int> {
       (first, end) = @window(mine.bounds, theirs.bounds, axis, steps)
       for index in first..end {
         moved = mine.stretch.shifted(axis.shift(steps[index]))
-        costs[index] += spots.score_weight * scores.of_stretches(@hall, moved, theirs.stretch)
+        score = scores.of_stretches(@hall, moved, theirs.stretch, mine.color == theirs.color)
+        costs[index] += spots.score_weight * score
       }
     }
   }

@@ -1,5 +1,6 @@
 // Says how badly courts go together on the floor, which is what the search tries to lower. A score
 // is in millimeters of paint, so each one that a court leaves to another takes one off.
+import ./colors { Color }
 import ./findings
 import ./halls { Hall }
 import ./parallels { Form, Piece }
@@ -19,16 +20,18 @@ pub data Part {
   stretch: Stretch,
   form: Form,
   bounds: Bounds,
+  color: Color,
   rank: Size,               // How many courts outrank its own.
   is_in_row: Bool = false,  // It and its neighbors could make one long break in a line across them.
 }
 
-pub fn parts_of(hall: Hall, marks: [Mark], rank: Size) -> List<Part> {
+pub fn parts_of(hall: Hall, marks: [Mark], color: Color, rank: Size) -> List<Part> {
   pieces = tracks.lines_of(marks).flat_map(line => parallels.pieces_of(line, hall.spacing))
   parts = pieces.map(piece => Part {
     stretch: piece.stretch,
     form: piece.form,
     bounds: piece.stretch.bounds(),
+    color,
     rank,
   })
 
@@ -63,7 +66,7 @@ pub fn outline_of(parts: [Part]) -> Bounds {
 // Parts that are at least this far apart have no effect on each other.
 pub fn range(hall: Hall) -> Int { max(hall.spacing, hall.line_width) }
 
-fn cost_per_millimeter(hall: Hall, gap: F64) -> F64 {
+fn cost_per_millimeter(hall: Hall, gap: F64, is_one_color: Bool) -> F64 {
   if gap == 0.0 { return -1.0 }
   confusion = if gap < F64(hall.spacing) {
     confusion_cost * (2.0 - gap / F64(hall.spacing))
@@ -71,13 +74,16 @@ fn cost_per_millimeter(hall: Hall, gap: F64) -> F64 {
     0.0
   }
 
-  confusion + if gap < F64(hall.line_width) { overlap_cost } else { 0.0 }
+  confusion + if gap < F64(hall.line_width) and not is_one_color { overlap_cost } else { 0.0 }
 }
 
-pub fn of_stretches(hall: Hall, a: Stretch, b: Stretch) -> Int {
+pub fn of_stretches(hall: Hall, a: Stretch, b: Stretch, is_one_color: Bool) -> Int {
   if parallels.gap(a, b) is some(gap) {
     level = parallels.level_with(a, b) else return 0
-    return shapes.round_nearest(cost_per_millimeter(hall, gap) * F64(level.length()))
+    score = shapes.round_nearest(cost_per_millimeter(hall, gap, is_one_color) * F64(level.length()))
+
+    // However small the spacing, paint of one color shouldn't overlap where there's room.
+    return if 0.0 < gap < F64(hall.line_width) { max(score, 1) } else { score }
   }
 
   length = parallels.alongside(a, b, hall.spacing).sum(part => part.length())
@@ -108,9 +114,9 @@ fn of_pair(hall: Hall, a: Part, b: Part) -> Int {
   if are_at_right_angles(a.stretch, b.stretch) { return 0 }
   if not parallels.are_compared(a.piece(), b.piece()) { return 0 }
   if a.rank > b.rank {
-    of_stretches(hall, a.stretch, b.stretch)
+    of_stretches(hall, a.stretch, b.stretch, a.color == b.color)
   } else {
-    of_stretches(hall, b.stretch, a.stretch)
+    of_stretches(hall, b.stretch, a.stretch, a.color == b.color)
   }
 }
 
@@ -189,29 +195,39 @@ fn Part.threatens(self, hall: Hall, mark: Part) -> Bool {
   extent <= 3 * hall.line_width or not parallels.are_parallel(@stretch, mark.stretch)
 }
 
-// The cost of the breaks in a mark that the summary would warn of, whichever court paints it. Its
-// slivers are all taken to be left out, though a lower line might keep one.
-fn of_losses(hall: Hall, mark: Part, parts: [Part]) -> Int {
-  track = mark.stretch.track
-  owners = parts.filter(part => part.may_cover(hall, mark))
-  var bare = Spans.empty(), unbroken = Spans.empty()
-  for other in parts {
-    if not other.threatens(hall, mark) or other.stretch.track == track { continue }
-    near = proximity.positions_near(mark.stretch, other.stretch, hall.line_width)
-    if near.is_empty() { continue }
+// Lines of one color run through each other, and lines on one track meet end to end.
+fn Part.breaks(self, other: Part) -> Bool {
+  @rank < other.rank and @color != other.color and @stretch.track != other.stretch.track
+}
 
-    // A shared stretch has the priority of its highest court.
-    higher = positions_of(owners, owner => owner.rank <= other.rank)
-    bare = bare.union(near.without(higher))
-    unbroken = unbroken.union(higher)
+// Adds a part's breaks and slivers to what's bare on its track. The slivers are all taken to be
+// left out, though a lower line might keep one.
+fn Part.add_breaks(self, hall: Hall, threats: [Part], edit bare: Spans) {
+  for other in threats {
+    if other.breaks(self) {
+      bare = bare.union(proximity.positions_near(@stretch, other.stretch, hall.line_width))
+    }
   }
 
-  if bare.is_empty() { return 0 }
-  for run in track.stretches(mark.stretch.positions().without(bare).without(unbroken)) {
+  if bare.is_empty() { return }
+  for run in @stretch.track.stretches(@stretch.positions().without(bare)) {
     if run.length() < hall.line_width and run.ends_at(bare) { bare = bare.union(run.positions()) }
   }
+}
 
-  lost = track.stretches(bare)
+// The cost of the breaks in a mark that the summary would warn of, whichever court paints it.
+fn of_losses(hall: Hall, mark: Part, parts: [Part]) -> Int {
+  threats = parts.filter(part => part.threatens(hall, mark))
+  if threats.is_empty() { return 0 }
+
+  // A shared stretch has the priority and the color of its highest court.
+  owners = parts.filter(part => part.may_cover(hall, mark)).sorted_by(part => part.rank)
+  var bare = Spans.empty()
+  for owner in owners { owner.add_breaks(hall, threats, edit bare) }
+  for own in unshared(hall, [mark], owners) { own.add_breaks(hall, threats, edit bare) }
+  if bare.is_empty() { return 0 }
+
+  lost = mark.stretch.track.stretches(bare.intersection(mark.stretch.positions()))
     .filter(gap => findings.is_long_break(gap, hall.line_width) or gap == mark.stretch)
   shapes.round_nearest(overlap_cost * F64(lost.sum(gap => gap.length())))
 }

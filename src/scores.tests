@@ -3,7 +3,10 @@ import ./floors { Floor }
 import ./samples { Grid, Sketch, Sketches, arc, court, line }
 
 fn usual_hall() -> Hall { samples.overlaid([court("red", 1, [line(0, 0, 1, 0)])]).hall }
-fn usual_parts(marks: [Mark], rank: Size = 0) -> List<Part> { parts_of(usual_hall(), marks, rank) }
+
+fn usual_parts(marks: [Mark], rank: Size = 0) -> List<Part> {
+  parts_of(usual_hall(), marks, samples.color(if rank == 0 { "blue" } else { "red" }), rank)
+}
 
 fn of_courts(lower: [Mark], higher: [Mark]) -> Int {
   var overlay = Overlay.new()
@@ -47,7 +50,8 @@ test "the pairs that are ruled out would have scored nothing" (a: Sketch, b: Ske
   is_paid_for = parallels.are_parallel(lower, higher) and max(size.x, size.y) > 150
   floor = Floor.of(samples.overlaid([court("red", 1, [first]), court("blue", 2, [second])]))
   lost = if is_paid_for { 0 } else { findings.losses(floor).sum(loss => loss.stretch.length()) }
-  expect score(first, second) == of_stretches(usual_hall(), lower, higher) + 30 * lost
+  expect score(first, second)
+    == of_stretches(usual_hall(), lower, higher, is_one_color: false) + 30 * lost
 }
 
 test "shifting a part is the same as shifting its mark" (sketch: Sketch, x: Grid, y: Grid) {

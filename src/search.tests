@@ -145,6 +145,11 @@ test "copies stand no further apart than it takes for their inner lines to clear
   expect corners_of(laid_out("20.4 5", [marks])) == [(6000, 1000), (10_300, 1000)]
 }
 
+test "copies of one line don't overlap if there's room, however small the spacing" {
+  expect corners_of(laid_out("6 3.05\nspacing 0.001", ["count 2\nbetween 0\nline 0 0 4 0"]))
+    == [(1000, 1500), (1000, 1550)]
+}
+
 test "copies leave holes in their rows to share another court's marks" {
   places = [(0, 0), (12, 0), (5, 5), (0, 9), (12, 9)]
   boxes = places.map(((x, y)) => "rectangle {x} {y} {x + 4} {y + 3}").join("\n")

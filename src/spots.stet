@@ -42,7 +42,7 @@ pub fn poses_of(hall: Hall, index: Size) -> List<Pose> {
     grid = layouts.grid_for(hall, court, turn) else continue
     if grid.capacity() < court.count { continue }
     marks = court.marks.map(mark => mark.placed(Placement { turn, shift: origin }))
-    parts = scores.parts_of(hall, marks, rank_of(hall, index))
+    parts = scores.parts_of(hall, marks, court.color, rank_of(hall, index))
     pose = Pose {
       court: index,
       count: court.count,
@@ -66,7 +66,7 @@ fn fixed_pose(hall: Hall) -> Pose? {
   for index, court in hall.courts {
     for earlier, placement in layouts.fixed_placements(court) {
       marks = court.marks.map(mark => mark.placed(placement))
-      parts.append(scores.parts_of(hall, marks, rank_of(hall, index) + earlier))
+      parts.append(scores.parts_of(hall, marks, court.color, rank_of(hall, index) + earlier))
     }
   }
 
