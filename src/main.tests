@@ -835,3 +835,88 @@ test "a spot is kept off a line of another color, though its court shares less" 
     """
   with_hall(description, () => { expect run_command("hall") == CommandResult { stdout } })
 }
+
+test "a court lands on a fixed one that has a near-parallel of its own" with scenarios {
+  description = """
+    hall 30 20
+    court A
+      color black
+      priority 3
+      margin 1
+      at 6 5
+      rectangle 0 0 18 9
+      line 9 0 9 9
+    court B
+      color red
+      priority 2
+      margin 1
+      at 5.9 4.9
+      rectangle 0 0 20 12
+    court C
+      color green
+      priority 1
+      margin 1
+      rectangle 0 0 18 9
+    """
+  stdout = """
+    The hall is 30 m from west to east and 20 m from south to north. Lengths are in meters.
+
+    Court  Color  Turned   West  South  Painted  Shared  Broken
+    A      black      0°  6.000  5.000   63.000   0.000   0.000
+    B      red        0°  5.900  4.900   64.000   0.000   0.000
+    C      green      0°  6.000  5.000    0.000  54.000   0.000
+
+    Color  To paint
+    black    63.000
+    red      64.000
+    Total   127.000
+
+    These still run side by side within 0.3 m:
+      B and A, for 18.000 m around (15.000, 4.900)
+      B and A, for 9.000 m around (5.900, 9.500)
+
+    """
+  with_hall(description, () => { expect run_command("hall") == CommandResult { stdout } })
+}
+
+test "a court lands on the one copy of an equal court that its margin allows" with scenarios {
+  description = """
+    hall 34 22
+    court A
+      color black
+      priority 2
+      margin 1
+      count 9
+      rectangle 0 0 10 6
+      rectangle 0.2 0.2 9.8 5.8
+    court B
+      color red
+      priority 1
+      margin 2
+      rectangle 0 0 10 6
+      rectangle 0.2 0.2 9.8 5.8
+    """
+  stdout = """
+    The hall is 34 m from west to east and 22 m from south to north. Lengths are in meters.
+
+    Court  Color  Turned    West   South  Painted  Shared  Broken
+    A 1    black      0°   1.000   1.000   62.400   0.000   0.000
+    A 2    black      0°  12.000   1.000   62.400   0.000   0.000
+    A 3    black      0°  23.000   1.000   62.400   0.000   0.000
+    A 4    black      0°   1.000   8.000   62.400   0.000   0.000
+    A 5    black      0°  12.000   8.000   62.400   0.000   0.000
+    A 6    black      0°  23.000   8.000   62.400   0.000   0.000
+    A 7    black      0°   1.000  15.000   62.400   0.000   0.000
+    A 8    black      0°  12.000  15.000   62.400   0.000   0.000
+    A 9    black      0°  23.000  15.000   62.400   0.000   0.000
+    B      red        0°  12.000   8.000    0.000  62.400   0.000
+
+    Color  To paint
+    black   561.600
+    Total   561.600
+
+    No two courts run side by side within 0.3 m.
+
+    """
+  with_hall(description, () => { expect run_command("hall") == CommandResult { stdout } })
+}

@@ -229,6 +229,11 @@ test "a court shares everything with an equal one, among several that are fixed"
   expect corners_of(layout) == [(3000, 2000), (25_000, 15_000), (3000, 2000)]
 }
 
+test "a court shares everything with one of four equal copies" {
+  marks = "rectangle 0 0 10 6\nrectangle 0.2 0.2 9.8 5.8"
+  expect shared_length(laid_out("30 20", ["count 4\n{marks}", marks])) == 62_400
+}
+
 test "a court that can share nothing is centered on a fixed one" {
   expect corners_of(laid_out("30 20", ["at 1 9\ncircle 0 0 3", "rectangle 0 0 2 1"]))[1]
     == (3000, 11_500)
