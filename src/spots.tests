@@ -146,6 +146,13 @@ test "a shared mark costs just what it loses, whatever the colors and priorities
   expect penalty_of(layout) == 30 * lost
 }
 
+test "a court that shares a lost line pays for its own warning" {
+  old_floor = [court("blue", 3, [line(0, 25, 4000, 25)]), court("red", 2, [line(0, 0, 4000, 0)])]
+  added = court(each("blue", "red", "green"), 1, [line(1000, 0, 3000, 0)])
+  expect penalty_of(samples.overlaid([old_floor[0], old_floor[1], added]))
+    == penalty_of(samples.overlaid(old_floor)) + 30 * 2000
+}
+
 test "the search sees a mark that's swallowed with its slivers" {
   high = court("blue", 2, [line(0, -900, 0, 900)])
   expect is_charged(samples.overlaid([high, court("red", 1, [line(-99, 0, 99, 0)])]))
@@ -174,6 +181,16 @@ test "the search charges for a row of crossings just when the summary would warn
   overhang: Overhang,
 ) {
   layout = barred(pitches.map(pitch => Int(pitch)), overhang)
+  expect is_charged(layout) == not findings.losses(Floor.of(layout)).is_empty()
+}
+
+type Offset = Int where -400 <= it <= 400
+
+test "it does the same for a crossing beside the same court's circle" (x: Offset) {
+  layout = samples.overlaid([
+    court("blue", 2, [arc(0, 450, 450, 0, 360), line(x, -900, x, 900)]),
+    court("red", 1, [line(-590, 0, 590, 0)]),
+  ])
   expect is_charged(layout) == not findings.losses(Floor.of(layout)).is_empty()
 }
 
