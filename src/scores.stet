@@ -39,13 +39,22 @@ pub fn parts_of(hall: Hall, marks: [Mark], color: Color, rank: Size) -> List<Par
 }
 
 // A square crossing breaks a line for two widths, and a sliver adds less than one. So it takes four
-// close together to make a long break.
+// close together to make a long break, or one beside the wider break for a slant or an arc.
 fn has_row(hall: Hall, part: Part, parts: [Part]) -> Bool {
-  neighbors = parts.count(other => {
-    other.bounds.is_within(findings.longest_harmless_break * hall.line_width, part.bounds)
-      and other.stretch.track != part.stretch.track
-      and parallels.are_parallel(other.stretch, part.stretch)
-  })
+  reach = findings.longest_harmless_break * hall.line_width
+  var neighbors = 0
+  for other in parts {
+    if not other.bounds.is_within(reach, part.bounds) or other.stretch.track == part.stretch.track {
+      continue
+    }
+
+    if parallels.are_parallel(other.stretch, part.stretch) {
+      neighbors += 1
+    } else if not are_at_right_angles(other.stretch, part.stretch)
+        and not proximity.positions_near(part.stretch, other.stretch, reach).is_empty() {
+      return true
+    }
+  }
 
   neighbors >= 3
 }
@@ -180,19 +189,22 @@ fn unshared(hall: Hall, parts: [Part], others: [Part]) -> List<Part> {
   left
 }
 
-// Whether a higher part could be to blame for a warning about a mark.
+fn Part.extent(self) -> Int {
+  size = @bounds.high.minus(@bounds.low)
+  max(size.x, size.y)
+}
+
+// Whether a higher part could be to blame for a warning about a mark, whatever its color.
 fn Part.threatens(self, hall: Hall, mark: Part) -> Bool {
   if not (@rank < mark.rank and @is_in_range(hall, mark) and @is_paint()) { return false }
 
-  // A few square crossings can only swallow a short mark, and longer parallels pay for overlapping
-  // in `cost_per_millimeter`.
-  size = mark.bounds.high.minus(mark.bounds.low)
-  extent = max(size.x, size.y)
+  // A few square crossings can only swallow a short mark.
   if are_at_right_angles(@stretch, mark.stretch) {
-    return @is_in_row or extent <= findings.longest_harmless_break * hall.line_width
+    return @is_in_row or mark.extent() <= findings.longest_harmless_break * hall.line_width
   }
 
-  extent <= 3 * hall.line_width or not parallels.are_parallel(@stretch, mark.stretch)
+  gap = parallels.gap(@stretch, mark.stretch) else return true
+  0.0 < gap < F64(hall.line_width)
 }
 
 // Lines of one color run through each other, and lines on one track meet end to end.
@@ -217,13 +229,19 @@ fn Part.add_breaks(self, hall: Hall, threats: [Part], edit bare: Spans) {
 
 // The cost of the breaks in a mark that the summary would warn of, whichever court paints it.
 fn of_losses(hall: Hall, mark: Part, parts: [Part]) -> Int {
-  threats = parts.filter(part => part.threatens(hall, mark))
+  var threats = parts.filter(part => part.threatens(hall, mark))
   if threats.is_empty() { return 0 }
 
   // A shared stretch has the priority and the color of its highest court.
   owners = parts.filter(part => part.may_cover(hall, mark)).sorted_by(part => part.rank)
   var bare = Spans.empty()
   for owner in owners { owner.add_breaks(hall, threats, edit bare) }
+
+  // Where a longer mark isn't shared, it pays for overlapping a parallel in `cost_per_millimeter`.
+  if mark.extent() > 3 * hall.line_width {
+    threats.retain(part => not parallels.are_parallel(part.stretch, mark.stretch))
+  }
+
   for own in unshared(hall, [mark], owners) { own.add_breaks(hall, threats, edit bare) }
   if bare.is_empty() { return 0 }
 
@@ -279,6 +297,12 @@ pub fn Overlay.add(edit self, hall: Hall, court: [Part]) {
   @marks.extend(court.filter(part => part.is_paint()))
 }
 
+// The marks whose breaks could change if some parts came or went.
+fn Overlay.marks_under(self, hall: Hall, parts: [Part]) -> List<Part> {
+  close_to(hall, @marks, parts)
+    .filter(mark => parts.any(part => part.threatens(hall, mark) or part.may_cover(hall, mark)))
+}
+
 // How much the score would rise with another court. The total is the same in any order.
 pub fn Overlay.score_for(self, hall: Hall, court: [Part]) -> Int {
   if @is_clear_of(hall, court) { return 0 }
@@ -293,10 +317,8 @@ pub fn Overlay.score_for(self, hall: Hall, court: [Part]) -> Int {
   }
 
   parts = others + own
-  for mark in close_to(hall, @marks, own) {
-    if own.any(part => part.threatens(hall, mark) or part.may_cover(hall, mark)) {
-      score += of_losses(hall, mark, parts) - of_losses(hall, mark, @parts)
-    }
+  for mark in @marks_under(hall, own + covered) {
+    score += of_losses(hall, mark, parts) - of_losses(hall, mark, @parts)
   }
 
   score
