@@ -34,6 +34,12 @@ pub fn distance_to(stretch: Stretch, point: Vector) -> F64 {
   }
 }
 
+// Whether a point is at least `distance` from all of an arc's circle, which takes no trigonometry.
+fn is_far_from_circle(track: Track, point: Vector, distance: Int) -> Bool {
+  track is :circle(circle)
+    and ((point - circle.center.vector()).length() - F64(circle.radius)).abs() >= F64(distance)
+}
+
 fn edges_around(stretch: Stretch, distance: F64) -> [Edge; 4] {
   sides: [Edge; 2] = match stretch.track {
     :straight(line) => {
@@ -113,6 +119,7 @@ fn near_by_cuts(stretch: Stretch, other: Stretch, distance: Int) -> Spans {
   var near = Spans.empty()
   for index in 1..positions.size {
     middle = stretch.track.point_at((positions[index - 1] + positions[index]) / 2.0)
+    if is_far_from_circle(other.track, middle, distance) { continue }
     if distance_to(other, middle) >= F64(distance) - tolerance { continue }
     start = shapes.round_down(positions[index - 1])
     end = shapes.round_up(positions[index])
