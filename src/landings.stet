@@ -12,6 +12,18 @@ pub fn Landing.shift(self, steps: Int) -> Point {
   Point { x: @first.x + steps * @step.x, y: @first.y + steps * @step.y }
 }
 
+// The one of its shifts that comes nearest to another.
+pub fn Landing.nearest(self, shift: Point) -> Point {
+  @shift((shift.minus(@first).dot(@step) / @step.dot(@step)).clamp(0, @last))
+}
+
+// All that a part passes over as its court slides.
+pub fn Landing.swept(self, part: Part) -> Part {
+  var stretch = part.stretch.shifted(@first)
+  stretch.span.end += @last * @step.dot(@step)
+  Part { ..part, stretch, bounds: stretch.bounds() }
+}
+
 fn lies_on(mine: Stretch, theirs: Stretch) -> Bool {
   mine.track == theirs.track and mine.positions().without(theirs.positions()).is_empty()
 }

@@ -323,3 +323,21 @@ pub fn Overlay.score_for(self, hall: Hall, court: [Part]) -> Int {
 
   score
 }
+
+// The least that a court can score, but for rounding, while it lies wholly on the overlay's lines
+// and within `swept`. It saves its length, and at best mends the faults of what it takes over.
+pub fn Overlay.least_score_for(self, hall: Hall, court: [Part], swept: [Part]) -> Int {
+  Change { own, covered, .. } = @change_for(hall, swept)
+  var faults = @marks_under(hall, own + covered).sum(mark => of_losses(hall, mark, @parts))
+  for part in covered {
+    for other in close_to(hall, @parts, [part]) {
+      // Parallels that don't overlap cost the same whoever paints them, unless one court has both.
+      is_lasting = parallels.gap(part.stretch, other.stretch) is some(gap)
+        and gap >= F64(hall.line_width)
+        and not covered.has(other)
+      if not is_lasting { faults += of_pair(hall, part, other) }
+    }
+  }
+
+  -length_of(court) - faults
+}

@@ -234,6 +234,11 @@ test "a court shares everything with one of four equal copies" {
   expect shared_length(laid_out("30 20", ["count 4\n{marks}", marks])) == 62_400
 }
 
+test "a spot lands on its equal, however far that is from the middle" {
+  courts = ["at 1 1\ncircle 0 0 0.04", "at 990 990\nline 0 0 1 0", "circle 0 0 0.04"]
+  expect corners_of(laid_out("1000 1000", courts))[2] == (1000, 1000)
+}
+
 test "a court that can share nothing is centered on a fixed one" {
   expect corners_of(laid_out("30 20", ["at 1 9\ncircle 0 0 3", "rectangle 0 0 2 1"]))[1]
     == (3000, 11_500)

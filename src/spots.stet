@@ -141,7 +141,7 @@ pub fn Spot.placements(self) -> List<Placement> {
   @shifts.map(shift => Placement { turn: @turn, shift })
 }
 
-fn Spot.parts_by_copy(self) -> List<[Part]> { @parts.chunks_by(part => part.rank) }
+pub fn Spot.parts_by_copy(self) -> List<[Part]> { @parts.chunks_by(part => part.rank) }
 
 // Where a court with this many parts might find its equal: the spot's middle, or a fixed court's.
 pub fn Spot.middles_to_match(self, hall: Hall, part_count: Size) -> List<Point> {
@@ -200,7 +200,7 @@ pub fn Spot.add_to(self, hall: Hall, edit overlay: Overlay) {
 }
 
 // Each copy is scored as a court of its own, on a floor that has those before it.
-fn Spot.score(self, hall: Hall, overlay: Overlay) -> Int {
+pub fn Spot.score(self, hall: Hall, overlay: Overlay) -> Int {
   copies = @parts_by_copy()
   if copies.size == 1 { return overlay.score_for(hall, @parts) }
   var score = 0, so_far = copy overlay
@@ -218,8 +218,8 @@ fn Spot.spread(self) -> Int {
   high.x - low.x + high.y - low.y
 }
 
-// `overlay` is that of the others.
-pub fn Spot.cost(self, hall: Hall, others: [Spot], overlay: Overlay) -> Int {
+// The part of a cost that's only there to settle ties.
+pub fn Spot.untidiness(self, others: [Spot]) -> Int {
   distance = others.sum(other => {
     apart = @middle().minus(other.middle())
     apart.x.abs() + apart.y.abs()
@@ -227,15 +227,26 @@ pub fn Spot.cost(self, hall: Hall, others: [Spot], overlay: Overlay) -> Int {
 
   // One court keeps the first of its best turns, but copies only find their best places by chance.
   turning = Int(@shifts.size > 1 and @turn != :unturned)
-  score_weight * @score(hall, overlay) + distance + @spread() + turning
+  distance + @spread() + turning
 }
 
-pub fn total_cost(hall: Hall, spots: [Spot]) -> Int {
+// `overlay` is that of the others.
+pub fn Spot.cost(self, hall: Hall, others: [Spot], overlay: Overlay) -> Int {
+  score_weight * @score(hall, overlay) + @untidiness(others)
+}
+
+pub fn total_score(hall: Hall, spots: [Spot]) -> Int {
   var total = 0, overlay = Overlay.new()
-  for index, spot in spots {
-    total += spot.cost(hall, spots[..index], overlay)
+  for spot in spots {
+    total += spot.score(hall, overlay)
     spot.add_to(hall, edit overlay)
   }
 
+  total
+}
+
+pub fn total_cost(hall: Hall, spots: [Spot]) -> Int {
+  var total = score_weight * total_score(hall, spots)
+  for index, spot in spots { total += spot.untidiness(spots[..index]) }
   total
 }
