@@ -229,7 +229,7 @@ def check_cautions(hall, lines, text):
 
 
 def audit(text, *options):
-    Path("hall").write_text(text)
+    Path("hall").write_text(text, encoding="utf-8")
     summary = subprocess.check_output([os.environ["PROGRAM"], "hall", "--out", "plan", *options], encoding="utf-8")
     assert summary == Path("plan/summary.txt").read_text(encoding="utf-8")
     _, court_table, color_table, cautions = summary.split("\n\n")

@@ -1,10 +1,26 @@
 #!/usr/bin/env python3
-"""Audits halls whose courts have long names, as audit.py does."""
+"""Audits halls whose courts have long names, as audit.py does.
+
+To try more halls than usual, give it a number.
+"""
+import random
 import sys
 from pathlib import Path
 
 sys.dont_write_bytecode = True
 from audit import audit
+
+WORDS = ["and", "Doubler", "<group>", "WWWWWW", "mmm", "100%", "ШЩ", "羽毛球", "ünën", "W" * 45, "b" * 200]
+
+
+def named_hall(rng):
+    """The pictures may be thin strips, or have the numbers of copies beyond their walls."""
+    text = f"hall {rng.choice(['1000 1000', '300 6', '6 200', '30 20'])}\n"
+    for number in range(rng.randint(1, 11)):
+        words = rng.choices(WORDS[: rng.choice([-2, -2, None])], k=rng.choice([1, 2, 3, 4, 5, 8, 30]))
+        text += f"court {' '.join(words)} #{number}\ncolor red\npriority 1\nmargin 1\ncount {rng.choice([1, 1, 2, 12])}\ncircle 0 0 0.2\n"
+    return text
+
 
 LONG_NAMES = ["Basketball (FIBA main competition court)", "Netball", "W" * 60, "Tennis", "Badminton (evening club, doubles and singles play)"]
 audit(
@@ -34,3 +50,10 @@ Total    110.000
 
 No two courts run side by side within 0.3 m.
 """
+
+for seed in range(int(sys.argv[1]) if sys.argv[1:] else 30):
+    try:
+        audit(named_hall(random.Random(seed)), "--rounds", "0")
+    except Exception:
+        print(f"with seed {seed}:\n{Path('hall').read_text(encoding='utf-8')}", file=sys.stderr)
+        raise

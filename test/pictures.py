@@ -3,6 +3,7 @@ import cmath
 import itertools
 import math
 import re
+import unicodedata
 from xml.etree import ElementTree
 
 from geometry import SLACK, Circle
@@ -10,6 +11,7 @@ from model import meters
 
 CODES = {"black": "#1a1a1a", "white": "#ffffff", "red": "#d62728", "yellow": "#ffd500", "green": "#128a3c"}
 PIXEL = 0.02  # The pictures give two decimal places.
+PAGE_WIDTH = 1400
 TO_SCALE = 200  # A diagram is to scale for this many pixels beyond the walls.
 
 
@@ -112,17 +114,32 @@ def check_plan(hall, lines, entries, shared):
             assert all(run.distance(dot) > hall.width - SLACK for run in rivals), f"{color} covers another at {dot}"
 
     badges = iter(page.findall("{*}circle"))
-    walls = []
+    walls, names = [], []
     for (name, copies), inset in zip(hall.copies.items(), insets, strict=True):
         pixel = check_hall(inset, hall)
         walls.append([pixel(corner) for corner in (0, hall.size.real, hall.size, hall.size.imag * 1j)])
-        assert page[list(page).index(inset) + 1].text == name
+        names += check_name(page[list(page).index(inset) + 1 :], name, pixel(0))
         check_inset(inset, copies, lines, shared)
         for number, court in enumerate(copies, 1) if len(copies) > 1 else []:
             check_copy_number(page, next(badges), number, court, pixel)
     assert not list(badges), "the plan has a stray number"
     assert not any(overlap(a, b) for a, b in itertools.combinations(walls, 2)), "the plan has one picture over another"
+    assert not any(overlap(outline_of(line), wall) for line in names for wall in walls), "the plan has a name over a picture"
+    assert all(0 < corner.real < PAGE_WIDTH for wall in walls for corner in wall), "the plan has a picture off the page"
+    assert numbers(page.get("viewBox"))[2] == PAGE_WIDTH, "a wider page would make the names smaller"
     check_legible(page, "the plan")
+
+
+def check_name(parts, name, southwest):
+    """A name is whole, at full size, and just under its picture and any numbers. Returns its lines."""
+    lines, rest, above = [], name, southwest
+    while rest:
+        line = parts[len(lines)]
+        start = complex(*numbers(line.get("transform"))[:2])
+        assert rest.startswith(line.text) and int(line.get("font-size")) >= 16, f"the plan lacks some of {name}"
+        assert 0 < (start - above).imag < 200 and -200 < (start - above).real < PIXEL, f"the plan has {name} away from its picture"
+        lines, rest, above = lines + [line], rest.removeprefix(line.text).lstrip(" "), start
+    return lines
 
 
 def check_inset(inset, copies, lines, shared):
@@ -164,13 +181,19 @@ def ends_of(leader):
     return points(leader.get("d")) if leader.get("d") else [point_of(leader, "x1", "y1"), point_of(leader, "x2", "y2")]
 
 
+def width_of(letter):
+    if letter in "WmШЩ" or unicodedata.east_asian_width(letter) == "W":
+        return 0.98
+    return 0.32 if letter in " .,:'il" else 0.41 if letter in "-frt()" else 0.64
+
+
 def outline_of(part):
     """The corners of what a number's circle covers, or a text in a wide font."""
     if part.get("r"):
         return [point_of(part, "cx", "cy") + cmath.rect(float(part.get("r")), step * math.pi / 8) for step in range(16)]
     x, y, angle = numbers(part.get("transform"))
     size = float(part.get("font-size"))
-    width = size * sum(0.32 if letter in " .,:'il" else 0.41 if letter in "-frt()" else 0.64 for letter in part.text)
+    width = size * sum(map(width_of, part.text))
     left = -width * {"start": 0, "middle": 0.5, "end": 1}[part.get("text-anchor")]
     top, bottom = -0.8j * size, 0.2j * size
     corners = [left + top, left + width + top, left + width + bottom, left + bottom]
