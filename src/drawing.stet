@@ -9,7 +9,7 @@ import ./units
 pub const ink = "#262626"
 
 // These are in pixels.
-const page_width = 1400.0
+pub const page_width = 1400.0
 const border = 100.0
 const tallest_hall = 1000.0
 

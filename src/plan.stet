@@ -8,6 +8,7 @@ import ./drawing { View, label, number }
 import ./findings
 import ./floors { Floor }
 import ./layouts { Layout, PlacedCourt }
+import ./lettering
 import ./margins { Frame }
 import ./shapes { Point, Vector }
 import ./units { brief, meters }
@@ -20,6 +21,10 @@ const zone_edge = "#8a6a40"
 const inset_size = vec2(220.0, 200.0)
 const inset_gap = 25.0
 const inset_row_width = 5.0 * inset_size.x + 4.0 * inset_gap
+const name_size = 16
+const name_drop = 22.0  // From a picture to the baseline of its name.
+const name_line_height = 20.0
+const name_clearance = 2.0  // The least room after a name.
 const key_row_height = 28.0
 
 fn safety_zone(placed: PlacedCourt, fill: Str) -> Html {
@@ -59,13 +64,22 @@ fn lines_in_play(layout: Layout, floor: Floor, court: Size, width: F64) -> List<
 // The small picture of a court in the description. `extent` holds the hall and the numbers.
 data Inset {
   court: Size,
+  name: List<Text>,  // Its lines.
   copies: List<PlacedCourt>,
   numbers: List<Badge>,
   hall: Frame,
   extent: Frame,
 }
 
-fn Inset.of(layout: Layout, court: Size) -> Inset {
+fn room_for(line: Str) -> F64 { lettering.width(line, name_size) + name_clearance }
+
+// A name is only cut if it would run off the page even from the start of a row.
+fn lines_of(name: Str, row_start: F64) -> List<Text> {
+  if row_start + room_for(name) <= drawing.page_width { return [name] }
+  lettering.wrapped(name, name_size, inset_row_width)
+}
+
+fn Inset.of(layout: Layout, court: Size, row_start: F64) -> Inset {
   scale = View.within(layout.hall.size, vec2(0.0, 0.0), inset_size).scale
   hall = Frame { low: vec2(0.0, 0.0), high: layout.hall.size.vector().scale(scale) }
   copies = layout.courts.filter(placed => placed.id.court == court)
@@ -73,12 +87,36 @@ fn Inset.of(layout: Layout, court: Size) -> Inset {
   numbers: List<Badge> = if copies.size > 1 { badges.of_copies(outlines, scale, hall) } else { [] }
   corner = vec2(badges.radius, badges.radius)
   extent = hall.including(numbers.flat_map(badge => [badge.center - corner, badge.center + corner]))
-  Inset { court, copies, numbers, hall, extent }
+  name = lines_of(layout.hall.courts[court].name, row_start)
+  Inset { court, name, copies, numbers, hall, extent }
 }
 
 fn Inset.width(self) -> F64 { max(inset_size.x, (@extent.high.x - @extent.low.x).round()) }
 
-// Draws it from its top left corner. Returns where it ends on the page, just above its caption.
+fn Inset.height(self) -> F64 { @extent.high.y - @extent.low.y }
+
+// The part of the page that its name takes, given the picture's top left corner.
+fn Inset.name_area(self, corner: Vector) -> Frame {
+  width = @name.map(line => room_for(line)).max() else panic("a name has a line")
+  low = corner + vec2(0.0, @height() + name_drop - F64(name_size))
+  Frame { low, high: low + vec2(width, F64(@name.size) * name_line_height) }
+}
+
+// Moves its corner along the row, past any earlier name that would run into its picture or name.
+fn Inset.clear_of(self, names: [Frame], corner: Vector) -> Vector {
+  bottom = @name_area(corner).high.y
+  var moved = corner
+  for name in names {
+    if name.high.x > moved.x and name.low.y < bottom and name.high.y > corner.y {
+      moved.x = name.high.x + inset_gap
+    }
+  }
+
+  moved
+}
+
+// Draws it from its top left corner. Returns where it ends on the page, but for one line of its
+// name.
 fn Inset.draw(self, edit content: List<Html>, layout: Layout, floor: Floor, corner: Vector) -> F64 {
   northwest = corner + vec2(-@extent.low.x, @extent.high.y - @hall.high.y)
   view = View.within(layout.hall.size, northwest, inset_size)
@@ -94,12 +132,16 @@ fn Inset.draw(self, edit content: List<Html>, layout: Layout, floor: Floor, corn
 
   bottom_left = view.southwest() - vec2(0.0, @extent.low.y)
   content.push(view.hall(dark_maple, 2.0, marks))
-  content.push(label(layout.hall.courts[@court].name, bottom_left + vec2(0.0, 22.0)))
+  for index, line in @name {
+    drop = name_drop + F64(index) * name_line_height
+    content.push(label(line, bottom_left + vec2(0.0, drop), size: name_size))
+  }
+
   for index, badge in @numbers {
     content.push(diagrams.numbered_badge(view, badge, "{@copies[index].id.number}", 0.4))
   }
 
-  bottom_left.y
+  bottom_left.y + F64(@name.size - 1) * name_line_height
 }
 
 fn key_row(at: Vector, color: Str, text: Str) -> Html {
@@ -120,10 +162,16 @@ pub fn svg(layout: Layout, floor: Floor) -> Text {
 
   content.push(label("Each court on its own. The lighter floor is its safety margin.", at))
   at.y += 16.0
-  var corner = copy at
+  var corner = copy at, names = List<Frame>()
   for court in 0..layout.hall.courts.size {
-    inset = Inset.of(layout, court)
-    if corner.x + inset.width() > at.x + inset_row_width { corner = copy at }
+    inset = Inset.of(layout, court, at.x)
+    corner = inset.clear_of(names, corner)
+    if corner.x + inset.width() > at.x + inset_row_width
+        or inset.name_area(corner).high.x > drawing.page_width {
+      corner = copy at
+    }
+
+    names.push(inset.name_area(corner))
     at.y = max(at.y, inset.draw(edit content, layout, floor, corner) + 44.0)
     corner.x += inset.width() + inset_gap
   }

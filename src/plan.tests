@@ -50,6 +50,32 @@ test "the numbers of copies have leaders only if the copies are drawn too small 
   expect plan_of_two_copies(300_000).contains("<line")
 }
 
+// How far from the left of the page each name starts.
+fn starts_of(names: [Text]) -> List<Text> {
+  plan = plan_of(names.map(name => Court { ..court("red", 1, [line(0, 0, 9, 9)]), name }))
+  names.map(name => {
+    tag = plan.split('<').first_where(tag => tag.ends_with(">{name}"))
+      else panic("it's on one line")
+    "{tag.trim_prefix(`text transform="translate(`).cut(' ').0}"
+  })
+}
+
+test "names that fit leave the pictures five to a row, even if they're wider than those" {
+  names: List<Text> = [
+    "W".repeat(15),
+    "l".repeat(50),
+    "Баскетбол (главный зал)",
+    "D",
+    "W".repeat(19),
+    "m".repeat(80),
+  ]
+  expect starts_of(names) == ["100", "345", "590", "835", "1080", "100"]
+}
+
+test "a longer name moves the next picture along, or starts a row" {
+  expect starts_of(["W".repeat(16), "B", "W".repeat(50)]) == ["100", "383", "100"]
+}
+
 test "a court's name can't add markup" {
   named = Court { ..court("red", 1, [line(0, 0, 9, 9)]), name: "<b> & c" }
   expect plan_of([named]).contains("&lt;b&gt; &amp; c")
