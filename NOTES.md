@@ -75,6 +75,9 @@
   each meter that's lost to a long break, a swallowed mark or parallels that overlap. It may overlook a
   long break that several courts make together, though the summary warns of it.
 - Lines of one color lose nothing to each other, so they only pay for near-parallels, even if they overlap.
+- The search's measure of a loss can differ a little from the warning's. It counts parallels that
+  overlap just where they're level, however short that is. It takes every sliver to be left out, and a
+  higher line to be painted even where that's broken.
 - The search settles ties by centering, and by keeping a court's copies close together. Then it centers
   the courts as a group.
 - If any court is fixed, the group isn't centered in the hall. To settle a tie, the fixed courts count
@@ -85,6 +88,9 @@
 - A line's number in a diagram never covers another line of that color. A center that's far beyond
   a wall is drawn nearer than it is, and its figures give the true distances.
 - A court's small picture shows its lines without their breaks.
+- A name in the plan gets the room that it needs in DejaVu Sans or Arial, whichever is wider. Beyond
+  Latin, Greek and Cyrillic that's a generous guess. So a picture may move for a name that would just
+  have fit in the viewer's font.
 - In the plan, a copy's number is in its middle. If a court's copies are drawn too small for that,
   their numbers are in a row beyond the east or north wall, with leaders.
 - A color whose lines are all shared still gets a sheet, with nothing to paint.

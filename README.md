@@ -18,6 +18,9 @@ That prints a summary, and saves these in plan/:
 In the summary, a court is turned counterclockwise, and West and South are how far its nearest
 lines are from those walls. Taping sheets from an earlier run in the same folder are removed.
 
+In the plan, a long name moves the next small picture along, or starts a new row. One that's wider
+than the page takes several lines.
+
 In a diagram, each number is on its line or has a leader to it. Where lines are crowded, their
 numbers go in a row beyond the east or north wall, and the page grows. With up to 100 lines of one
 color, every figure and number is on the page and clear of the rest.
@@ -26,10 +29,17 @@ A *sliver* is a run that's shorter than the line is wide, with a break at either
 painted, and counts as Broken. It only stays if the middle of a lower court's line of another color
 crosses or touches its middle, since the higher line has to show there.
 
-The search finds a good layout, though not always the best. The example takes about a second, and
-300 unrelated lines take about a minute. `--rounds N` trades time for quality, and is 100 by default.
-With four badminton courts, as in examples/four-court.hall, it takes under 3 seconds on four cores,
-and with twelve about 7. Twelve courts of each of the five sports take a few minutes.
+The search finds a good layout, though not always the best. For each court that has no `at` and no
+copies, it also tries every place where that lies wholly on another court's lines. NOTES.md says how
+it trades sharing against near-parallels and warnings.
+
+The example takes under a second, and 300 unrelated lines take up to a minute. `--rounds N` trades
+time for quality, and is 100 by default. With four badminton courts, as in examples/four-court.hall,
+it takes about 2 seconds on four cores, and with twelve about 3. Twelve courts of each of the five
+sports take a minute or two. Four handball courts with their dashed lines take about a second. Dashes
+cost more where they meet other dashes, so it takes half a minute to lay a third handball court over
+two copies. A court whose lines are all parallel can add several seconds if it outranks others, since
+it may be tried at every millimeter along their lines.
 
 The exit code is 1 for a mistake in the description or courts that don't fit or can't be where
 they're fixed, 2 for a wrong option or a file that can't be read, and 3 if the output can't be written.
@@ -127,9 +137,9 @@ Checked on every run, and proved never to be skipped:
 - Before a file is written or removed, it's found not to be the description.
 
 Only tested: reading the description, that the search finds a layout whenever there is one, how it
-judges a layout and how good its choice is, the Shared and Broken columns, the lists of shared
-stretches, the near-parallels and warnings, what the summary and the files say and show, which old
-files are removed, and what a failed save leaves.
+judges a layout and how good its choice is, that no court would do better wholly on another, the
+Shared and Broken columns, the lists of shared stretches, the near-parallels and warnings, what the
+summary and the files say and show, which old files are removed, and what a failed save leaves.
 
 test/audit.py checks what the files say and show against a model that shares no code with the
 program, to within 2 mm at each run or break. It covers every row of the sheets, the summary's
@@ -140,3 +150,5 @@ crowded with up to 100 lines. test/copies.py does the same for halls with copies
 those stand and that their numbers are legible. slow/speed.sh times them, and is run by hand.
 test/fixed.py audits halls with fixed courts, checks which are refused, and checks that a plan's
 positions give the same files again when they're copied into `at` lines.
+test/landed.py moves each free court onto the others' lines, and compares the summaries.
+test/names.py audits halls with long names, and test/dashed.py times copies of dashed courts.
