@@ -1,5 +1,5 @@
 // Finds every place where one court lies wholly on another's lines.
-import ./scores { Part }
+import ./parts { Part }
 import ./shapes { Bounds, Point }
 import ./spans { Span, Spans }
 import ./tracks { Stretch }

@@ -6,7 +6,7 @@ const usual_reach = Bounds { low: Point { x: -5, y: -7 }, high: Point { x: 8, y:
 fn shifts_onto(marks: [Mark], host: [Mark]) -> Set<Point> {
   hall = samples.overlaid([court("red", 1, marks)]).hall
   red = samples.color("red")
-  found = of(scores.parts_of(hall, marks, red, 1), scores.parts_of(hall, host, red, 0), usual_reach)
+  found = of(parts.parts_of(hall, marks, red, 1), parts.parts_of(hall, host, red, 0), usual_reach)
   Set.of(found.flat_map(landing => List.filled_by(landing.last + 1, steps => landing.shift(steps))))
 }
 

@@ -4,8 +4,10 @@ import random { Rng }
 import ./grids
 import ./halls { Hall }
 import ./landings { Landing }
+import ./overlays { Overlay }
 import ./parallels
-import ./scores { Overlay, Part }
+import ./parts { Part }
+import ./scores
 import ./shapes { Bounds, Point, origin }
 import ./spots { Pose, Spot }
 
@@ -145,7 +147,7 @@ fn straight_paint(parts: [Part]) -> List<Part> {
 
 // Where the steps that bring one rectangle into range of another begin and end, in a sorted list.
 fn Setting.window(self, mine: Bounds, theirs: Bounds, axis: Axis, steps: [Int]) -> (Size, Size) {
-  range = scores.range(@hall)
+  range = parts.range(@hall)
   low = theirs.low.minus(mine.high)
   high = theirs.high.minus(mine.low)
   if axis.across().of(low) >= range or axis.across().of(high) <= -range { return (0, 0) }

@@ -12,6 +12,11 @@ pub fn are_parallel(a: Stretch, b: Stretch) -> Bool {
   a.track is :straight(first) and b.track is :straight(second) and first.heading == second.heading
 }
 
+pub fn are_at_right_angles(a: Stretch, b: Stretch) -> Bool {
+  (:straight(first), :straight(second)) = (a.track, b.track) else return false
+  first.heading.dot(second.heading) == 0
+}
+
 // The distance between two straight lines with the same heading. It's none for any other pair.
 pub fn gap(a: Stretch, b: Stretch) -> F64? {
   (:straight(first), :straight(second)) = (a.track, b.track) else return none

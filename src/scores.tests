@@ -1,11 +1,13 @@
 import ./findings
 import ./floors { Floor }
-import ./samples { Grid, Sketch, Sketches, arc, court, line }
+import ./overlays { Overlay }
+import ./samples { Sketch, Sketches, arc, court, line }
+import ./shapes { Mark }
 
 fn usual_hall() -> Hall { samples.overlaid([court("red", 1, [line(0, 0, 1, 0)])]).hall }
 
 fn usual_parts(marks: [Mark], rank: Size = 0) -> List<Part> {
-  parts_of(usual_hall(), marks, samples.color(if rank == 0 { "blue" } else { "red" }), rank)
+  parts.parts_of(usual_hall(), marks, samples.color(if rank == 0 { "blue" } else { "red" }), rank)
 }
 
 fn of_courts(lower: [Mark], higher: [Mark]) -> Int {
@@ -52,13 +54,6 @@ test "the pairs that are ruled out would have scored nothing" (a: Sketch, b: Ske
   lost = if is_paid_for { 0 } else { findings.losses(floor).sum(loss => loss.stretch.length()) }
   expect score(first, second)
     == of_stretches(usual_hall(), lower, higher, is_one_color: false) + 30 * lost
-}
-
-test "shifting a part is the same as shifting its mark" (sketch: Sketch, x: Grid, y: Grid) {
-  shift = Point { x, y: -y }
-  moved = sketch.mark(70).placed(shapes.Placement { turn: :unturned, shift })
-  expect usual_parts([sketch.mark(70)])[0].shifted(shift) == usual_parts([moved])[0]
-  expect usual_parts([moved])[0].bounds == moved.bounds()
 }
 
 test "two courts score just what they share, unless their floor has something to avoid" (

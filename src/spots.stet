@@ -8,7 +8,8 @@
 import ./grids { Grid }
 import ./halls { Count, Hall }
 import ./layouts
-import ./scores { Overlay, Part }
+import ./overlays { Overlay }
+import ./parts { Part, outline_of, parts_of }
 import ./shapes { Bounds, Placement, Point, Turn, origin }
 
 // A court that's been turned but not shifted. `court` is its place in the description.
@@ -42,7 +43,7 @@ pub fn poses_of(hall: Hall, index: Size) -> List<Pose> {
     grid = layouts.grid_for(hall, court, turn) else continue
     if grid.capacity() < court.count { continue }
     marks = court.marks.map(mark => mark.placed(Placement { turn, shift: origin }))
-    parts = scores.parts_of(hall, marks, court.color, rank_of(hall, index))
+    parts = parts_of(hall, marks, court.color, rank_of(hall, index))
     pose = Pose {
       court: index,
       count: court.count,
@@ -66,12 +67,12 @@ fn fixed_pose(hall: Hall) -> Pose? {
   for index, court in hall.courts {
     for earlier, placement in layouts.fixed_placements(court) {
       marks = court.marks.map(mark => mark.placed(placement))
-      parts.append(scores.parts_of(hall, marks, court.color, rank_of(hall, index) + earlier))
+      parts.append(parts_of(hall, marks, court.color, rank_of(hall, index) + earlier))
     }
   }
 
   grid = Grid { allowed: Bounds { low: origin, high: origin }, pitch: Point { x: 1, y: 1 } }
-  Pose { court: first, count: 1, turn: :unturned, outline: scores.outline_of(parts), parts, grid }
+  Pose { court: first, count: 1, turn: :unturned, outline: outline_of(parts), parts, grid }
 }
 
 // The poses of each piece that the search moves.
@@ -149,7 +150,7 @@ pub fn Spot.middles_to_match(self, hall: Hall, part_count: Size) -> List<Point> 
   if not hall.courts[@court].is_fixed() { return [] }
   @parts_by_copy()
     .filter(parts => parts.size == part_count)
-    .map(parts => scores.outline_of(parts).middle())
+    .map(parts => outline_of(parts).middle())
 }
 
 // The further shifts with which all of these courts fit.

@@ -1,0 +1,98 @@
+// Some courts on one floor, kept so that it's quick to say what another would add to their score.
+import ./halls { Hall }
+import ./parts { Part, close_to, unshared }
+import ./scores
+import ./parallels
+
+pub type Overlay {
+  marks: List<Part> = [],               // All that the courts need.
+  pub readonly parts: List<Part> = [],  // What's left of that after sharing.
+}
+
+pub fn Overlay.new() -> Overlay { Overlay {} }
+
+// What another court does to an overlay. Only the lower parts that are in line with it change.
+data Change {
+  own: List<Part>,  // What the court doesn't leave to higher ones.
+  kept: List<Part>,
+  covered: List<Part>,
+  trimmed: List<Part>,  // What's left of the covered parts.
+}
+
+fn Overlay.is_clear_of(self, hall: Hall, court: [Part]) -> Bool {
+  close_to(hall, @parts, court).is_empty()
+}
+
+fn Overlay.change_for(self, hall: Hall, court: [Part]) -> Change {
+  close = close_to(hall, @parts, court)
+  own = unshared(hall, court, close)
+  covering = close_to(hall, own, close.filter(part => part.rank > court[0].rank))
+  var kept = List<Part>(), covered = List<Part>()
+  for part in @parts {
+    if covering.any(other => other.may_cover(hall, part)) {
+      covered.push(part)
+    } else {
+      kept.push(part)
+    }
+  }
+
+  Change { trimmed: unshared(hall, covered, own), own, kept, covered }
+}
+
+pub fn Overlay.add(edit self, hall: Hall, court: [Part]) {
+  if @is_clear_of(hall, court) {
+    @parts.extend(court)
+  } else {
+    change = @change_for(hall, court)
+    @parts = change.kept + change.trimmed + change.own
+  }
+
+  @marks.extend(court.filter(part => part.is_paint()))
+}
+
+// The marks whose breaks could change if some parts came or went.
+fn Overlay.marks_under(self, hall: Hall, parts: [Part]) -> List<Part> {
+  close_to(hall, @marks, parts)
+    .filter(mark => parts.any(part => part.threatens(hall, mark) or part.may_cover(hall, mark)))
+}
+
+// How much the score would rise with another court. The total is the same in any order.
+pub fn Overlay.score_for(self, hall: Hall, court: [Part]) -> Int {
+  if @is_clear_of(hall, court) { return 0 }
+  Change { own, kept, covered, trimmed } = @change_for(hall, court)
+  others = kept + trimmed
+  close = close_to(hall, others, court)
+  var score = scores.length_of(own)
+    - scores.length_of(court)
+    + own.sum(part => scores.of_part(hall, part, close))
+  score += scores.of_parts(hall, trimmed, kept) - scores.of_parts(hall, covered, kept)
+
+  for mark in court {
+    if mark.is_paint() { score += scores.of_losses(hall, mark, close) }
+  }
+
+  parts = others + own
+  for mark in @marks_under(hall, own + covered) {
+    score += scores.of_losses(hall, mark, parts) - scores.of_losses(hall, mark, @parts)
+  }
+
+  score
+}
+
+// The least that a court can score, but for rounding, while it lies wholly on the overlay's lines
+// and within `swept`. It saves its length, and at best mends the faults of what it takes over.
+pub fn Overlay.least_score_for(self, hall: Hall, court: [Part], swept: [Part]) -> Int {
+  Change { own, covered, .. } = @change_for(hall, swept)
+  var faults = @marks_under(hall, own + covered).sum(mark => scores.of_losses(hall, mark, @parts))
+  for part in covered {
+    for other in close_to(hall, @parts, [part]) {
+      // Parallels that don't overlap cost the same whoever paints them, unless one court has both.
+      is_lasting = parallels.gap(part.stretch, other.stretch) is some(gap)
+        and gap >= F64(hall.line_width)
+        and not covered.has(other)
+      if not is_lasting { faults += scores.of_pair(hall, part, other) }
+    }
+  }
+
+  -scores.length_of(court) - faults
+}
