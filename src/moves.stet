@@ -7,9 +7,9 @@ import ./landings { Landing }
 import ./overlays { Overlay }
 import ./parallels
 import ./parts { Part }
-import ./scores
 import ./shapes { Bounds, Point, origin }
 import ./spots { Pose, Spot }
+import ./trade
 
 // How many of the spots that look promising are scored in full, in one move.
 const shortlist_size = 6
@@ -171,7 +171,7 @@ fn Setting.estimates(self, spot: Spot, axis: Axis, steps: [Int]) -> List<Int> {
       (first, end) = @window(mine.bounds, theirs.bounds, axis, steps)
       for index in first..end {
         moved = mine.stretch.shifted(axis.shift(steps[index]))
-        score = scores.of_stretches(@hall, moved, theirs.stretch, mine.color == theirs.color)
+        score = trade.side_by_side_cost(@hall, moved, theirs.stretch, mine.color == theirs.color)
         costs[index] += spots.score_weight * score
       }
     }

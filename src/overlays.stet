@@ -1,7 +1,9 @@
 // Some courts on one floor, kept so that it's quick to say what another would add to their score.
+// That's what the search tries to lower. It's what the floor costs by the trade, less the paint
+// that the courts would need if they lay apart.
 import ./halls { Hall }
 import ./parts { Part, close_to, unshared }
-import ./scores
+import ./trade
 import ./parallels
 
 pub type Overlay {
@@ -62,18 +64,18 @@ pub fn Overlay.score_for(self, hall: Hall, court: [Part]) -> Int {
   Change { own, kept, covered, trimmed } = @change_for(hall, court)
   others = kept + trimmed
   close = close_to(hall, others, court)
-  var score = scores.length_of(own)
-    - scores.length_of(court)
-    + own.sum(part => scores.of_part(hall, part, close))
-  score += scores.of_parts(hall, trimmed, kept) - scores.of_parts(hall, covered, kept)
+  var score = trade.paint_cost(own)
+    - trade.paint_cost(court)
+    + trade.near_parallel_costs_between(hall, own, close)
+  score += trade.cost_to_keep(hall, trimmed, kept) - trade.cost_to_keep(hall, covered, kept)
 
   for mark in court {
-    if mark.is_paint() { score += scores.of_losses(hall, mark, close) }
+    if mark.is_paint() { score += trade.loss_cost(hall, mark, close) }
   }
 
   parts = others + own
   for mark in @marks_under(hall, own + covered) {
-    score += scores.of_losses(hall, mark, parts) - scores.of_losses(hall, mark, @parts)
+    score += trade.loss_cost(hall, mark, parts) - trade.loss_cost(hall, mark, @parts)
   }
 
   score
@@ -83,16 +85,16 @@ pub fn Overlay.score_for(self, hall: Hall, court: [Part]) -> Int {
 // and within `swept`. It saves its length, and at best mends the faults of what it takes over.
 pub fn Overlay.least_score_for(self, hall: Hall, court: [Part], swept: [Part]) -> Int {
   Change { own, covered, .. } = @change_for(hall, swept)
-  var faults = @marks_under(hall, own + covered).sum(mark => scores.of_losses(hall, mark, @parts))
+  var faults = @marks_under(hall, own + covered).sum(mark => trade.loss_cost(hall, mark, @parts))
   for part in covered {
     for other in close_to(hall, @parts, [part]) {
       // Parallels that don't overlap cost the same whoever paints them, unless one court has both.
       is_lasting = parallels.gap(part.stretch, other.stretch) is some(gap)
         and gap >= F64(hall.line_width)
         and not covered.has(other)
-      if not is_lasting { faults += scores.of_pair(hall, part, other) }
+      if not is_lasting { faults += trade.near_parallel_cost(hall, part, other) }
     }
   }
 
-  -scores.length_of(court) - faults
+  -trade.paint_cost(court) - faults
 }
