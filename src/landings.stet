@@ -1,24 +1,32 @@
-// Finds every place where one court lies wholly on another's lines.
+// Lands a court, which is to move it so that it lies wholly on another's lines. The search's other
+// moves only try a few promising places, while this tries every one, as rule 11 in NOTES.md needs.
+import ./halls { Hall }
+import ./overlays { Overlay }
 import ./parts { Part }
-import ./shapes { Bounds, Point }
+import ./shapes { Bounds, Point, origin }
 import ./spans { Span, Spans }
+import ./spots { Pose, Spot }
 import ./tracks { Stretch }
+
+// A court that can slide along another is tried this many steps apart before it's tried at each.
+// It's a prime, so that it doesn't keep in step with a line's dashes.
+const coarse_stride = 97
 
 // Some shifts in a row, from `first` to the one that's `last` steps on. A whole court only has more
 // than one if its lines are all parallel, so that it can slide along the other's.
-pub data Landing { first: Point, step: Point = Point { x: 1, y: 0 }, last: Int = 0 }
+data Landing { first: Point, step: Point = Point { x: 1, y: 0 }, last: Int = 0 }
 
-pub fn Landing.shift(self, steps: Int) -> Point {
+fn Landing.shift(self, steps: Int) -> Point {
   Point { x: @first.x + steps * @step.x, y: @first.y + steps * @step.y }
 }
 
 // The one of its shifts that comes nearest to another.
-pub fn Landing.nearest(self, shift: Point) -> Point {
+fn Landing.nearest(self, shift: Point) -> Point {
   @shift((shift.minus(@first).dot(@step) / @step.dot(@step)).clamp(0, @last))
 }
 
 // All that a part passes over as its court slides.
-pub fn Landing.swept(self, part: Part) -> Part {
+fn Landing.swept(self, part: Part) -> Part {
   var stretch = part.stretch.shifted(@first)
   stretch.span.end += @last * @step.dot(@step)
   Part { ..part, stretch, bounds: stretch.bounds() }
@@ -101,11 +109,108 @@ fn paint_of(parts: [Part]) -> List<Stretch> {
 }
 
 // All the shifts within `reach` that put a court wholly on its host.
-pub fn of(court: [Part], host: [Part], reach: Bounds) -> List<Landing> {
+fn landings_on(host: [Part], court: [Part], reach: Bounds) -> List<Landing> {
   mine = paint_of(court)
   theirs = paint_of(host)
   anchor = mine.first_where(stretch => stretch.track is :circle(_)) else mine[0]
   Set.of(theirs.filter_map(other => onto(anchor, other)))
     .keys()
     .flat_map(landing => landing.narrowed(reach, mine, theirs))
+}
+
+// A landing for a turned court, with a score that none of its shifts can beat.
+data Prospect { pose: read Pose, landing: Landing, least: Int }
+
+// `overlay` is that of the others.
+fn prospects_for(hall: Hall, poses: [Pose], others: [Spot], overlay: Overlay) -> List<Prospect> {
+  var found = List<Prospect>()
+  for pose in poses {
+    reach = pose.at([origin]).reach(others)
+    for other in others {
+      for landing in other.parts_by_copy().flat_map(host => landings_on(host, pose.parts, reach)) {
+        swept = pose.parts.map(part => landing.swept(part))
+        least = overlay.least_score_for(hall, pose.parts, swept)
+        found.push(Prospect { pose, landing, least })
+      }
+    }
+  }
+
+  found
+}
+
+// The shifts that come nearest to centering the court on each of the others.
+fn Prospect.central_shifts(self, others: [Spot]) -> Set<Point> {
+  Set.of(others.map(other => @landing.nearest(other.middle().minus(@pose.outline.middle()))))
+}
+
+// The best spot so far for a court, with its score on the overlay of the others.
+data Best { hall: read Hall, overlay: read Overlay, spot: Spot, score: Int }
+
+// Most of a landing's shifts usually tie, and the tidiest of them is a central one. So those are
+// tried first, and a tie goes to the tidier spot.
+fn Best.try_central_shifts(edit self, prospect: Prospect, others: [Spot]) {
+  for shift in prospect.central_shifts(others) {
+    spot = prospect.pose.at([shift])
+    score = spot.score(@hall, @overlay)
+    if (score, spot.untidiness(others)) < (@score, @spot.untidiness(others)) {
+      (@spot, @score) = (spot, score)
+    }
+  }
+}
+
+// Looks along a landing for a lower score, as where a central shift would have a near-parallel.
+// Here a tie goes to the earlier spot. That lets the scan stop once nothing can score less, where
+// looking for a tidier one would mean scoring every millimeter.
+fn Best.scan(edit self, prospect: Prospect, stride: Int) {
+  for strides in 0..=prospect.landing.last / stride {
+    if @score <= prospect.least { break }
+    spot = prospect.pose.at([prospect.landing.shift(strides * stride)])
+    score = spot.score(@hall, @overlay)
+    if score < @score { (@spot, @score) = (spot, score) }
+  }
+}
+
+// The spot with the lowest score of all where a court with no copies lies wholly on another.
+// Returns none if that's no lower than `spot`'s. Unlike a cost, a score can't be outweighed by
+// centering.
+fn better_landing(hall: Hall, poses: [Pose], spot: Spot, others: [Spot]) -> Spot? {
+  overlay = spots.overlay_of(hall, others)
+  present = spot.score(hall, overlay)
+  prospects = prospects_for(hall, poses, others, overlay).filter(found => found.least < present)
+  var best = Best { hall, overlay, spot, score: present }
+  for prospect in prospects { best.try_central_shifts(prospect, others) }
+
+  sliding = prospects.filter(prospect => prospect.landing.last > 0)
+  for stride in [coarse_stride, 1] {
+    for prospect in sliding { best.scan(prospect, stride) }
+  }
+
+  if best.score < present { best.spot } else { none }
+}
+
+// The layout with one court moved wholly onto another, if it's free to go and that lowers the
+// score.
+fn with_one_landed(hall: Hall, poses: [List<Pose>], laid: [Spot], index: Size) -> List<Spot>? {
+  (before, spot, after) = (laid[..index], laid[index], laid[index + 1..])
+  court = hall.courts[spot.court]
+  if court.is_fixed() or court.count > 1 { return none }
+  landing = try better_landing(hall, spots.turns_of(spot, poses), spot, before + after)
+  moved = spots.centered(before + [landing] + after)
+  if spots.total_score(hall, moved) < spots.total_score(hall, laid) { moved } else { none }
+}
+
+// Lands each court in turn, until none of them gains by it.
+pub fn landed(hall: Hall, poses: [List<Pose>], take laid: List<Spot>) -> List<Spot> {
+  var index = 0, at_rest = 0
+  while at_rest < laid.size {
+    if with_one_landed(hall, poses, laid, index) is some(moved) {
+      laid = moved
+      at_rest = 0
+    }
+
+    at_rest += 1
+    index = (index + 1) % laid.size
+  }
+
+  laid
 }

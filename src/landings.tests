@@ -1,4 +1,4 @@
-import ./samples { Sketches, arc, court, line }
+import ./samples { CourtSketch, Sketches, arc, court, line }
 import ./shapes { Mark, Placement }
 
 const usual_reach = Bounds { low: Point { x: -5, y: -7 }, high: Point { x: 8, y: 6 } }
@@ -6,7 +6,8 @@ const usual_reach = Bounds { low: Point { x: -5, y: -7 }, high: Point { x: 8, y:
 fn shifts_onto(marks: [Mark], host: [Mark]) -> Set<Point> {
   hall = samples.overlaid([court("red", 1, marks)]).hall
   red = samples.color("red")
-  found = of(parts.parts_of(hall, marks, red, 1), parts.parts_of(hall, host, red, 0), usual_reach)
+  guest = parts.parts_of(hall, marks, red, 1)
+  found = landings_on(parts.parts_of(hall, host, red, 0), guest, usual_reach)
   Set.of(found.flat_map(landing => List.filled_by(landing.last + 1, steps => landing.shift(steps))))
 }
 
@@ -39,4 +40,25 @@ test "the landings are just the shifts that add nothing to the host's lines" (
   }
 
   expect shifts_onto(marks, host) == wanted
+}
+
+test "a line lands where it scores least, of all the millimeters along another" (
+  sketches: [CourtSketch; 3],
+  paint: samples.Paint,
+  priority: samples.Rank,
+) {
+  length = each(40, 250)
+  var courts = sketches.map(sketch => sketch.court(60))
+  courts[0].marks.push(line(-300, 180, 900, 180))
+  courts.push(court(paint.name, priority, [line(0, 0, length, 0)]))
+  hall = Hall { size: Point { x: 9000, y: 8000 }, line_width: 20, spacing: each(10, 70), courts }
+  others = List.filled_by(3, index => spots.poses_of(hall, index)[0].at([origin]))
+  overlay = spots.overlay_of(hall, others)
+  pose = spots.poses_of(hall, 3)[0]
+  apart = pose.at([Point { x: 3000, y: 3000 }])
+  lowest = (better_landing(hall, [pose], apart, others) else apart).score(hall, overlay)
+  for x in -300..=900 - length {
+    // A near-parallel that the line cuts in three is rounded three times.
+    expect lowest <= pose.at([Point { x, y: 180 }]).score(hall, overlay) + 2
+  }
 }

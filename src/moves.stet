@@ -3,7 +3,6 @@
 import random { Rng }
 import ./grids
 import ./halls { Hall }
-import ./landings { Landing }
 import ./overlays { Overlay }
 import ./parallels
 import ./parts { Part }
@@ -13,10 +12,6 @@ import ./trade
 
 // How many of the spots that look promising are scored in full, in one move.
 const shortlist_size = 6
-
-// A court that can slide along another is tried this many steps apart before it's tried at each.
-// It's a prime, so that it doesn't keep in step with a line's dashes.
-const coarse_stride = 97
 
 type Axis = east | north
 
@@ -307,60 +302,4 @@ pub fn fresh_spot(hall: Hall, poses: [Pose], others: [Spot], edit rng: Rng) -> S
   }
 
   (choices.min_by(choice => choice.cost) else panic("a court that fits has a pose")).spot
-}
-
-// A landing for a turned court, with a score that none of its shifts can beat.
-data Prospect { pose: read Pose, landing: Landing, least: Int }
-
-fn Setting.prospects(self, poses: [Pose]) -> List<Prospect> {
-  var found = List<Prospect>()
-  for pose in poses {
-    reach = pose.at([origin]).reach(@others)
-    for other in @others {
-      for landing in other.parts_by_copy().flat_map(host => landings.of(pose.parts, host, reach)) {
-        swept = pose.parts.map(part => landing.swept(part))
-        least = @overlay.least_score_for(@hall, pose.parts, swept)
-        found.push(Prospect { pose, landing, least })
-      }
-    }
-  }
-
-  found
-}
-
-// The shifts that come nearest to centering the court on each of the others.
-fn Prospect.central_shifts(self, others: [Spot]) -> Set<Point> {
-  Set.of(others.map(other => @landing.nearest(other.middle().minus(@pose.outline.middle()))))
-}
-
-// The spot with the lowest score of all where a court with no copies lies wholly on another.
-// Returns none if that's no lower than `spot`'s. Unlike a cost, a score can't be outweighed by
-// centering.
-pub fn better_landing(hall: Hall, poses: [Pose], spot: Spot, others: [Spot]) -> Spot? {
-  setting = setting_of(hall, others)
-  present = spot.score(hall, setting.overlay)
-  prospects = setting.prospects(poses).filter(prospect => prospect.least < present)
-  var best = copy spot, lowest = present
-  for prospect in prospects {
-    for shift in prospect.central_shifts(others) {
-      landed = prospect.pose.at([shift])
-      score = landed.score(hall, setting.overlay)
-      if (score, landed.untidiness(others)) < (lowest, best.untidiness(others)) {
-        (best, lowest) = (landed, score)
-      }
-    }
-  }
-
-  for stride in [coarse_stride, 1] {
-    for prospect in prospects.filter(prospect => prospect.landing.last > 0) {
-      for strides in 0..=prospect.landing.last / stride {
-        if lowest <= prospect.least { break }
-        landed = prospect.pose.at([prospect.landing.shift(strides * stride)])
-        score = landed.score(hall, setting.overlay)
-        if score < lowest { (best, lowest) = (landed, score) }
-      }
-    }
-  }
-
-  if lowest < present { best } else { none }
 }

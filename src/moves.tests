@@ -63,24 +63,3 @@ test "nor does a nudge of several copies, which stay in rows and columns" (
   placements = spots.centered(others + [after]).flat_map(spot => spot.placements())
   expect layouts.Layout.of(hall, placements) is not none
 }
-
-test "a line lands where it scores least, of all the millimeters along another" (
-  sketches: [CourtSketch; 3],
-  paint: samples.Paint,
-  priority: samples.Rank,
-) {
-  length = each(40, 250)
-  var courts = sketches.map(sketch => sketch.court(60))
-  courts[0].marks.push(samples.line(-300, 180, 900, 180))
-  courts.push(samples.court(paint.name, priority, [samples.line(0, 0, length, 0)]))
-  hall = Hall { size: Point { x: 9000, y: 8000 }, line_width: 20, spacing: each(10, 70), courts }
-  others = List.filled_by(3, index => spots.poses_of(hall, index)[0].at([origin]))
-  overlay = spots.overlay_of(hall, others)
-  pose = spots.poses_of(hall, 3)[0]
-  apart = pose.at([Point { x: 3000, y: 3000 }])
-  lowest = (better_landing(hall, [pose], apart, others) else apart).score(hall, overlay)
-  for x in -300..=900 - length {
-    // A near-parallel that the line cuts in three is rounded three times.
-    expect lowest <= pose.at([Point { x, y: 180 }]).score(hall, overlay) + 2
-  }
-}

@@ -4,6 +4,7 @@
 import parallel
 import random { Rng }
 import ./halls { Hall }
+import ./landings
 import ./layouts { Layout, Misplacement }
 import ./moves
 import ./shapes { Placement }
@@ -36,17 +37,13 @@ fn judged(hall: Hall, take laid: List<Spot>) -> Trial {
   Trial { cost: spots.total_cost(hall, laid), laid }
 }
 
-fn turns_of(spot: Spot, poses: [List<Pose>]) -> [Pose] {
-  poses.first_where(turns => turns[0].court == spot.court) else panic("a spot comes from a pose")
-}
-
 // Nudges each court in turn, until that stops helping.
 fn polished(hall: Hall, poses: [List<Pose>], take trial: Trial, search_rng: Rng) -> Trial {
   var rng = copy search_rng
   for _ in 0..polish_passes {
     for _ in 0..trial.laid.size {
       spot = trial.laid.remove(0)
-      trial.laid.push(moves.nudged(hall, turns_of(spot, poses), spot, trial.laid, edit rng))
+      trial.laid.push(moves.nudged(hall, spots.turns_of(spot, poses), spot, trial.laid, edit rng))
     }
 
     before = trial.cost
@@ -57,47 +54,20 @@ fn polished(hall: Hall, poses: [List<Pose>], take trial: Trial, search_rng: Rng)
   trial
 }
 
-// The layout with one court moved wholly onto another, if it's free to go and that lowers the
-// score.
-fn with_one_landed(hall: Hall, poses: [List<Pose>], laid: [Spot], index: Size) -> List<Spot>? {
-  (before, spot, after) = (laid[..index], laid[index], laid[index + 1..])
-  court = hall.courts[spot.court]
-  if court.is_fixed() or court.count > 1 { return none }
-  landing = try moves.better_landing(hall, turns_of(spot, poses), spot, before + after)
-  moved = spots.centered(before + [landing] + after)
-  if spots.total_score(hall, moved) < spots.total_score(hall, laid) { moved } else { none }
-}
-
-// Lands each court in turn, until none of them gains by it.
-fn landed(hall: Hall, poses: [List<Pose>], take laid: List<Spot>) -> Trial {
-  var index = 0, at_rest = 0
-  while at_rest < laid.size {
-    if with_one_landed(hall, poses, laid, index) is some(moved) {
-      laid = moved
-      at_rest = 0
-    }
-
-    at_rest += 1
-    index = (index + 1) % laid.size
-  }
-
-  judged(hall, laid)
-}
-
 // Each round lifts some of the courts and lays them again, and is kept unless it costs more. Every
 // gain is polished on the side, so that more rounds can't end on a worse layout. A layout is always
 // landed before it becomes the best.
 fn one_search(hall: Hall, poses: [List<Pose>], rounds: Size, seed: Int) -> List<Spot> {
   var rng = random.new(seed)
   var latest = judged(hall, completed(hall, poses, [], edit rng))
-  var best = landed(hall, poses, polished(hall, poses, latest, rng).laid)
+  var best = judged(hall, landings.landed(hall, poses, polished(hall, poses, latest, rng).laid))
   for _ in 0..rounds {
     kept = rng.sample(latest.laid, rng.below(latest.laid.size))
     trial = judged(hall, completed(hall, poses, kept, edit rng))
     if trial.cost > latest.cost { continue }
     finished = if trial.cost < latest.cost { polished(hall, poses, trial, rng) } else { trial }
     if finished.cost <= best.cost and not finished.laid.all(spot => best.laid.has(spot)) {
-      rival = landed(hall, poses, finished.laid)
+      rival = judged(hall, landings.landed(hall, poses, finished.laid))
       if rival.cost <= best.cost { best = rival }
     }
 

@@ -96,6 +96,10 @@ pub data Spot {
   slack: Bounds,  // The further shifts with which it fits the hall.
 }
 
+pub fn turns_of(spot: Spot, poses: [List<Pose>]) -> [Pose] {
+  poses.first_where(turns => turns[0].court == spot.court) else panic("a spot comes from a pose")
+}
+
 fn extent_of(shifts: [Point]) -> Bounds {
   var extent = Bounds.between(shifts[0], shifts[0])
   for shift in shifts { extent = extent.joined(Bounds.between(shift, shift)) }
