@@ -75,16 +75,11 @@ fn Landing.steps_onto(self, stretch: Stretch, theirs: Stretch) -> Spans {
 
 // The ways to put one stretch on another. For an arc, it only looks at the circle.
 fn onto(mine: Stretch, theirs: Stretch) -> Landing? {
-  match (mine.track, theirs.track) {
-    (:circle(a), :circle(b)) if a.radius == b.radius => Landing { first: b.center.minus(a.center) }
-    (:straight(a), :straight(b)) if a.heading == b.heading => {
-      room = (theirs.span.end - theirs.span.start) - (mine.span.end - mine.span.start)
-      if room < 0 { return none }
-      first = Point.nearest(theirs.start() - mine.start())
-      Landing { first, step: a.heading, last: room / a.heading.dot(a.heading) }
-    }
-    else => none
-  }
+  first = (try mine.alignment_with(theirs)).at_start
+  :straight(line) = mine.track else return Landing { first }
+  room = (theirs.span.end - theirs.span.start) - (mine.span.end - mine.span.start)
+  if room < 0 { return none }
+  Landing { first, step: line.heading, last: room / line.heading.dot(line.heading) }
 }
 
 // What's left of a landing if it has to be among `shifts`, and put each of mine on one of theirs.

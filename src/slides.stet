@@ -143,26 +143,19 @@ pub fn Setting.slide(self, edit choice: Choice, axis: Axis, take steps: List<Int
   }
 }
 
-// The shifts that put one arc or slanted line on another. Sliding would rarely find these, since
-// they have to be right along both axes at once.
-fn shifts_to_share(mine: Part, theirs: Part) -> List<Point> {
-  match (mine.stretch.track, theirs.stretch.track) {
-    (:circle(a), :circle(b)) if a.radius == b.radius => [b.center.minus(a.center)]
-    (:straight(a), :straight(b)) if a.heading == b.heading and a.heading.x * a.heading.y != 0 => [
-      Point.nearest(theirs.stretch.start() - mine.stretch.start()),
-      Point.nearest(theirs.stretch.end() - mine.stretch.end()),
-    ]
-    else => []
-  }
-}
-
 // The shifts that are worth a jump.
 pub fn Setting.jumps(self, spot: Spot, guides: [Part]) -> Set<Point> {
   reach = spot.reach(@others)
   var shifts = Set<Point>()
+
+  // Sliding would rarely share an arc or a slant, which has to be right along both axes at once.
   for mine in spot.parts {
+    if mine.stretch.track.is_square() { continue }
     for theirs in guides {
-      shifts.extend(shifts_to_share(mine, theirs).filter(shift => reach.has(shift)))
+      alignment = mine.stretch.alignment_with(theirs.stretch) else continue
+      for shift in [alignment.at_start, alignment.at_end] {
+        if reach.has(shift) { shifts.add(shift) }
+      }
     }
   }
 

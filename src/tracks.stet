@@ -145,6 +145,25 @@ pub fn Stretch.start(self) -> Vector { @track.point_at(F64(@span.start)) }
 pub fn Stretch.end(self) -> Vector { @track.point_at(F64(@span.end)) }
 pub fn Stretch.middle(self) -> Vector { @track.point_at(F64(@span.start + @span.end) / 2.0) }
 
+// Two shifts that put a stretch on another's track, so that their starts or their ends meet. An arc
+// can't move along its circle, so there both just make the centers meet.
+pub data Alignment { at_start: Point, at_end: Point }
+
+// Returns none if no shift can put them on one track.
+pub fn Stretch.alignment_with(self, other: Stretch) -> Alignment? {
+  match (@track, other.track) {
+    (:circle(a), :circle(b)) if a.radius == b.radius => {
+      shift = b.center.minus(a.center)
+      Alignment { at_start: shift, at_end: shift }
+    }
+    (:straight(a), :straight(b)) if a.heading == b.heading => Alignment {
+      at_start: Point.nearest(other.start() - @start()),
+      at_end: Point.nearest(other.end() - @end()),
+    }
+    else => none
+  }
+}
+
 // To the nearest millimeter.
 pub fn Stretch.length(self) -> Int {
   claim if @track.is_square() { result == @span.end - @span.start }

@@ -1,3 +1,4 @@
+import ./samples
 import ./shapes { Angle, Arc, Segment, Sweep }
 
 type Grid = Int where -4 <= it <= 4
@@ -46,4 +47,17 @@ test "an arc comes back from its positions in one piece" (start: Angle, sweep: S
 test "a circle's length is its circumference" {
   circle = Arc { center: shapes.origin, radius: 1800, start: 0, sweep: full_turn }
   expect Stretch.of(:arc(circle)).length() == 11_310
+}
+
+test "a line aligns with either end of a parallel one" {
+  expect line(0, 0, 3, 4).alignment_with(line(1, 2, 7, 10))
+    == Alignment { at_start: Point { x: 1, y: 2 }, at_end: Point { x: 4, y: 6 } }
+  expect line(0, 0, 3, 4).alignment_with(line(0, 0, 4, 3)) is none
+}
+
+test "an arc aligns with the circle of any other that has its radius" {
+  arc = Stretch.of(samples.arc(0, 0, 5, 0, 90))
+  expect arc.alignment_with(Stretch.of(samples.arc(1, 2, 5, 180, 45)))
+    == Alignment { at_start: Point { x: 1, y: 2 }, at_end: Point { x: 1, y: 2 } }
+  expect arc.alignment_with(Stretch.of(samples.arc(0, 0, 6, 0, 90))) is none
 }
