@@ -15,9 +15,9 @@ data Fellows {
   guides: [Part],    // What to line up with. A copy can't lie on a fellow, so those are left out.
 }
 
-fn Fellows.allow(self, spot: Spot, shift: Point) -> Bool {
+fn Fellows.allow(self, moving: [Point], shift: Point) -> Bool {
   pitch = @pose.grid.pitch
-  spot.shifts.all(own => @shifts.all(other => grids.can_both_stand(own.plus(shift), other, pitch)))
+  moving.all(own => @shifts.all(other => grids.can_both_stand(own.plus(shift), other, pitch)))
 }
 
 // How far one copy might best be from the next along an axis: as near as it may be, or where their
@@ -41,7 +41,8 @@ fn Fellows.distances(self, axis: Axis) -> List<Int> {
 // The usual stops, and the steps that put a copy in a fellow's row or column, or just beside it.
 fn Fellows.stops(self, spot: Spot, axis: Axis) -> List<Int> {
   offsets = @distances(axis).flat_map(distance => [-distance, distance]) + [0]
-  in_line = spot.shifts.flat_map(own => @shifts.map(other => axis.of(other.minus(own))))
+  moving = spot.copies().shifts
+  in_line = moving.flat_map(own => @shifts.map(other => axis.of(other.minus(own))))
   var steps = @setting.stops(spot, @guides, axis)
   for step in Set.of(in_line) {
     for offset in offsets { steps.push(step + offset) }
@@ -49,22 +50,21 @@ fn Fellows.stops(self, spot: Spot, axis: Axis) -> List<Int> {
 
   reach = spot.reach(@setting.others)
   (low, high) = (axis.of(reach.low), axis.of(reach.high))
-  steps.retain(step => low <= step <= high and @allow(spot, axis.shift(step)))
+  steps.retain(step => low <= step <= high and @allow(moving, axis.shift(step)))
   steps
 }
 
 // The usual jumps, and the shifts that put a copy where one of their rows meets one of their
 // columns.
 fn Fellows.jumps(self, spot: Spot) -> Set<Point> {
+  moving = spot.copies().shifts
   var found = @setting.jumps(spot, @guides)
   for column in @shifts {
-    for row in @shifts {
-      found.add(Point { x: column.x, y: row.y }.minus(spot.shifts[0]))
-    }
+    for row in @shifts { found.add(Point { x: column.x, y: row.y }.minus(moving[0])) }
   }
 
   reach = spot.reach(@setting.others)
-  found.retain(shift => reach.has(shift) and @allow(spot, shift))
+  found.retain(shift => reach.has(shift) and @allow(moving, shift))
   found
 }
 
@@ -78,17 +78,17 @@ fn Fellows.improved(self, moving: [Point], edit rng: Rng) -> List<Point> {
 
   jumps = @jumps(choice.spot)
   @setting.jump(edit choice, jumps, edit rng)
-  choice.spot.shifts
+  choice.spot.copies().shifts
 }
 
 fn move_copies(setting: Setting, edit choice: Choice, pose: Pose, moving: [Point], edit rng: Rng) {
-  if moving.size == choice.spot.shifts.size { return }
-  staying = pose.at(choice.spot.shifts.filter(shift => not moving.has(shift)))
+  if moving.size == choice.spot.copies().shifts.size { return }
+  staying = pose.at(choice.spot.copies().shifts.filter(shift => not moving.has(shift)))
   var overlay = setting.overlay
   staying.add_to(setting.hall, edit overlay)
   others = setting.others + [staying]
   fellows = Fellows {
-    shifts: staying.shifts,
+    shifts: staying.copies().shifts,
     pose,
     setting: Setting { hall: setting.hall, others, overlay },
     guides: setting.overlay.parts,
@@ -107,13 +107,13 @@ fn move_copies(setting: Setting, edit choice: Choice, pose: Pose, moving: [Point
 pub fn rearrange(setting: Setting, edit choice: Choice, pose: Pose, edit rng: Rng) {
   if pose.count == 1 { return }
   for axis in Axis.all {
-    var lanes = choice.spot.shifts.group_by(shift => axis.of(shift)).values()
+    var lanes = choice.spot.copies().shifts.group_by(shift => axis.of(shift)).values()
     lanes.retain(lane => lane.size > 1)
     rng.shuffle(edit lanes)
     for lane in lanes { move_copies(setting, edit choice, pose, lane, edit rng) }
   }
 
-  var singles = copy choice.spot.shifts
+  var singles = copy choice.spot.copies().shifts
   rng.shuffle(edit singles)
   for single in singles { move_copies(setting, edit choice, pose, [single], edit rng) }
 }

@@ -5,7 +5,7 @@ import ./overlays { Overlay }
 import ./parts { Part }
 import ./shapes { Bounds, Point, origin }
 import ./spans { Span, Spans }
-import ./spots { Pose, Spot }
+import ./spots { Movable, Pose, Spot }
 import ./tracks { Stretch }
 
 // A court that can slide along another is tried this many steps apart before it's tried at each.
@@ -122,7 +122,7 @@ fn prospects_for(hall: Hall, poses: [Pose], others: [Spot], overlay: Overlay) ->
   for pose in poses {
     reach = pose.at([origin]).reach(others)
     for other in others {
-      for landing in other.parts_by_copy().flat_map(host => landings_on(host, pose.parts, reach)) {
+      for landing in other.parts_by_court().flat_map(host => landings_on(host, pose.parts, reach)) {
         swept = pose.parts.map(part => landing.swept(part))
         least = overlay.least_score_for(hall, pose.parts, swept)
         found.push(Prospect { pose, landing, least })
@@ -185,20 +185,20 @@ fn better_landing(hall: Hall, poses: [Pose], spot: Spot, others: [Spot]) -> Spot
 
 // The layout with one court moved wholly onto another, if it's free to go and that lowers the
 // score.
-fn with_one_landed(hall: Hall, poses: [List<Pose>], laid: [Spot], index: Size) -> List<Spot>? {
+fn with_one_landed(hall: Hall, movables: [Movable], laid: [Spot], index: Size) -> List<Spot>? {
   (before, spot, after) = (laid[..index], laid[index], laid[index + 1..])
-  court = hall.courts[spot.court]
-  if court.is_fixed() or court.count > 1 { return none }
-  landing = try better_landing(hall, spots.turns_of(spot, poses), spot, before + after)
+  :free_court(copies) = spot.occupant else return none
+  if copies.shifts.size > 1 { return none }
+  landing = try better_landing(hall, copies.poses_in(movables), spot, before + after)
   moved = spots.centered(before + [landing] + after)
   if spots.total_score(hall, moved) < spots.total_score(hall, laid) { moved } else { none }
 }
 
 // Lands each court in turn, until none of them gains by it.
-pub fn landed(hall: Hall, poses: [List<Pose>], take laid: List<Spot>) -> List<Spot> {
+pub fn landed(hall: Hall, movables: [Movable], take laid: List<Spot>) -> List<Spot> {
   var index = 0, at_rest = 0
   while at_rest < laid.size {
-    if with_one_landed(hall, poses, laid, index) is some(moved) {
+    if with_one_landed(hall, movables, laid, index) is some(moved) {
       laid = moved
       at_rest = 0
     }

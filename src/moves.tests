@@ -8,7 +8,8 @@ fn fitted(size: Str, first: Str, second: Str, seed: u8) -> (shapes.Turn, Int, In
   hall = description.parse("hall {size}\ncourt A\n{rest}\n{first}\ncourt B\n{rest}\n{second}")
   others = [spots.poses_of(hall, 0)[0].at([origin])]
   var rng = random.new(seed)
-  placement = fresh_spot(hall, spots.poses_of(hall, 1), others, edit rng).placements()[0]
+  spot = fresh_spot(hall, :free_court(spots.poses_of(hall, 1)), others, edit rng)
+  placement = spot.copies().placements()[0]
   (placement.turn, placement.shift.x, placement.shift.y)
 }
 
@@ -40,7 +41,7 @@ test "a nudge never makes things worse or leaves the hall" (
   pose = spots.poses_of(hall, 1)[0]
   before = pose.at([pose.at([origin]).reach(others).middle()])
   var rng = random.new(seed)
-  after = nudged(hall, [pose], before, others, edit rng)
+  after = nudged(hall, [:free_court([pose])], before, others, edit rng)
   expect spots.total_cost(hall, others + [after]) <= spots.total_cost(hall, others + [before])
   expect after.reach(others).has(origin)
 }
@@ -58,8 +59,8 @@ test "nor does a nudge of several copies, which stay in rows and columns" (
   var rng = random.new(seed)
   dropped = pose.at(pose.grid.random_shifts(count, edit rng))
   before = dropped.shifted(dropped.reach(others).high)
-  after = nudged(hall, [pose], before, others, edit rng)
+  after = nudged(hall, [:free_court([pose])], before, others, edit rng)
   expect spots.total_cost(hall, others + [after]) <= spots.total_cost(hall, others + [before])
-  placements = spots.centered(others + [after]).flat_map(spot => spot.placements())
+  placements = spots.centered(others + [after]).flat_map(spot => spot.copies().placements())
   expect layouts.Layout.of(hall, placements) is not none
 }

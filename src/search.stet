@@ -8,7 +8,7 @@ import ./landings
 import ./layouts { Layout, Misplacement }
 import ./moves
 import ./shapes { Placement }
-import ./spots { Pose, Spot }
+import ./spots { Movable, Spot }
 
 // Independent searches, which get stuck in different places. The number is fixed so that the result
 // doesn't depend on the machine.
@@ -24,10 +24,10 @@ pub data TooLarge { court: Size, fitting: Int }
 pub data Misplaced { court: Size, reason: Misplacement }
 
 // Adds the missing courts in a random order, each where it suits those that are there already.
-fn completed(hall: Hall, poses: [List<Pose>], take laid: List<Spot>, edit rng: Rng) -> List<Spot> {
-  var missing = poses.filter(turns => not laid.any(spot => spot.court == turns[0].court))
+fn completed(hall: Hall, movables: [Movable], take laid: List<Spot>, edit rng: Rng) -> List<Spot> {
+  var missing = movables.filter(movable => not laid.any(spot => spot.holds(movable)))
   rng.shuffle(edit missing)
-  for turns in missing { laid.push(moves.fresh_spot(hall, turns, laid, edit rng)) }
+  for movable in missing { laid.push(moves.fresh_spot(hall, movable, laid, edit rng)) }
   spots.centered(laid)
 }
 
@@ -38,12 +38,12 @@ fn judged(hall: Hall, take laid: List<Spot>) -> Trial {
 }
 
 // Nudges each court in turn, until that stops helping.
-fn polished(hall: Hall, poses: [List<Pose>], take trial: Trial, search_rng: Rng) -> Trial {
+fn polished(hall: Hall, movables: [Movable], take trial: Trial, search_rng: Rng) -> Trial {
   var rng = copy search_rng
   for _ in 0..polish_passes {
     for _ in 0..trial.laid.size {
       spot = trial.laid.remove(0)
-      trial.laid.push(moves.nudged(hall, spots.turns_of(spot, poses), spot, trial.laid, edit rng))
+      trial.laid.push(moves.nudged(hall, movables, spot, trial.laid, edit rng))
     }
 
     before = trial.cost
@@ -57,17 +57,18 @@ fn polished(hall: Hall, poses: [List<Pose>], take trial: Trial, search_rng: Rng)
 // Each round lifts some of the courts and lays them again, and is kept unless it costs more. Every
 // gain is polished on the side, so that more rounds can't end on a worse layout. A layout is always
 // landed before it becomes the best.
-fn one_search(hall: Hall, poses: [List<Pose>], rounds: Size, seed: Int) -> List<Spot> {
+fn one_search(hall: Hall, movables: [Movable], rounds: Size, seed: Int) -> List<Spot> {
   var rng = random.new(seed)
-  var latest = judged(hall, completed(hall, poses, [], edit rng))
-  var best = judged(hall, landings.landed(hall, poses, polished(hall, poses, latest, rng).laid))
+  var latest = judged(hall, completed(hall, movables, [], edit rng))
+  var best =
+    judged(hall, landings.landed(hall, movables, polished(hall, movables, latest, rng).laid))
   for _ in 0..rounds {
     kept = rng.sample(latest.laid, rng.below(latest.laid.size))
-    trial = judged(hall, completed(hall, poses, kept, edit rng))
+    trial = judged(hall, completed(hall, movables, kept, edit rng))
     if trial.cost > latest.cost { continue }
-    finished = if trial.cost < latest.cost { polished(hall, poses, trial, rng) } else { trial }
+    finished = if trial.cost < latest.cost { polished(hall, movables, trial, rng) } else { trial }
     if finished.cost <= best.cost and not finished.laid.all(spot => best.laid.has(spot)) {
-      rival = judged(hall, landings.landed(hall, poses, finished.laid))
+      rival = judged(hall, landings.landed(hall, movables, finished.laid))
       if rival.cost <= best.cost { best = rival }
     }
 
@@ -82,11 +83,11 @@ fn best_placements(hall: Hall, rounds: Size) -> List<Placement> {
   var by_court = hall.courts.map(court => layouts.fixed_placements(court))
   if hall.courts.all(court => court.is_fixed()) { return by_court.flat_map(own => own) }
 
-  poses = spots.pieces_of(hall)
-  found = parallel.filled_by(search_count, seed => one_search(hall, poses, rounds, seed))
+  movables = spots.movables_of(hall)
+  found = parallel.filled_by(search_count, seed => one_search(hall, movables, rounds, seed))
   best = found.min_by(laid => spots.total_cost(hall, laid)) else panic("there was a search")
   for spot in best {
-    if not hall.courts[spot.court].is_fixed() { by_court[spot.court] = spot.placements() }
+    if spot.occupant is :free_court(copies) { by_court[copies.court] = copies.placements() }
   }
 
   by_court.flat_map(own => own)

@@ -107,8 +107,9 @@ test "a longer search never ends on a layout that costs more" (
     courts: sketches.map(sketch => sketch.court(300)),
   }
 
-  poses = List.filled_by(4, index => spots.poses_of(hall, index))
-  costs = [6, 2, 1, 0].map(rounds => spots.total_cost(hall, one_search(hall, poses, rounds, seed)))
+  movables = spots.movables_of(hall)
+  costs =
+    [6, 2, 1, 0].map(rounds => spots.total_cost(hall, one_search(hall, movables, rounds, seed)))
   expect costs.is_sorted()
 }
 

@@ -161,7 +161,7 @@ pub fn Setting.jumps(self, spot: Spot, guides: [Part]) -> Set<Point> {
 
   // Sliding can miss an equal court, since the estimates take close lines for near-parallels.
   for other in @others {
-    for middle in other.middles_to_match(@hall, spot.parts.size) {
+    for middle in other.middles_to_match(spot.parts.size) {
       shift = middle.minus(spot.middle())
       if reach.has(shift) { shifts.add(shift) }
     }

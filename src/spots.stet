@@ -3,8 +3,8 @@
 // Only the courts' positions relative to each other affect the cost. So one court may go anywhere
 // that would fit once the others had slid as a group, and `centered` does that sliding afterward.
 //
-// The fixed courts are searched as one piece, which only fits the hall where it's been put. So
-// moving that piece really moves all the other courts the opposite way.
+// The fixed courts are searched as one spot, which only fits the hall where it's been put. So
+// moving that spot really moves all the other courts the opposite way.
 import ./grids { Grid }
 import ./halls { Count, Hall }
 import ./layouts
@@ -12,7 +12,8 @@ import ./overlays { Overlay }
 import ./parts { Part, outline_of, parts_of }
 import ./shapes { Bounds, Placement, Point, Turn, origin }
 
-// A court that's been turned but not shifted. `court` is its place in the description.
+// A free court, which is one with no `at`, that's been turned but not shifted. `court` is its place
+// in the description.
 pub data Pose {
   court: Size,
   count: Count,
@@ -59,10 +60,35 @@ pub fn poses_of(hall: Hall, index: Size) -> List<Pose> {
   poses
 }
 
-// All the fixed courts as one piece, which goes by the first of them. Returns none if there are
-// none.
-fn fixed_pose(hall: Hall) -> Pose? {
-  first = try hall.courts.find_where(court => court.is_fixed())
+// Where a free court's copies stand. There's a shift for each, in order of number.
+pub data Copies { court: Size, turn: Turn, shifts: List<Point> }
+
+fn Copies.shifted(self, shift: Point) -> Copies {
+  Copies { court: @court, turn: @turn, shifts: @shifts.map(own => own.plus(shift)) }
+}
+
+pub fn Copies.placements(self) -> List<Placement> {
+  @shifts.map(shift => Placement { turn: @turn, shift })
+}
+
+pub type Occupant = free_court(Copies) | fixed_courts
+
+// A place for a free court with its copies, or for all the fixed courts.
+pub data Spot {
+  occupant: Occupant,
+  parts: List<Part>,  // Those of each court or copy in turn.
+  outline: Bounds,
+  slack: Bounds,  // The further shifts with which it fits the hall.
+}
+
+// This is only for a spot that came from a pose.
+pub fn Spot.copies(self) -> read Copies {
+  :free_court(copies) = @occupant else panic("a pose's spot has a free court")
+  copies
+}
+
+// The fixed courts, where they've been put. Returns none if there are none.
+fn fixed_spot(hall: Hall) -> Spot? {
   var parts = List<Part>()
   for index, court in hall.courts {
     for earlier, placement in layouts.fixed_placements(court) {
@@ -71,33 +97,38 @@ fn fixed_pose(hall: Hall) -> Pose? {
     }
   }
 
-  grid = Grid { allowed: Bounds { low: origin, high: origin }, pitch: Point { x: 1, y: 1 } }
-  Pose { court: first, count: 1, turn: :unturned, outline: outline_of(parts), parts, grid }
+  if parts.is_empty() { return none }
+  slack = Bounds { low: origin, high: origin }
+  Spot { occupant: :fixed_courts, outline: outline_of(parts), parts, slack }
 }
 
-// The poses of each piece that the search moves.
-pub fn pieces_of(hall: Hall) -> List<List<Pose>> {
-  var pieces = List<List<Pose>>()
+// What the search finds a spot for.
+pub type Movable = free_court(poses: List<Pose>) | fixed_courts(Spot)
+
+pub fn movables_of(hall: Hall) -> List<Movable> {
+  var movables = List<Movable>()
   for index, court in hall.courts {
-    if not court.is_fixed() { pieces.push(poses_of(hall, index)) }
+    if not court.is_fixed() { movables.push(:free_court(poses_of(hall, index))) }
   }
 
-  if fixed_pose(hall) is some(pose) { pieces.push([pose]) }
-  pieces
+  if fixed_spot(hall) is some(spot) { movables.push(:fixed_courts(spot)) }
+  movables
 }
 
-// A court with its copies.
-pub data Spot {
-  court: Size,
-  turn: Turn,
-  shifts: List<Point>,  // One for each copy, in order of number.
-  parts: List<Part>,    // Those of each copy in turn.
-  outline: Bounds,
-  slack: Bounds,  // The further shifts with which it fits the hall.
+pub fn Spot.holds(self, movable: Movable) -> Bool {
+  match movable {
+    :free_court(poses) => @occupant is :free_court(copies) and copies.court == poses[0].court
+    :fixed_courts(_) => @occupant is :fixed_courts
+  }
 }
 
-pub fn turns_of(spot: Spot, poses: [List<Pose>]) -> [Pose] {
-  poses.first_where(turns => turns[0].court == spot.court) else panic("a spot comes from a pose")
+// All the poses of their court.
+pub fn Copies.poses_in(self, movables: [Movable]) -> [Pose] {
+  for movable in movables {
+    if movable is :free_court(poses) and poses[0].court == @court { return poses }
+  }
+
+  panic("copies come from a pose")
 }
 
 fn extent_of(shifts: [Point]) -> Bounds {
@@ -120,9 +151,7 @@ pub fn Pose.at(self, take shifts: List<Point>, after: Size = 0) -> Spot {
   extent = extent_of(shifts)
   allowed = @grid.allowed
   Spot {
-    court: @court,
-    turn: @turn,
-    shifts,
+    occupant: :free_court(Copies { court: @court, turn: @turn, shifts }),
     parts,
     outline: Bounds { low: @outline.low.plus(extent.low), high: @outline.high.plus(extent.high) },
     slack: Bounds { low: allowed.low.minus(extent.low), high: allowed.high.minus(extent.high) },
@@ -131,9 +160,10 @@ pub fn Pose.at(self, take shifts: List<Point>, after: Size = 0) -> Spot {
 
 pub fn Spot.shifted(self, shift: Point) -> Spot {
   Spot {
-    court: @court,
-    turn: @turn,
-    shifts: @shifts.map(own => own.plus(shift)),
+    occupant: match @occupant {
+      :free_court(copies) => :free_court(copies.shifted(shift))
+      :fixed_courts => :fixed_courts
+    },
     parts: @parts.map(part => part.shifted(shift)),
     outline: @outline.shifted(shift),
     slack: @slack.shifted(origin.minus(shift)),
@@ -142,17 +172,14 @@ pub fn Spot.shifted(self, shift: Point) -> Spot {
 
 pub fn Spot.middle(self) -> Point { @outline.middle() }
 
-pub fn Spot.placements(self) -> List<Placement> {
-  @shifts.map(shift => Placement { turn: @turn, shift })
-}
-
-pub fn Spot.parts_by_copy(self) -> List<[Part]> { @parts.chunks_by(part => part.rank) }
+// The parts of each fixed court, or of each copy, since a copy counts as a court of its own.
+pub fn Spot.parts_by_court(self) -> List<[Part]> { @parts.chunks_by(part => part.rank) }
 
 // Where a court with this many parts might find its equal: the spot's middle, or a fixed court's.
-pub fn Spot.middles_to_match(self, hall: Hall, part_count: Size) -> List<Point> {
+pub fn Spot.middles_to_match(self, part_count: Size) -> List<Point> {
   if @parts.size == part_count { return [@middle()] }
-  if not hall.courts[@court].is_fixed() { return [] }
-  @parts_by_copy()
+  if @occupant is :free_court(_) { return [] }
+  @parts_by_court()
     .filter(parts => parts.size == part_count)
     .map(parts => outline_of(parts).middle())
 }
@@ -201,15 +228,15 @@ pub fn overlay_of(hall: Hall, spots: [Spot]) -> Overlay {
 }
 
 pub fn Spot.add_to(self, hall: Hall, edit overlay: Overlay) {
-  for parts in @parts_by_copy() { overlay.add(hall, parts) }
+  for parts in @parts_by_court() { overlay.add(hall, parts) }
 }
 
-// Each copy is scored as a court of its own, on a floor that has those before it.
+// Each court or copy is scored on a floor that has those before it.
 pub fn Spot.score(self, hall: Hall, overlay: Overlay) -> Int {
-  copies = @parts_by_copy()
-  if copies.size == 1 { return overlay.score_for(hall, @parts) }
+  courts = @parts_by_court()
+  if courts.size == 1 { return overlay.score_for(hall, @parts) }
   var score = 0, so_far = copy overlay
-  for parts in copies {
+  for parts in courts {
     score += so_far.score_for(hall, parts)
     so_far.add(hall, parts)
   }
@@ -218,9 +245,15 @@ pub fn Spot.score(self, hall: Hall, overlay: Overlay) -> Int {
 }
 
 // How far it is from the first column to the last, and from the first row to the last.
-fn Spot.spread(self) -> Int {
+fn Copies.spread(self) -> Int {
   Bounds { low, high } = extent_of(@shifts)
   high.x - low.x + high.y - low.y
+}
+
+fn Copies.untidiness(self) -> Int {
+  // One court keeps the first of its best turns, but copies only find their best places by chance.
+  turning = Int(@shifts.size > 1 and @turn != :unturned)
+  @spread() + turning
 }
 
 // The part of a cost that's only there to settle ties.
@@ -230,9 +263,10 @@ pub fn Spot.untidiness(self, others: [Spot]) -> Int {
     apart.x.abs() + apart.y.abs()
   })
 
-  // One court keeps the first of its best turns, but copies only find their best places by chance.
-  turning = Int(@shifts.size > 1 and @turn != :unturned)
-  distance + @spread() + turning
+  match @occupant {
+    :free_court(copies) => distance + copies.untidiness()
+    :fixed_courts => distance
+  }
 }
 
 // `overlay` is that of the others.

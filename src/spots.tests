@@ -33,7 +33,7 @@ test "courts fit once they're centered, even from the edge of their reach" (
     spots.push(pose.at([Point { x: [low.x, high.x][corner % 2], y: [low.y, high.y][corner / 2] }]))
   }
 
-  expect Layout.of(hall, centered(spots).flat_map(spot => spot.placements())) is not none
+  expect Layout.of(hall, centered(spots).flat_map(spot => spot.copies().placements())) is not none
   expect total_cost(hall, centered(spots).reversed()) == total_cost(hall, spots)
 }
 
@@ -95,8 +95,8 @@ test "copies score as their floor does, toward each other too" (
     laid.push(spot)
   }
 
-  layout =
-    Layout.of(hall, centered(laid).flat_map(spot => spot.placements())) else panic("they fit")
+  layout = Layout.of(hall, centered(laid).flat_map(spot => spot.copies().placements()))
+    else panic("they fit")
   floor = Floor.of(layout)
   near = findings.near_parallels(floor, 300).sum(finding => finding.stretch.length())
   expect score == 4 * near - samples.saved_by_sharing(floor)
@@ -239,8 +239,12 @@ test "fixed courts score as one piece just as they do one by one" (
   }
 
   var score = 0, laid = List<Spot>()
-  for poses in pieces_of(fixed) {
-    spot = poses[0].at([if poses[0].court == free { Point { x: 9000, y: 9000 } } else { origin }])
+  for movable in movables_of(fixed) {
+    spot = match movable {
+      :free_court(poses) => poses[0].at([Point { x: 9000, y: 9000 }])
+      :fixed_courts(together) => together
+    }
+
     score += spot.score(fixed, overlay_of(fixed, laid))
     laid.push(spot)
   }
