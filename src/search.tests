@@ -159,6 +159,12 @@ test "copies leave holes in their rows to share another court's marks" {
   expect shared_length(laid_out("20 15", [rings, "count 5\ncircle 0 0 1"])) == 5 * 6283
 }
 
+// Copies are never landed, so this takes the jump to a likely equal.
+test "copies share everything with an equal court's, even if their own lines are close together" {
+  marks = "count 2\nrectangle 0 0 10 6\nrectangle 0.2 0.2 9.8 5.8"
+  expect shared_length(laid_out("30 20", [marks, marks])) == 2 * 62_400
+}
+
 type Gap = Int where 0 <= it <= 8
 
 // How many outlines go in a row between two walls, found by laying one after another.

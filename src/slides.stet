@@ -143,6 +143,20 @@ pub fn Setting.slide(self, edit choice: Choice, axis: Axis, take steps: List<Int
   }
 }
 
+// The middles of whatever another spot has that might be this one's equal: all of it, or one of the
+// fixed courts. Counting parts is enough, since a jump is judged before it's taken.
+//
+// Sliding can miss an equal, since the estimates take close lines for near-parallels. Landing
+// doesn't make up for that. It never moves a court with copies or the fixed courts, and it comes
+// after a round, too late for the other courts to be laid around the pair.
+fn middles_of_likely_equals(spot: Spot, other: Spot) -> List<Point> {
+  if other.parts.size == spot.parts.size { return [other.middle()] }
+  if other.occupant is :free_court(_) { return [] }
+  other.parts_by_court()
+    .filter(court => court.size == spot.parts.size)
+    .map(court => parts.outline_of(court).middle())
+}
+
 // The shifts that are worth a jump.
 pub fn Setting.jumps(self, spot: Spot, guides: [Part]) -> Set<Point> {
   reach = spot.reach(@others)
@@ -159,9 +173,8 @@ pub fn Setting.jumps(self, spot: Spot, guides: [Part]) -> Set<Point> {
     }
   }
 
-  // Sliding can miss an equal court, since the estimates take close lines for near-parallels.
   for other in @others {
-    for middle in other.middles_to_match(spot.parts.size) {
+    for middle in middles_of_likely_equals(spot, other) {
       shift = middle.minus(spot.middle())
       if reach.has(shift) { shifts.add(shift) }
     }

@@ -175,15 +175,6 @@ pub fn Spot.middle(self) -> Point { @outline.middle() }
 // The parts of each fixed court, or of each copy, since a copy counts as a court of its own.
 pub fn Spot.parts_by_court(self) -> List<[Part]> { @parts.chunks_by(part => part.rank) }
 
-// Where a court with this many parts might find its equal: the spot's middle, or a fixed court's.
-pub fn Spot.middles_to_match(self, part_count: Size) -> List<Point> {
-  if @parts.size == part_count { return [@middle()] }
-  if @occupant is :free_court(_) { return [] }
-  @parts_by_court()
-    .filter(parts => parts.size == part_count)
-    .map(parts => outline_of(parts).middle())
-}
-
 // The further shifts with which all of these courts fit.
 fn group_slack(spots: [Spot]) -> Bounds {
   require spots.size > 0
