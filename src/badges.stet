@@ -2,7 +2,7 @@
 // there's no room there, it's called out by a leader to a row beyond the east or north wall. Places
 // are in pixels east and north of the hall's southwest corner.
 import ./floors { Marking }
-import ./margins { Frame, Wall }
+import ./label_rows { Frame, Wall }
 import ./proximity
 import ./shapes { Bounds, Vector }
 import ./tracks { Stretch }

@@ -6,7 +6,7 @@ import ./badges { Badge, Leader }
 import ./colors { Color }
 import ./drawing { View, coordinates, ink, label, number }
 import ./floors { Floor, Marking }
-import ./margins { Frame, Wall }
+import ./label_rows { Frame, Wall }
 import ./shapes { Point, Vector }
 import ./sheets
 import ./units { meters }
@@ -166,7 +166,7 @@ pub fn svg(hall_size: Point, floor: Floor, color: Color) -> Text {
   leaders = figure_leaders(view, frame, :south, south) + figure_leaders(view, frame, :west, west)
   extent = Frame {
     low: frame.including(
-      leaders.map(leader => leader.to.map(at => at + margins.shortest_leader))
+      leaders.map(leader => leader.to.map(at => at + label_rows.shortest_leader))
     ).low,
     high: frame.including(
       numbering.badges.map(badge => badge.center.map(at => at + badges.radius))

@@ -9,7 +9,7 @@ import ./findings
 import ./floors { Floor }
 import ./layouts { Layout, PlacedCourt }
 import ./lettering
-import ./margins { Frame }
+import ./label_rows { Frame }
 import ./shapes { Point, Vector }
 import ./units { brief, meters }
 

@@ -1,4 +1,4 @@
-// Lines up a diagram's labels in a row beyond each wall. Places are in pixels east and north of the
+// Lines up a picture's labels in a row beyond each wall. Places are in pixels east and north of the
 // hall's southwest corner.
 import vectors { vec2 }
 import ./shapes { Vector }
