@@ -1,27 +1,20 @@
-// Finds a place in a diagram for each line's number. It goes on its line, or beside a short one. If
-// there's no room there, it's called out by a leader to a row beyond the east or north wall. Places
+// A badge is a number in a circle, which labels a line in a diagram or a copy in the plan. Places
 // are in pixels east and north of the hall's southwest corner.
-import ./floors { Marking }
+import markup
+import vectors { vec2 }
+import ./drawing { View, ink, label, number }
 import ./label_rows { Frame, Wall }
-import ./proximity
-import ./shapes { Bounds, Vector }
-import ./tracks { Stretch }
+import ./shapes { Vector }
 
 pub const radius = 10.0
 pub const pitch = 2.4 * radius
 
-// How many evenly spaced points on a line are tried, after the usual few.
-const probe_count = 40
-
 pub data Leader { from: Vector, to: Vector }
-pub type Tie = on_line | beside(Leader) | called_out(Leader)
-pub data Badge { center: Vector, tie: Tie }
 
-pub data Numbering {
-  badges: List<Badge>,  // One for each line.
-  frame: Frame,         // This has room for the rows.
-  tightest_gap: F64?,   // From the start of a call-out to another line.
-}
+// How a badge is tied to what it labels.
+pub type Tie = on_top | beside(Leader) | called_out(Leader)
+
+pub data Badge { center: Vector, tie: Tie }
 
 fn Leader.distance_to(self, point: Vector) -> F64 {
   along = @to - @from
@@ -29,84 +22,14 @@ fn Leader.distance_to(self, point: Vector) -> F64 {
   (@from.mix(@to, fraction) - point).length()
 }
 
-fn Badge.is_clear_of(self, other: Badge) -> Bool {
+pub fn Badge.is_clear_of(self, other: Badge) -> Bool {
   (@center - other.center).length() > pitch
     and not (other.tie is :called_out(leader) and leader.distance_to(@center) < 1.2 * radius)
 }
 
-// Where a call-out would start, how far that is from the other lines, and where it would go.
-data Anchor { point: Vector, gap: F64, wall: Wall }
-
-// The places in the hall for one line's number, best first, and its last resort.
-data Choices { badges: List<Badge>, anchor: Anchor }
-
-// A line's longest run, and the nearby runs of other lines. `scale` is in pixels to the millimeter.
-data Site { run: Stretch, others: List<Stretch>, scale: F64 }
-
-fn Site.point(self, fraction: F64) -> Vector {
-  span = @run.span
-  @run.track.point_at(F64(span.start) + fraction * F64(span.end - span.start)).scale(@scale)
-}
-
-// The distance to the nearest other line, if that's near enough to matter.
-fn Site.gap(self, point: Vector) -> F64 {
-  var gap = pitch
-  for other in @others {
-    gap = min(gap, proximity.distance_to(other, point.scale(1.0 / @scale)) * @scale)
-  }
-
-  gap
-}
-
-fn probes() -> List<F64> {
-  List.filled_by(probe_count, step => (F64(step) + 0.5) / F64(probe_count))
-}
-
-fn Site.badges(self) -> List<Badge> {
-  // A number would hide a short run, so it goes to one side.
-  if F64(@run.length()) * @scale < 3.0 * radius {
-    from = @point(0.5)
-    return [Wall.north, :south, :east, :west].map(side => Badge {
-      center: from + side.outward.scale(1.8 * radius),
-      tie: :beside(Leader { from, to: from + side.outward.scale(0.8 * radius) }),
-    })
-  }
-
-  // At a junction a number could belong to either line, and at an end it would hide where that is.
-  places = ([0.5, 0.3, 0.7, 0.15, 0.85] + probes()).map(fraction => {
-    place = @point(fraction)
-    to_end = min((place - @point(0.0)).length(), (place - @point(1.0)).length())
-    (place, (@gap(place) + min(to_end, pitch)).round())
-  })
-
-  places.sorted_by(((_, room)) => -room).map(((center, _)) => Badge { center, tie: :on_line })
-}
-
-// A call-out starts where its line is plainest, and goes on in the line's own direction.
-fn Site.anchor(self) -> Anchor {
-  fraction = probes().max_by(fraction => {
-    point = @point(fraction)
-    (@gap(point).round_to(1), point.y.round_to(2), point.x)
-  }) else panic("there are probes")
-
-  point = @point(fraction)
-  heading = (@point(fraction + 0.01) - point).abs()
-  Anchor { point, gap: @gap(point), wall: if heading.x >= heading.y { :east } else { :north } }
-}
-
-fn Site.choices(self, hall_size: Vector) -> Choices {
-  badges = @badges().filter(badge => {
-    radius <= badge.center.x <= hall_size.x - radius
-      and radius <= badge.center.y <= hall_size.y - radius
-      and @gap(badge.center) > 1.2 * radius
-  })
-
-  Choices { badges, anchor: @anchor() }
-}
-
-// Gives some lines the places in a row. Each place in turn takes the anchor that's furthest back as
-// seen from it, so that no two leaders cross.
-fn call_out(
+// Puts badges in a row, each under its anchor's key. Each place in turn takes the anchor that's
+// furthest back as seen from it, so that no two leaders cross.
+pub fn call_out(
   edit placed: Map<Int, Badge>,
   frame: Frame,
   wall: Wall,
@@ -116,76 +39,40 @@ fn call_out(
     next = anchors.find_min_by(
       ((_, from)) => (from - to).dot(wall.along) / (to - from).dot(wall.outward)
     ) else panic("there's an anchor for each place")
-    (line, from) = anchors.remove(next)
-    placed[line] = Badge {
+    (key, from) = anchors.remove(next)
+    placed[key] = Badge {
       center: to + wall.outward.scale(radius),
       tie: :called_out(Leader { from, to }),
     }
   }
 }
 
-// Calls out the lines that are crowded, and numbers the rest where they lie. The leaders can crowd
-// out more numbers, and then it starts again.
-fn arranged(lines: [Choices], take frame: Frame) -> Numbering {
-  var crowded = List<Int>()
-  loop {
-    rows = [Wall.east, :north].map(
-      wall => (wall, crowded.filter(line => lines[line].anchor.wall == wall))
-    )
-    for (wall, row) in rows { frame = frame.with_room(wall, row.size, pitch) }
+fn Leader.svg(self, view: View, weight: F64) -> Html {
+  from = view.on_page(@from)
+  to = view.on_page(@to)
+  """
+    <line x1="{number(from.x)}" y1="{number(from.y)}" x2="{number(to.x)}" y2="{number(to.y)}"
+      stroke="{ink}" stroke-width="{number(weight)}" stroke-linecap="round"/>
 
-    var placed = Map<Int, Badge>()
-    for (wall, row) in rows {
-      call_out(edit placed, frame, wall, row.map(line => (line, lines[line].anchor.point)))
-    }
-
-    for line, choices in lines {
-      if placed.has(line) { continue }
-      free = choices.badges.first_where(badge => placed.all((_, other) => badge.is_clear_of(other)))
-      if free is some(badge) { placed[line] = badge } else { crowded.push(line) }
-    }
-
-    if placed.size == lines.size {
-      badges = List.filled_by(lines.size, line => placed.get(line) else panic("all are placed"))
-      tightest_gap = crowded.map(line => lines[line].anchor.gap).min()
-      return Numbering { badges, frame, tightest_gap }
-    }
-  }
+    """
 }
 
-pub fn numbering(lines: [Marking], hall_size: Vector, scale: F64, frame: Frame) -> Numbering {
-  reach = shapes.round_up(2.0 * pitch / scale) + 1
-  runs = lines.map(marking => marking.runs().map(run => (run, run.bounds())))
-  choices = List.filled_by(lines.size, index => {
-    (run, bounds) = runs[index].max_by(own => own.0.length()) else panic("a line to tape has a run")
-    var others = List<Stretch>()
-    for line, theirs in runs {
-      for (other, around) in theirs {
-        if line != index and around.is_within(reach, bounds) { others.push(other) }
-      }
+// `weight` scales the dot where a call-out starts.
+pub fn Badge.svg(self, view: View, digits: Str, weight: F64) -> Html {
+  leaders: List<Html> = match @tie {
+    :on_top => []
+    :beside(leader) => [leader.svg(view, 1.0)]
+    :called_out(leader) => {
+      dot = Leader { ..leader, to: leader.from }.svg(view, 8.0 * weight)
+      [dot, leader.svg(view, 0.7)]
     }
-
-    Site { run, others, scale }.choices(hall_size)
-  })
-
-  arranged(choices, frame)
-}
-
-// Numbers a court's copies in a picture of the hall. Each number is in the middle of its copy,
-// unless they would hide the copies or each other. Then they're all called out.
-pub fn of_copies(outlines: [Bounds], scale: F64, hall: Frame) -> List<Badge> {
-  middles = outlines.map(outline => outline.middle().vector().scale(scale))
-  size = outlines[0].high.minus(outlines[0].low).vector().scale(scale)
-  are_apart = middles.all(own => middles.count(other => (own - other).length() < 2.1 * radius) == 1)
-  if are_apart and max(size.x, size.y) >= 3.0 * radius {
-    return middles.map(center => Badge { center, tie: :on_line })
   }
 
-  columns = Set.of(outlines.map(outline => outline.low.x)).size
-  rows = Set.of(outlines.map(outline => outline.low.y)).size
-  wall: Wall = if columns >= rows { :north } else { :east }
-  var placed = Map<Int, Badge>()
-  anchors = List.filled_by(middles.size, index => (index, middles[index]))
-  call_out(edit placed, hall.with_room(wall, middles.size, pitch), wall, anchors)
-  List.filled_by(middles.size, index => placed.get(index) else panic("all are placed"))
+  at = view.on_page(@center)
+  size = min(12, 26 / digits.size)
+  figure = label(digits, at + vec2(0.0, F64(size) / 3.0), :middle, size)
+  """
+    {leaders}<circle cx="{number(at.x)}" cy="{number(at.y)}" r="{number(radius)}" fill="#ffffff" stroke="{ink}"/>
+    {figure}
+    """
 }

@@ -2,11 +2,12 @@
 // their distances written along the west and south walls.
 import markup
 import vectors { vec2 }
-import ./badges { Badge, Leader }
+import ./badges { Leader }
 import ./colors { Color }
 import ./drawing { View, coordinates, ink, label, number }
 import ./floors { Floor, Marking }
 import ./label_rows { Frame, Wall }
+import ./line_numbers { Numbering }
 import ./shapes { Point, Vector }
 import ./sheets
 import ./units { meters }
@@ -38,39 +39,8 @@ fn place_in(view: View, point: Vector) -> Vector {
   })
 }
 
-fn on_page(view: View, place: Vector) -> Vector { view.southwest() + vec2(place.x, -place.y) }
-
-fn number_leader(view: View, leader: Leader, weight: F64) -> Html {
-  from = on_page(view, leader.from)
-  to = on_page(view, leader.to)
-  """
-    <line x1="{number(from.x)}" y1="{number(from.y)}" x2="{number(to.x)}" y2="{number(to.y)}"
-      stroke="{ink}" stroke-width="{number(weight)}" stroke-linecap="round"/>
-
-    """
-}
-
-pub fn numbered_badge(view: View, badge: Badge, digits: Str, weight: F64) -> Html {
-  leaders: List<Html> = match badge.tie {
-    :on_line => []
-    :beside(leader) => [number_leader(view, leader, 1.0)]
-    :called_out(leader) => {
-      dot = number_leader(view, Leader { ..leader, to: leader.from }, 8.0 * weight)
-      [dot, number_leader(view, leader, 0.7)]
-    }
-  }
-
-  at = on_page(view, badge.center)
-  size = min(12, 26 / digits.size)
-  figure = label(digits, at + vec2(0.0, F64(size) / 3.0), :middle, size)
-  """
-    {leaders}<circle cx="{number(at.x)}" cy="{number(at.y)}" r="{number(badges.radius)}" fill="#ffffff" stroke="{ink}"/>
-    {figure}
-    """
-}
-
 fn crosses(view: View, centers: [Vector]) -> Html {
-  path = centers.map(center => "M{coordinates(on_page(view, center))}m-6 0h12m-6 -6v12").join("")
+  path = centers.map(center => "M{coordinates(view.on_page(center))}m-6 0h12m-6 -6v12").join("")
   "<path stroke=\"{ink}\" d=\"{path}\"/>"
 }
 
@@ -108,13 +78,13 @@ fn wall_figures(view: View, frame: Frame, wall: Wall, figures: [Figure]) -> List
   var content = List<Html>()
   for index, leader in figure_leaders(view, frame, wall, figures) {
     Figure { distance, target } = figures[index]
-    foot = on_page(view, leader.from)
-    at = on_page(view, leader.to)
+    foot = view.on_page(leader.from)
+    at = view.on_page(leader.to)
     is_crowded =
       figures.count(other => F64((other.distance - distance).abs()) * view.scale < ample_gap) > 1
     is_inside = shapes.Bounds.between(shapes.origin, view.hall_size).has(Point.nearest(target))
     if is_crowded or not is_inside {
-      content.push(guide(foot, on_page(view, place_in(view, target))))
+      content.push(guide(foot, view.on_page(place_in(view, target))))
     }
 
     content.push("<path stroke=\"{ink}\" d=\"M{coordinates(foot)}L{coordinates(at)}\"/>")
@@ -159,7 +129,7 @@ pub fn svg(hall_size: Point, floor: Floor, color: Color) -> Text {
   figure_frame = Frame { low: vec2(0.0, 0.0), high: size }.including(centers)
     .with_room(:south, south.size, figure_height)
     .with_room(:west, west.size, figure_height)
-  numbering = badges.numbering(lines, size, view.scale, figure_frame)
+  numbering = Numbering.of(lines, size, view.scale, figure_frame)
   frame = numbering.frame
 
   // The page has its usual borders around this, which have room for figures on short leaders.
@@ -179,14 +149,12 @@ pub fn svg(hall_size: Point, floor: Floor, color: Color) -> Text {
   var content: List<Html> = [hall, view.wall_names(extent.high - size), crosses(view, centers)]
   content.append(wall_figures(view, frame, :south, south))
   content.append(wall_figures(view, frame, :west, west))
-  for index, badge in numbering.badges {
-    content.push(numbered_badge(view, badge, "{index + 1}", weight))
-  }
+  for index, badge in numbering.badges { content.push(badge.svg(view, "{index + 1}", weight)) }
 
   note = "Meters from the west and south walls to the middle of each line, and to each arc's center (+). "
     + "The taping sheet gives every run, by these numbers."
-  bottom_left = on_page(view, extent.low)
+  bottom_left = view.on_page(extent.low)
   content.push(label(note, bottom_left + vec2(0.0, 112.0)))
   title = "{title_start(color)} {meters(floor.length_to_paint(color))} m"
-  drawing.document(title, bottom_left.y + 145.0, content, rightmost: on_page(view, extent.high).x)
+  drawing.document(title, bottom_left.y + 145.0, content, rightmost: view.on_page(extent.high).x)
 }

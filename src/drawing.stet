@@ -36,6 +36,9 @@ pub fn View.pixel(self, point: Vector) -> Vector {
 pub fn View.southwest(self) -> Vector { @pixel(shapes.origin.vector()) }
 pub fn View.northeast(self) -> Vector { @pixel(@hall_size.vector()) }
 
+// Where a place is on the page, given in pixels east and north of the hall's southwest corner.
+pub fn View.on_page(self, place: Vector) -> Vector { @southwest() + vec2(place.x, -place.y) }
+
 pub fn coordinates(point: Vector) -> Text { "{number(point.x)} {number(point.y)}" }
 
 fn path_of(stretch: Stretch) -> Text {

@@ -3,14 +3,13 @@
 import markup
 import vectors { vec2 }
 import ./badges { Badge }
-import ./diagrams
 import ./drawing { View, label, number }
 import ./findings
 import ./floors { Floor }
 import ./layouts { Layout, PlacedCourt }
 import ./lettering
-import ./label_rows { Frame }
-import ./shapes { Point, Vector }
+import ./label_rows { Frame, Wall }
+import ./shapes { Bounds, Point, Vector }
 import ./units { brief, meters }
 
 const maple = "#d9b382"
@@ -61,6 +60,26 @@ fn lines_in_play(layout: Layout, floor: Floor, court: Size, width: F64) -> List<
   marks
 }
 
+// Numbers a court's copies in a picture of the hall. Each number is in the middle of its copy,
+// unless they would hide the copies or each other. Then they're all called out.
+fn copy_numbers(outlines: [Bounds], scale: F64, hall: Frame) -> List<Badge> {
+  middles = outlines.map(outline => outline.middle().vector().scale(scale))
+  size = outlines[0].high.minus(outlines[0].low).vector().scale(scale)
+  are_apart =
+    middles.all(own => middles.count(other => (own - other).length() < 2.1 * badges.radius) == 1)
+  if are_apart and max(size.x, size.y) >= 3.0 * badges.radius {
+    return middles.map(center => Badge { center, tie: :on_top })
+  }
+
+  columns = Set.of(outlines.map(outline => outline.low.x)).size
+  rows = Set.of(outlines.map(outline => outline.low.y)).size
+  wall: Wall = if columns >= rows { :north } else { :east }
+  var placed = Map<Int, Badge>()
+  anchors = List.filled_by(middles.size, index => (index, middles[index]))
+  badges.call_out(edit placed, hall.with_room(wall, middles.size, badges.pitch), wall, anchors)
+  List.filled_by(middles.size, index => placed.get(index) else panic("all are placed"))
+}
+
 // The small picture of a court in the description. `extent` holds the hall and the numbers.
 data Inset {
   court: Size,
@@ -84,7 +103,7 @@ fn Inset.of(layout: Layout, court: Size, row_start: F64) -> Inset {
   hall = Frame { low: vec2(0.0, 0.0), high: layout.hall.size.vector().scale(scale) }
   copies = layout.courts.filter(placed => placed.id.court == court)
   outlines = copies.map(placed => placed.outline())
-  numbers: List<Badge> = if copies.size > 1 { badges.of_copies(outlines, scale, hall) } else { [] }
+  numbers: List<Badge> = if copies.size > 1 { copy_numbers(outlines, scale, hall) } else { [] }
   corner = vec2(badges.radius, badges.radius)
   extent = hall.including(numbers.flat_map(badge => [badge.center - corner, badge.center + corner]))
   name = lines_of(layout.hall.courts[court].name, row_start)
@@ -138,7 +157,7 @@ fn Inset.draw(self, edit content: List<Html>, layout: Layout, floor: Floor, corn
   }
 
   for index, badge in @numbers {
-    content.push(diagrams.numbered_badge(view, badge, "{@copies[index].id.number}", 0.4))
+    content.push(badge.svg(view, "{@copies[index].id.number}", 0.4))
   }
 
   bottom_left.y + F64(@name.size - 1) * name_line_height
