@@ -7,6 +7,7 @@ import ./tracks { Stretch, Track }
 import ./units
 
 pub const ink = "#262626"
+pub const maple = "#d9b382"
 
 // These are in pixels.
 pub const page_width = 1400.0

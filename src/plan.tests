@@ -1,8 +1,9 @@
-import ./halls { Court }
-import ./samples { arc, court, line, overlaid }
 import ./colors
-import ./tracks
+import ./halls { Court }
 import ./proximity
+import ./samples { arc, court, line, overlaid }
+import ./shapes { Point }
+import ./tracks
 
 fn plan_of(courts: [Court]) -> Text { svg(overlaid(courts), Floor.of(overlaid(courts))) }
 
