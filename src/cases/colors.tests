@@ -114,3 +114,46 @@ test "a spot is kept off a line of another color, though its court shares less" 
     """
   with_hall(description, () => { expect run_command("hall") == CommandResult { stdout } })
 }
+
+test "a named color is the same as its own code, and differs from any other" with scenarios {
+  description = """
+    hall 12 8
+    court A
+      color red
+      priority 3
+      margin 1
+      at 1 4
+      line 0 0 10 0
+    court B
+      color #D62728
+      priority 2
+      margin 1
+      at 3 1
+      line 0 0 0 6
+    court C
+      color #FF0000
+      priority 1
+      margin 1
+      at 8 1
+      line 0 0 0 6
+    """
+  stdout = """
+    The hall is 12 m from west to east and 8 m from south to north. Lengths are in meters.
+
+    Court  Color    Turned   West  South  Painted  Shared  Broken
+    A      red          0°  1.000  4.000   10.000   0.000   0.000
+    B      red          0°  3.000  1.000    6.000   0.000   0.000
+    C      #ff0000      0°  8.000  1.000    5.900   0.000   0.100
+
+    Color    To paint
+    red        16.000
+    #ff0000     5.900
+    Total      21.900
+
+    No two courts run side by side within 0.3 m.
+
+    """
+  with_hall(description, () => {
+    expect run_command("hall --out plan") == CommandResult { stdout }
+  })
+}

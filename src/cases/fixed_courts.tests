@@ -173,6 +173,47 @@ test "copies are laid on a fixed court's lines" with scenarios {
   with_hall(description, () => { expect run_command("hall") == CommandResult { stdout } })
 }
 
+test "a court that can share nothing is centered on all the fixed ones together" with scenarios {
+  description = """
+    hall 30 20
+    court Box
+      color green
+      priority 1
+      margin 1
+      rectangle 0 0 2 1
+    court A
+      color black
+      priority 3
+      margin 1
+      at 2 3
+      circle 0 0 1
+    court B
+      color red
+      priority 2
+      margin 1
+      at 12 9
+      circle 0 0 1
+    """
+  stdout = """
+    The hall is 30 m from west to east and 20 m from south to north. Lengths are in meters.
+
+    Court  Color  Turned    West  South  Painted  Shared  Broken
+    Box    green      0°   7.000  6.500    6.000   0.000   0.000
+    A      black      0°   2.000  3.000    6.283   0.000   0.000
+    B      red        0°  12.000  9.000    6.283   0.000   0.000
+
+    Color  To paint
+    black     6.283
+    red       6.283
+    green     6.000
+    Total    18.566
+
+    No two courts run side by side within 0.3 m.
+
+    """
+  with_hall(description, () => { expect run_command("hall") == CommandResult { stdout } })
+}
+
 test "a wrong turn is reported at its line, and too few 'at' lines at their court's"
     with scenarios {
   (lines, message) = each(
@@ -208,5 +249,13 @@ test "a court that can't be where it's fixed is refused, and nothing is saved" w
     expect run_command("hall --out plan")
       == CommandResult { exit_code: 1, stderr: "gymfloor: {message}\n" }
     expect saved_files().is_empty()
+  })
+}
+
+test "a fixed court with no margin still needs room for its paint" with scenarios {
+  court = "court Mini\ncolor green\npriority 1\nmargin 0\nat 0.024 2\nrectangle 0 0 4 3"
+  message = "Mini doesn't fit at 0.024 2, since its lines have to be 0.025 m inside the walls"
+  with_hall("hall 20 12\n{court}", () => {
+    expect run_command("hall") == CommandResult { exit_code: 1, stderr: "gymfloor: {message}\n" }
   })
 }

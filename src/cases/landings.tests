@@ -165,3 +165,36 @@ test "a court lands on the one copy of an equal court that its margin allows" wi
     """
   with_hall(description, () => { expect run_command("hall") == CommandResult { stdout } })
 }
+
+test "a line that could land anywhere along another goes in its middle" with scenarios {
+  description = """
+    hall 30 20
+    court Lane
+      color black
+      priority 1
+      margin 1
+      at 2 3
+      line 0 0 10 0
+    court Start
+      color red
+      priority 2
+      margin 1
+      line 0 0 0 3
+    """
+  stdout = """
+    The hall is 30 m from west to east and 20 m from south to north. Lengths are in meters.
+
+    Court  Color  Turned   West  South  Painted  Shared  Broken
+    Lane   black      0°  2.000  3.000    7.000   3.000   0.000
+    Start  red       90°  5.500  3.000    3.000   0.000   0.000
+
+    Color  To paint
+    red       3.000
+    black     7.000
+    Total    10.000
+
+    No two courts run side by side within 0.3 m.
+
+    """
+  with_hall(description, () => { expect run_command("hall") == CommandResult { stdout } })
+}
