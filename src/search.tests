@@ -4,7 +4,6 @@ import ./floors { Floor }
 import ./samples { CourtSketches }
 import ./halls
 import ./shapes { Point }
-import ./tracks
 
 fn laid_out(size: Str, courts: [Str]) -> Layout {
   var text = "hall {size}"
@@ -15,11 +14,8 @@ fn laid_out(size: Str, courts: [Str]) -> Layout {
   find_layout(description.parse(text), 3)
 }
 
-fn shared_length(layout: Layout) -> Int {
-  Floor.of(layout).markings.sum(marking => {
-    marking.wanted.line.length()
-      - tracks.Line { track: marking.track(), positions: marking.owned }.length()
-  })
+fn saved_in(size: Str, courts: [Str]) -> Int {
+  samples.saved_by_sharing(Floor.of(laid_out(size, courts)))
 }
 
 test "a lone court goes in the middle, and only turns if it has to" {
@@ -29,11 +25,11 @@ test "a lone court goes in the middle, and only turns if it has to" {
 }
 
 test "a small court shares a corner of a large one" {
-  expect shared_length(laid_out("22 12", ["rectangle 0 0 20 10", "rectangle 0 0 6 4"])) == 10_000
+  expect saved_in("22 12", ["rectangle 0 0 20 10", "rectangle 0 0 6 4"]) == 10_000
 }
 
 test "courts of one width share three sides, even if one has to turn" {
-  expect shared_length(laid_out("30 30", ["rectangle 0 0 18 9", "rectangle 0 0 9 14"])) == 37_000
+  expect saved_in("30 30", ["rectangle 0 0 18 9", "rectangle 0 0 9 14"]) == 37_000
 }
 
 test "a long near-parallel isn't worth a shared line" {
@@ -49,7 +45,7 @@ test "a near-parallel that the summary would report is avoided, if there's room"
 
 test "equal courts share everything, even if their own lines are close together" {
   marks = "rectangle 0 0 10 6\nline 0 0.2 10 0.2\nline 0 5.8 10 5.8"
-  expect shared_length(laid_out("30 20", [marks, marks])) == 52_000
+  expect saved_in("30 20", [marks, marks]) == 52_000
 }
 
 test "a center spot isn't lost under another court's line, if there's room" {
@@ -133,7 +129,7 @@ test "a lone court's copies close up in the middle, and only turn if they have t
 }
 
 test "copies that may touch share all that they can" {
-  expect shared_length(laid_out("60 60", ["count 9\nbetween 0\nrectangle 0 0 4 3"])) == 42_000
+  expect saved_in("60 60", ["count 9\nbetween 0\nrectangle 0 0 4 3"]) == 42_000
 }
 
 test "copies stand further apart than they must, to avoid a near-parallel" {
@@ -155,14 +151,14 @@ test "copies leave holes in their rows to share another court's marks" {
   places = [(0, 0), (12, 0), (5, 5), (0, 9), (12, 9)]
   boxes = places.map(((x, y)) => "rectangle {x} {y} {x + 4} {y + 3}").join("\n")
   rings = places.map(((x, y)) => "circle {x} {y} 1").join("\n")
-  expect shared_length(laid_out("20 15", [boxes, "count 5\nrectangle 0 0 4 3"])) == 5 * 14_000
-  expect shared_length(laid_out("20 15", [rings, "count 5\ncircle 0 0 1"])) == 5 * 6283
+  expect saved_in("20 15", [boxes, "count 5\nrectangle 0 0 4 3"]) == 5 * 14_000
+  expect saved_in("20 15", [rings, "count 5\ncircle 0 0 1"]) == 5 * 6283
 }
 
 // Copies are never landed, so this takes the jump to a likely equal.
 test "copies share everything with an equal court's, even if their own lines are close together" {
   marks = "count 2\nrectangle 0 0 10 6\nrectangle 0.2 0.2 9.8 5.8"
-  expect shared_length(laid_out("30 20", [marks, marks])) == 2 * 62_400
+  expect saved_in("30 20", [marks, marks]) == 2 * 62_400
 }
 
 type Gap = Int where 0 <= it <= 8
@@ -238,7 +234,7 @@ test "a court shares everything with an equal one, among several that are fixed"
 
 test "a court shares everything with one of four equal copies" {
   marks = "rectangle 0 0 10 6\nrectangle 0.2 0.2 9.8 5.8"
-  expect shared_length(laid_out("30 20", ["count 4\n{marks}", marks])) == 62_400
+  expect saved_in("30 20", ["count 4\n{marks}", marks]) == 62_400
 }
 
 test "a spot lands on its equal, however far that is from the middle" {
