@@ -1,5 +1,5 @@
 #!/usr/bin/env python3
-"""Audits halls whose courts have copies, as audit.py does, and checks where the copies stand.
+"""Audits halls whose courts have copies, and checks where the copies stand.
 
 To try more halls than usual, give it a number.
 """
@@ -10,7 +10,8 @@ import sys
 from pathlib import Path
 
 sys.dont_write_bytecode = True
-from audit import audit
+from auditing import audit
+from descriptions import example
 
 # Each of these has to be in the named file of some hall, so that no check goes unused.
 unseen = {
@@ -67,7 +68,7 @@ def vast_hall(rng):
     return text
 
 
-audit_copies((Path(__file__).parent / "../examples/four-court.hall").read_text(), 3)
+audit_copies(example("four-court"), 3)
 for seed in range(int(sys.argv[1]) if sys.argv[1:] else 8):
     try:
         audit_copies(packed_hall(random.Random(seed)), seed % 3)

@@ -44,7 +44,7 @@ DASHES = [
 ]
 
 
-def dashed_hall(rng, dashes):
+def hall_of_dashed_copies(rng, dashes):
     """The hall may be tight or roomy, the copies may touch, and the dashes may be too far apart to count as one line."""
     text = f"hall {rng.choice(['40 40', '80 21', '150 100'])}\nspacing {rng.choice([0.04, 0.3])}\n"
     text += f"court Dashed\ncolor red\npriority 1\nmargin 1\ncount {rng.randint(3, 4)}\nbetween {rng.choice([0, 0.1, 1])}\n"
@@ -83,4 +83,4 @@ No two courts run side by side within 0.3 m.
 """
 
 for seed in range(9):
-    summary_within(2, dashed_hall(random.Random(seed), DASHES[seed % 3]), "--rounds", "5")
+    summary_within(2, hall_of_dashed_copies(random.Random(seed), DASHES[seed % 3]), "--rounds", "5")

@@ -1,5 +1,5 @@
 #!/usr/bin/env python3
-"""Audits halls with fixed courts, as audit.py does, and checks that each is in place or rightly refused.
+"""Audits halls with fixed courts, and checks that each is in place or rightly refused.
 
 To try more halls than usual, give it a number.
 """
@@ -12,7 +12,8 @@ import sys
 from pathlib import Path
 
 sys.dont_write_bytecode = True
-from audit import audit, random_court
+from auditing import audit
+from descriptions import at, example, random_court, with_fixed, with_none_fixed
 from model import meters, mm, read_description
 
 # Each of these has to happen to some hall, so that no check goes unused.
@@ -24,10 +25,6 @@ def positions():
     table = Path("plan/summary.txt").read_text(encoding="utf-8").split("\n\n")[1]
     rows = [re.split(r"  +", row) for row in table.splitlines()[1:]]
     return {name: (int(turn.rstrip("°")), complex(mm(west), mm(south))) for name, _, turn, west, south, *_ in rows}
-
-
-def at(turn, corner):
-    return f"at {meters(corner.real)} {meters(corner.imag)} {turn}\n"
 
 
 def broken_rule(hall, copies):
@@ -73,7 +70,7 @@ def check_copied_plan(text):
     hall = audit(text, "--rounds", "0")
     files, found = {path: path.read_bytes() for path in Path("plan").iterdir()}, positions()
     for name, copies in hall.copies.items():
-        text = text.replace(f"court {name}\n", f"court {name}\n" + "".join(at(*found[court.name]) for court in copies[::-1]))
+        text = with_fixed(text, name, [found[court.name] for court in reversed(copies)])
     audit_fixed(text, 100)
     assert files == {path: path.read_bytes() for path in Path("plan").iterdir()}, "the copied plan differs"
 
@@ -107,13 +104,13 @@ def borderline_hall(rng):
     )
 
 
-check_copied_plan((Path(__file__).parent / "../examples/four-court.hall").read_text())
+check_copied_plan(example("four-court"))
 for seed in range(int(sys.argv[1]) if sys.argv[1:] else 16):
     try:
         audit_fixed(careless_hall(random.Random(seed)), seed % 3)
         audit_fixed(borderline_hall(random.Random(seed)), seed % 3)
         if seed % 4 == 0:
-            check_copied_plan(re.sub("^at .*\n", "", careless_hall(random.Random(seed)), flags=re.MULTILINE))
+            check_copied_plan(with_none_fixed(careless_hall(random.Random(seed))))
     except Exception:
         print(f"with seed {seed}:\n{Path('hall').read_text()}", file=sys.stderr)
         raise

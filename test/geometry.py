@@ -1,4 +1,4 @@
-"""Plain geometry for audit.py. Points are complex numbers, in millimeters.
+"""Plain geometry for the scripts, which shares no code with the program. Points are complex numbers, in millimeters.
 
 A position is a distance along a track, and a set of positions is a sorted list of (start, end).
 """

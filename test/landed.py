@@ -14,11 +14,12 @@ import sys
 from pathlib import Path
 
 sys.dont_write_bytecode = True
+from descriptions import example, with_fixed, with_none_fixed
 from geometry import EPSILON, Circle, stretches, union, without
 from model import meters, mm, read_description
 
 ROUNDING = 30  # A summary rounds each length, and the trade multiplies some of those.
-SCHOOL = (Path(__file__).parent / "../examples/school.hall").read_text()
+SCHOOL = example("school")
 moves_tried = 0
 
 
@@ -85,13 +86,12 @@ def landings(hall, court):
 
 def fixed_trade(text, positions):
     """The cost and the warnings of the plan that has every court at its position."""
-    text = re.sub(r"^at .*\n", "", text, flags=re.MULTILINE)
+    text = with_none_fixed(text)
     hall = read_description(text)
     for name, copies in hall.copies.items():
         for court in copies:
-            turn, corner = positions[court.name]
-            court.place(turn, corner)
-            text = text.replace(f"court {name}\n", f"court {name}\nat {meters(corner.real)} {meters(corner.imag)} {turn}\n")
+            court.place(*positions[court.name])
+        text = with_fixed(text, name, [positions[court.name] for court in reversed(copies)])
     summary = summary_of(text)
     return trade(hall, summary), set(re.findall("Warning.*", summary))
 
@@ -130,7 +130,7 @@ def old_floor(rng):
         room = hall.size - court.outline()[1] - 2 * court.margin * (1 + 1j)
         x, y = (court.margin + rng.randrange(0, int(side) - 100, 250) + rng.choice([0, 0, 25, 100]) for side in (room.real, room.imag))
         if rng.random() < 0.9:
-            text = text.replace(f"court {court.name}\n", f"court {court.name}\nat {meters(x)} {meters(y)}\n")
+            text = with_fixed(text, court.name, [(0, complex(x, y))])
     sports = SCHOOL.split("\ncourt ")[1:]
     return text + "".join(guest(rng, name, marks_in(rng.choice(sports))) for name in ["New", "Newer"][: rng.randint(1, 2)])
 

@@ -1,4 +1,4 @@
-"""What the floor should be, by the rules in README.md and NOTES.md, for audit.py."""
+"""What the floor should be, by the rules in README.md and NOTES.md."""
 import itertools
 import math
 from dataclasses import dataclass, field, replace

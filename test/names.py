@@ -1,5 +1,5 @@
 #!/usr/bin/env python3
-"""Audits halls whose courts have long names, as audit.py does.
+"""Audits halls whose courts have long names.
 
 To try more halls than usual, give it a number.
 """
@@ -8,7 +8,7 @@ import sys
 from pathlib import Path
 
 sys.dont_write_bytecode = True
-from audit import audit
+from auditing import audit
 
 WORDS = ["and", "Doubler", "<group>", "WWWWWW", "mmm", "100%", "ШЩ", "羽毛球", "ünën", "W" * 45, "b" * 200]
 

@@ -1,4 +1,4 @@
-"""Checks that the plan and the taping diagrams show what the sheets list, for audit.py."""
+"""Checks that the plan and the taping diagrams show what the sheets list, for auditing.py."""
 import cmath
 import itertools
 import math
