@@ -1,15 +1,11 @@
 #!/usr/bin/env python3
-"""Audits the school's hall, and drawn halls that are roomy, tight, dashed, barred or crowded.
-
-To try more halls than usual, give it a number.
-"""
-import random
+"""Audits the school's hall, and drawn halls that are roomy, tight, dashed, barred or crowded."""
 import sys
-from pathlib import Path
 
 sys.dont_write_bytecode = True
-from auditing import audit, seen
+from auditing import audit, coverage
 from descriptions import example, random_court
+from harness import check_drawn, seeds
 
 
 def random_hall(rng):
@@ -85,18 +81,11 @@ def crowded_hall(rng):
     return text
 
 
-if __name__ == "__main__":
-    audit(example("school"))
-    for seed in range(int(sys.argv[1]) if sys.argv[1:] else 18):
-        try:
-            audit(random_hall(random.Random(seed)), "--rounds", str([0, 3, 100][seed % 3]))
-            audit(tight_hall(random.Random(seed)), "--rounds", "1")
-            audit(barred_hall(random.Random(seed)), "--rounds", "0")
-            audit(crowded_hall(random.Random(seed)), "--rounds", "0")
-            if seed % 6 == 0:
-                audit(hall_of_dashed_courts(random.Random(seed)), "--rounds", "0")
-        except Exception:
-            print(f"with seed {seed}:\n{Path('hall').read_text()}", file=sys.stderr)
-            raise
-
-    assert all(seen.values()), f"some kind of case never came up: {seen}"
+SEEDS = seeds(18)
+audit(example("school"))
+check_drawn(audit, random_hall, SEEDS, rounds=[0, 3, 100])
+check_drawn(audit, tight_hall, SEEDS, rounds=[1])
+check_drawn(audit, hall_of_dashed_courts, SEEDS[::6], rounds=[0])
+check_drawn(audit, barred_hall, SEEDS, rounds=[0])
+check_drawn(audit, crowded_hall, SEEDS, rounds=[0])
+coverage.check()

@@ -3,29 +3,24 @@
 This shares no code with the program. It takes only each court's turn and corner from the summary,
 works out the floor from the description by model.py, and compares the files with that.
 """
-import os
 import re
-import subprocess
 from dataclasses import dataclass
 from pathlib import Path
 
 from geometry import EPSILON, ROUNDING, SLACK, Circle, Stretch, size_of, union, without
+from harness import Coverage, court_rows, summary_of
 from model import Line, losses, meters, mm, near_parallels, read_description, settle
 from pictures import check_diagram, check_plan, length_of, runs_of
 
 NUMBER = r"(-?[\d.]+)"
 POINT = rf"W +{NUMBER}  S +{NUMBER}"
 
-# How often each kind of case came up, so that no check goes unused.
-seen = dict.fromkeys(
-    [
-        *(f"a turn of {degrees}°" for degrees in (0, 90, 180, 270)),
-        *("a shared side", "a shared slant", "a shared arc", "a line that one color shares", "a tie", "a break"),
-        *("a sheet with two courts", "a sheet with nothing to paint"),
-        *("a straight near-parallel", "a curved near-parallel", "a long break", "a swallowed mark"),
-        *("a square sliver", "a slanted sliver", "a curved sliver", "a sliver that stays"),
-    ],
-    0,
+coverage = Coverage(
+    *(f"a turn of {degrees}°" for degrees in (0, 90, 180, 270)),
+    *("a shared side", "a shared slant", "a shared arc", "a line that one color shares", "a tie", "a break"),
+    *("a sheet with two courts", "a sheet with nothing to paint"),
+    *("a straight near-parallel", "a curved near-parallel", "a long break", "a swallowed mark"),
+    *("a square sliver", "a slanted sliver", "a curved sliver", "a sliver that stays"),
 )
 
 
@@ -64,6 +59,14 @@ class Entry:
         return [row.on(self.line.track) for row in self.rows]
 
 
+def saved(name):
+    return Path("plan", name).read_text(encoding="utf-8")
+
+
+def saved_sheet(color):
+    return saved(f"taping-{color.lstrip('#')}.txt")
+
+
 def read_row(text):
     found = re.fullmatch(rf"    from  {POINT}   to  {POINT}   length +{NUMBER}(  \(the whole circle\))?", text)
     x1, y1, x2, y2, length = map(mm, found.groups()[:5])
@@ -71,7 +74,7 @@ def read_row(text):
 
 
 def is_listed(court, run):
-    text = Path(f"plan/taping-{court.color.lstrip('#')}.txt").read_text().split("To paint:")[0]
+    text = saved_sheet(court.color).split("To paint:")[0]
     rows = [read_row(row) for row in text.splitlines() if row.startswith("    from")]
     return any(abs(row.start - run.at(0)) < SLACK and abs(row.end - run.at(1)) < SLACK for row in rows)
 
@@ -97,7 +100,7 @@ def check_covers_once(stretches, expected, what):
 
 def check_sheet(hall, lines, color):
     """Returns the sheet's entries, and the stretches that it leaves to others, each with its line and owner."""
-    text = Path(f"plan/taping-{color.lstrip('#')}.txt").read_text()
+    text = saved_sheet(color)
     title, notes, *blocks = text.rstrip("\n").split("\n\n")
     assert title == f"Taping sheet for {color}" and f"Lines are {hall.width / 1000:g} m wide" in notes
     sharing = blocks.pop().splitlines()[1:] if blocks[-1].startswith("Shared with another court") else []
@@ -139,11 +142,11 @@ def check_sheet(hall, lines, color):
             given = [row.on(line.track) for user, other, row in shared if user is line and other is owner]
             check_covers_once(given, positions, f"what {what} shares with {owner.name}")
             if positions:
-                seen["a shared arc" if isinstance(line.track, Circle) else "a shared slant" if line.track.slope else "a shared side"] += 1
-                seen["a line that one color shares"] += owner.color == color
-                seen["a tie"] += owner.priority == line.court.priority
-    seen["a sheet with two courts"] += len({entry.line.court for entry in entries}) > 1
-    seen["a sheet with nothing to paint"] += not entries
+                coverage.note("a shared arc" if isinstance(line.track, Circle) else "a shared slant" if line.track.slope else "a shared side")
+                coverage.note("a line that one color shares", owner.color == color)
+                coverage.note("a tie", owner.priority == line.court.priority)
+    coverage.note("a sheet with two courts", len({entry.line.court for entry in entries}) > 1)
+    coverage.note("a sheet with nothing to paint", not entries)
     return entries, shared
 
 
@@ -174,11 +177,11 @@ def check_harms(hall, entries):
                     assert is_apart or is_at_end and other.track == run.track, f"{court.name} overlaps at {point}"
 
 
-def check_tables(hall, lines, entries, shared, court_rows, color_table):
-    for court, (name, color, _, _, _, *lengths) in zip(hall.courts, court_rows, strict=True):
-        painted, given, broken = map(mm, lengths)
+def check_tables(hall, lines, entries, shared, court_table, color_table):
+    for court, listed in zip(hall.courts, court_table, strict=True):
+        name, painted, given, broken = listed.name, listed.painted, listed.shared, listed.broken
         own = [line for line in lines if line.court is court]
-        assert (name, color) == (court.name, court.color)
+        assert (name, listed.color) == (court.name, court.color)
         assert painted == length_of(entry for entry in entries if entry.line.court is court), f"{name}'s Painted"
         assert given == sum(row.length for line, _, row in shared if line.court is court), f"{name}'s Shared"
         breaks = [span for line in own for span in line.broken]
@@ -186,7 +189,7 @@ def check_tables(hall, lines, entries, shared, court_rows, color_table):
         # Each piece is rounded to the millimeter.
         pieces = sum(len(line.paint) + len(line.broken) + sum(map(len, line.shared.values())) for line in own)
         assert abs(painted + given + broken - sum(size_of(line.wanted) for line in own)) <= pieces / 2, f"{name}'s lengths"
-        seen["a break"] += len(breaks)
+        coverage.note("a break", len(breaks))
 
     _, *rows, total = (row.split() for row in color_table.splitlines())
     lengths = {color: [entry for entry in entries if entry.line.court.color == color] for color in hall.colors()}
@@ -204,10 +207,10 @@ def check_cautions(hall, lines, text):
     expected = []
     for court, other, part, is_borderline in near_parallels(hall, lines):
         expected.append((f"  {court.name} and {other.name},", part, is_borderline))
-        seen["a curved near-parallel" if isinstance(part.track, Circle) else "a straight near-parallel"] += 1
+        coverage.note("a curved near-parallel" if isinstance(part.track, Circle) else "a straight near-parallel")
     for court, part, is_borderline in losses(hall, lines):
         expected.append((f"Warning: a higher line leaves {court.name} unpainted", part, is_borderline))
-        seen["a long break" if part.length > 10 * hall.width else "a swallowed mark"] += 1
+        coverage.note("a long break" if part.length > 10 * hall.width else "a swallowed mark")
 
     for row in rows:
         start, length, x, y = re.fullmatch(rf"(.*) for {NUMBER} m around \({NUMBER}, {NUMBER}\)", row).groups()
@@ -223,21 +226,21 @@ def check_cautions(hall, lines, text):
 
 
 def audit(text, *options):
-    Path("hall").write_text(text, encoding="utf-8")
-    summary = subprocess.check_output([os.environ["PROGRAM"], "hall", "--out", "plan", *options], encoding="utf-8")
-    assert summary == Path("plan/summary.txt").read_text(encoding="utf-8")
-    _, court_table, color_table, cautions = summary.split("\n\n")
-    court_rows = [re.split(r"  +", row) for row in court_table.splitlines()[1:]]
+    """Saves the files in plan/, and returns the model's hall with its courts in place."""
+    summary = summary_of(text, "--out", "plan", *options)
+    assert summary == saved("summary.txt")
+    _, _, color_table, cautions = summary.split("\n\n")
+    rows = court_rows(summary)
 
     hall = read_description(text)
-    for court, (_, _, turn, west, south, *_) in zip(hall.courts, court_rows, strict=True):
-        court.place(int(turn.rstrip("°")), complex(mm(west), mm(south)))
-        seen[f"a turn of {turn}"] += 1
+    for court, row in zip(hall.courts, rows, strict=True):
+        court.place(row.turn, row.corner)
+        coverage.note(f"a turn of {row.turn}°")
     lines = settle(hall, is_listed)
     for line in lines:
         shape = "curved" if isinstance(line.track, Circle) else "slanted" if line.track.slope else "square"
-        seen[f"a {shape} sliver"] += len(line.slivers)
-        seen["a sliver that stays"] += len(line.shown)
+        coverage.note(f"a {shape} sliver", len(line.slivers))
+        coverage.note("a sliver that stays", len(line.shown))
 
     entries, shared = [], []
     for color in hall.colors():
@@ -245,7 +248,7 @@ def audit(text, *options):
         entries += own_entries
         shared += own_shared
     check_harms(hall, entries)
-    check_tables(hall, lines, entries, shared, court_rows, color_table)
+    check_tables(hall, lines, entries, shared, rows, color_table)
     check_cautions(hall, lines, cautions)
     check_plan(hall, lines, entries, shared)
     for color in hall.colors():

@@ -1,32 +1,29 @@
 #!/usr/bin/env python3
-"""Audits halls whose courts have copies, and checks where the copies stand.
-
-To try more halls than usual, give it a number.
-"""
+"""Audits halls whose courts have copies, and checks where the copies stand."""
 import itertools
-import random
 import re
 import sys
-from pathlib import Path
 
 sys.dont_write_bytecode = True
-from auditing import audit
+from auditing import audit, saved
 from descriptions import example
+from harness import Coverage, check_drawn, positions_in, seeds
 
-# Each of these has to be in the named file of some hall, so that no check goes unused.
-unseen = {
+# Each of these has to be in the named file of some hall.
+SIGNS = [
     ("taping-red.txt", r"Mini \d+ uses Mini \d+'s red line"),
     ("taping-red.txt", r"Mini \d+ uses Main's black line"),
     ("summary.txt", r"Mini \d+ and Mini \d+, for"),
     ("summary.txt", r"leaves Mini \d+ unpainted"),
     ("summary.txt", r"Mini 1 +red +(90|270)°"),
     ("plan.svg", r"<line"),
-}
+]
+coverage = Coverage(*SIGNS)
 
 
 def check_rows_and_columns(copies):
-    summary = Path("plan/summary.txt").read_text(encoding="utf-8")
-    turns = {re.search(rf"^{court.name}  +\S+ +(\d+)°", summary, re.MULTILINE)[1] for court in copies}
+    positions = positions_in(saved("summary.txt"))
+    turns = {positions[court.name][0] for court in copies}
     assert len(turns) == 1, f"{copies[0].name} and its fellows have different turns"
     for first, second in itertools.combinations(copies, 2):
         (low, high), (next_low, next_high) = first.outline(), second.outline()
@@ -36,12 +33,11 @@ def check_rows_and_columns(copies):
         assert low.imag == next_low.imag or (next_low - high).imag >= first.between, f"{what} are too close"
 
 
-def audit_copies(text, rounds):
-    for copies in audit(text, "--rounds", str(rounds)).copies.values():
+def audit_copies(text, *options):
+    for copies in audit(text, *options).copies.values():
         check_rows_and_columns(copies)
-    for name, pattern in list(unseen):
-        if re.search(pattern, Path("plan", name).read_text(encoding="utf-8")):
-            unseen.remove((name, pattern))
+    for name, pattern in SIGNS:
+        coverage.note((name, pattern), len(re.findall(pattern, saved(name))))
 
 
 def packed_hall(rng):
@@ -68,13 +64,8 @@ def vast_hall(rng):
     return text
 
 
-audit_copies(example("four-court"), 3)
-for seed in range(int(sys.argv[1]) if sys.argv[1:] else 8):
-    try:
-        audit_copies(packed_hall(random.Random(seed)), seed % 3)
-        audit_copies(vast_hall(random.Random(seed)), 0)
-    except Exception:
-        print(f"with seed {seed}:\n{Path('hall').read_text()}", file=sys.stderr)
-        raise
-
-assert not unseen, f"some kind of case never came up: {unseen}"
+SEEDS = seeds(8)
+audit_copies(example("four-court"), "--rounds", "3")
+check_drawn(audit_copies, packed_hall, SEEDS, rounds=[0, 1, 2])
+check_drawn(audit_copies, vast_hall, SEEDS, rounds=[0])
+coverage.check()

@@ -3,23 +3,17 @@
 
 The scripts run side by side, so this goes by processor time.
 """
-import os
-import random
-import resource
-import subprocess
-from pathlib import Path
+import sys
+from functools import partial
+
+sys.dont_write_bytecode = True
+from harness import check_drawn, seeds, summary_of
 
 CORES = 4
 
 
 def summary_within(seconds, text, *options):
-    def limit():
-        resource.setrlimit(resource.RLIMIT_CPU, (CORES * seconds, CORES * seconds))
-
-    Path("hall").write_text(text)
-    run = subprocess.run([os.environ["PROGRAM"], "hall", *options], stdout=subprocess.PIPE, encoding="utf-8", preexec_fn=limit)
-    assert run.returncode == 0, f"this ended with {run.returncode}, given {seconds} s on {CORES} cores:\n{text[:300]}"
-    return run.stdout
+    return summary_of(text, *options, cpu_seconds=CORES * seconds)
 
 
 def handball(hall, count):
@@ -82,5 +76,6 @@ Total   843.600
 No two courts run side by side within 0.3 m.
 """
 
-for seed in range(9):
-    summary_within(2, hall_of_dashed_copies(random.Random(seed), DASHES[seed % 3]), "--rounds", "5")
+for first, dashes in enumerate(DASHES):
+    draw = partial(hall_of_dashed_copies, dashes=dashes)
+    check_drawn(partial(summary_within, 2), draw, seeds(9)[first :: len(DASHES)], rounds=[5])

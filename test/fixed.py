@@ -1,30 +1,16 @@
 #!/usr/bin/env python3
-"""Audits halls with fixed courts, and checks that each is in place or rightly refused.
-
-To try more halls than usual, give it a number.
-"""
+"""Audits halls with fixed courts, and checks that each is in place or rightly refused."""
 import itertools
-import os
-import random
-import re
-import subprocess
 import sys
 from pathlib import Path
 
 sys.dont_write_bytecode = True
-from auditing import audit
+from auditing import audit, saved
 from descriptions import at, example, random_court, with_fixed, with_none_fixed
-from model import meters, mm, read_description
+from harness import Coverage, check_drawn, positions_in, run, seeds
+from model import meters, read_description
 
-# Each of these has to happen to some hall, so that no check goes unused.
-unseen = {"a plan", "a wall", "two turns", "too close"}
-
-
-def positions():
-    """The turn and corner of each row of the summary."""
-    table = Path("plan/summary.txt").read_text(encoding="utf-8").split("\n\n")[1]
-    rows = [re.split(r"  +", row) for row in table.splitlines()[1:]]
-    return {name: (int(turn.rstrip("°")), complex(mm(west), mm(south))) for name, _, turn, west, south, *_ in rows}
+coverage = Coverage("a plan", "a wall", "two turns", "too close")
 
 
 def broken_rule(hall, copies):
@@ -46,32 +32,31 @@ def broken_rule(hall, copies):
             return "too close"
 
 
-def audit_fixed(text, rounds):
+def audit_fixed(text, *options):
     hall = read_description(text)
     for name, copies in hall.copies.items():
         if rule := broken_rule(hall, copies):
-            Path("hall").write_text(text)
-            run = subprocess.run([os.environ["PROGRAM"], "hall", "--out", "refused"], capture_output=True, text=True)
-            assert (run.returncode, run.stdout) == (1, "") and name in run.stderr, f"{name} isn't refused for {rule}"
+            result = run(text, "--out", "refused")
+            assert (result.returncode, result.stdout) == (1, "") and name in result.stderr, f"{name} isn't refused for {rule}"
             assert not Path("refused").exists()
-            unseen.discard(rule)
+            coverage.note(rule)
             return
 
-    audit(text, "--rounds", str(rounds))
-    unseen.discard("a plan")
-    found = positions()
+    audit(text, *options)
+    coverage.note("a plan")
+    found = positions_in(saved("summary.txt"))
     for name, copies in hall.copies.items():
         wanted = sorted(copies[0].fixed_at, key=lambda position: (position[1].imag, position[1].real))
         assert not wanted or [found[court.name] for court in copies] == wanted, f"{name} has moved"
 
 
-def check_copied_plan(text):
+def check_copied_plan(text, *options):
     """Fixing every court where a plan has it gives that plan again."""
-    hall = audit(text, "--rounds", "0")
-    files, found = {path: path.read_bytes() for path in Path("plan").iterdir()}, positions()
+    hall = audit(text, *options)
+    files, found = {path: path.read_bytes() for path in Path("plan").iterdir()}, positions_in(saved("summary.txt"))
     for name, copies in hall.copies.items():
         text = with_fixed(text, name, [found[court.name] for court in reversed(copies)])
-    audit_fixed(text, 100)
+    audit_fixed(text, "--rounds", "100")
     assert files == {path: path.read_bytes() for path in Path("plan").iterdir()}, "the copied plan differs"
 
 
@@ -104,15 +89,9 @@ def borderline_hall(rng):
     )
 
 
-check_copied_plan(example("four-court"))
-for seed in range(int(sys.argv[1]) if sys.argv[1:] else 16):
-    try:
-        audit_fixed(careless_hall(random.Random(seed)), seed % 3)
-        audit_fixed(borderline_hall(random.Random(seed)), seed % 3)
-        if seed % 4 == 0:
-            check_copied_plan(with_none_fixed(careless_hall(random.Random(seed))))
-    except Exception:
-        print(f"with seed {seed}:\n{Path('hall').read_text()}", file=sys.stderr)
-        raise
-
-assert not unseen, f"some kind of case never came up: {unseen}"
+SEEDS = seeds(16)
+check_drawn(audit_fixed, careless_hall, SEEDS, rounds=[0, 1, 2])
+check_drawn(audit_fixed, borderline_hall, SEEDS, rounds=[0, 1, 2])
+check_copied_plan(example("four-court"), "--rounds", "0")
+check_drawn(check_copied_plan, lambda rng: with_none_fixed(careless_hall(rng)), SEEDS[::4], rounds=[0])
+coverage.check()

@@ -2,34 +2,21 @@
 """Checks that no plan can be bettered by moving one court wholly onto another's lines.
 
 It does what a contractor could: it fixes every court with `at`, moves one, and compares the summaries.
-To try more halls than usual, give it a number.
 """
 import copy
 import itertools
-import os
-import random
 import re
-import subprocess
 import sys
-from pathlib import Path
 
 sys.dont_write_bytecode = True
 from descriptions import example, with_fixed, with_none_fixed
 from geometry import EPSILON, Circle, stretches, union, without
+from harness import Coverage, check_drawn, court_rows, positions_in, seeds, summary_of
 from model import meters, mm, read_description
 
 ROUNDING = 30  # A summary rounds each length, and the trade multiplies some of those.
 SCHOOL = example("school")
-moves_tried = 0
-
-
-def summary_of(text, *options):
-    Path("hall").write_text(text)
-    return subprocess.check_output([os.environ["PROGRAM"], "hall", *options], encoding="utf-8")
-
-
-def rows_of(summary):
-    return [re.split(r"  +", row) for row in summary.split("\n\n")[1].splitlines()[1:]]
+coverage = Coverage("a move onto another court")
 
 
 def lines_of(court):
@@ -52,7 +39,7 @@ def parallels(hall):
 
 def trade(hall, summary):
     """What a plan costs, in millimeters of paint, by the rates in NOTES.md."""
-    cost = -sum(mm(row[-2]) for row in rows_of(summary))
+    cost = -sum(row.shared for row in court_rows(summary))
     cost += 3 * sum(map(mm, re.findall(r", for (\S+) m", summary)))
     cost += 30 * sum(map(mm, re.findall(r"unpainted for (\S+) m", summary)))
     for gap, length, colors_differ in parallels(hall):
@@ -97,15 +84,14 @@ def fixed_trade(text, positions):
 
 
 def check(text, *options):
-    global moves_tried
     hall = read_description(text)
-    positions = {name: (int(turn.rstrip("°")), complex(mm(west), mm(south))) for name, _, turn, west, south, *_ in rows_of(summary_of(text, *options))}
+    positions = positions_in(summary_of(text, *options))
     for court in hall.courts:
         court.place(*positions[court.name])
     cost, warnings = fixed_trade(text, positions)
     for [court] in (copies for copies in hall.copies.values() if len(copies) == 1 and not copies[0].fixed_at):
         for position in set(landings(hall, court)):
-            moves_tried += 1
+            coverage.note("a move onto another court")
             new_cost, new_warnings = fixed_trade(text, positions | {court.name: position})
             # The search measures an overlap without the line's width that a warning adds at each end.
             slack = ROUNDING + 30 * 2 * hall.width * len(warnings - new_warnings)
@@ -144,13 +130,6 @@ def hall_of_copies(rng):
     return text + guest(rng, "New", marks_in(rng.choice([marks, turned])))
 
 
-if __name__ == "__main__":
-    for seed in range(int(sys.argv[1]) if sys.argv[1:] else 12):
-        for text in old_floor(random.Random(seed)), hall_of_copies(random.Random(seed)):
-            try:
-                check(text, "--rounds", str([0, 1, 5, 100][seed % 4]))
-            except Exception:
-                print(f"with seed {seed}:\n{text}", file=sys.stderr)
-                raise
-
-    assert moves_tried, "no court could be moved onto another"
+for draw in old_floor, hall_of_copies:
+    check_drawn(check, draw, seeds(12), rounds=[0, 1, 5, 100])
+coverage.check()

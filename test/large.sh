@@ -2,6 +2,11 @@
 # Lays out a description with far more lines than any real hall, twice, and expects the same files.
 set -eu
 
+# Takes a number of seconds, and a command that has to succeed in that time.
+within() {
+  python3 -c 'import subprocess, sys; subprocess.run(sys.argv[2:], check=True, timeout=int(sys.argv[1]))' "$@"
+}
+
 awk 'BEGIN {
   print "hall 60 40"
   for (court = 0; court < 8; court++) {
@@ -27,8 +32,7 @@ awk 'BEGIN {
   for (dash = 0; dash < 3000; dash++) print "line", dash * 0.3, 0, dash * 0.3 + 0.15, 0
 }' > dashes
 
-python3 -c 'import subprocess, sys; subprocess.run(sys.argv[1:], check=True, timeout=45)' \
-  "$PROGRAM" dashes --rounds 0 > summary
+within 45 "$PROGRAM" dashes --rounds 0 > summary
 grep -q 'Total  *450.000' summary
 
 # So should the diagram of 2,000 lines of one color.
@@ -41,21 +45,18 @@ awk 'BEGIN {
   }
 }' > many
 
-python3 -c 'import subprocess, sys; subprocess.run(sys.argv[1:], check=True, timeout=45)' \
-  "$PROGRAM" many --rounds 0 --out crowded > /dev/null
+within 45 "$PROGRAM" many --rounds 0 --out crowded > /dev/null
 grep -q '>2000</text>' crowded/taping-red.svg
 
 # Twelve badminton courts among the other sports. slow/speed.sh times the whole search.
 sed -e 's/^hall .*/hall 60 34.5/' -e 's/count 4/count 12/' \
   "$(dirname "$0")/../examples/four-court.hall" > twelve
-python3 -c 'import subprocess, sys; subprocess.run(sys.argv[1:], check=True, timeout=60)' \
-  "$PROGRAM" twelve --rounds 5 > summary
+within 60 "$PROGRAM" twelve --rounds 5 > summary
 grep -q '^Badminton 12 ' summary
 
 # The same twelve, fixed in four rows of three, with the other sports laid around them.
 awk '{ print } $0 == "court Badminton" {
   for (copy = 0; copy < 12; copy++) print "at", 1.5 + copy % 3 * 20, 1.5 + int(copy / 3) * 8
 }' twelve > fixed
-python3 -c 'import subprocess, sys; subprocess.run(sys.argv[1:], check=True, timeout=60)' \
-  "$PROGRAM" fixed --rounds 5 > summary
+within 60 "$PROGRAM" fixed --rounds 5 > summary
 grep -q '^Badminton 12  *white  *0°  *41.500  *25.500 ' summary

@@ -1,14 +1,10 @@
 #!/usr/bin/env python3
-"""Audits halls whose courts have long names.
-
-To try more halls than usual, give it a number.
-"""
-import random
+"""Audits halls whose courts have long names."""
 import sys
-from pathlib import Path
 
 sys.dont_write_bytecode = True
-from auditing import audit
+from auditing import audit, saved
+from harness import check_drawn, seeds
 
 WORDS = ["and", "Doubler", "<group>", "WWWWWW", "mmm", "100%", "ШЩ", "羽毛球", "ünën", "W" * 45, "b" * 200]
 
@@ -30,7 +26,7 @@ audit(
         for index, (name, color) in enumerate(zip(LONG_NAMES, ["black", "red", "green", "yellow", "white"]))
     )
 )
-assert Path("plan/summary.txt").read_text(encoding="utf-8") == """\
+assert saved("summary.txt") == """\
 The hall is 31 m from west to east and 12 m from south to north. Lengths are in meters.
 
 Court                                                         Color   Turned    West  South  Painted  Shared  Broken
@@ -51,9 +47,4 @@ Total    110.000
 No two courts run side by side within 0.3 m.
 """
 
-for seed in range(int(sys.argv[1]) if sys.argv[1:] else 30):
-    try:
-        audit(named_hall(random.Random(seed)), "--rounds", "0")
-    except Exception:
-        print(f"with seed {seed}:\n{Path('hall').read_text(encoding='utf-8')}", file=sys.stderr)
-        raise
+check_drawn(audit, named_hall, seeds(30), rounds=[0])
