@@ -130,6 +130,51 @@ def hall_of_copies(rng):
     return text + guest(rng, "New", marks_in(rng.choice([marks, turned])))
 
 
+def check_dodgeball():
+    """Dodgeball needs no paint on an old floor's volleyball court, though that has near-parallels."""
+    corners = {"Basketball": 3250 + 2500j, "Netball": 2000 + 2375j, "Volleyball": 8500 + 6000j, "Tennis": 5500 + 3000j, "Badminton": 18500 + 10000j}
+    text = SCHOOL + "court Dodgeball\ncolor blue\npriority 0\nmargin 1\nrectangle 0 0 18 9\nline 9 0 9 9\n"
+    for name, corner in corners.items():
+        text = with_fixed(text, name, [(0, corner)])
+    summary = summary_of(text)
+    assert summary == """\
+The hall is 34.5 m from west to east and 20 m from south to north. Lengths are in meters.
+
+Court       Color   Turned    West   South  Painted  Shared  Broken
+Basketball  black       0°   3.250   2.500  205.290   0.000   0.000
+Netball     red         0°   2.000   2.375  154.134   0.000   1.480
+Volleyball  green       0°   8.500   6.000   79.000   0.000   2.000
+Tennis      yellow      0°   5.500   3.000  139.683   0.000   6.797
+Badminton   white       0°  18.500  10.000   94.085   0.000   5.555
+Dodgeball   blue        0°   8.500   6.000    0.000  63.000   0.000
+
+Color   To paint
+black    205.290
+red      154.134
+green     79.000
+yellow   139.683
+white     94.085
+Total    672.192
+
+These still run side by side within 0.3 m:
+  Netball and Basketball, for 28.000 m around (17.250, 2.375)
+  Netball and Basketball, for 28.000 m around (17.250, 17.625)
+  Volleyball and Basketball, for 9.000 m around (17.500, 10.500)
+  Volleyball and Netball, for 1.416 m around (17.500, 10.000)
+  Tennis and Basketball, for 3.550 m around (7.275, 12.600)
+  Tennis and Basketball, for 3.820 m around (27.360, 12.600)
+  Tennis and Basketball, for 1.632 m around (10.985, 10.000)
+  Tennis and Basketball, for 1.517 m around (10.985, 7.330)
+  Tennis and Basketball, for 2.560 m around (23.785, 10.000)
+  Tennis and Basketball, for 1.247 m around (23.785, 6.749)
+  Tennis and Basketball, for 2.910 m around (17.250, 8.485)
+  Badminton and Basketball, for 1.440 m around (26.860, 16.100)
+  Badminton and Basketball, for 6.100 m around (31.140, 13.050)
+  Badminton and Basketball, for 2.835 m around (23.220, 11.418)
+""", summary
+
+
+check_dodgeball()
 for draw in old_floor, hall_of_copies:
     check_drawn(check, draw, seeds(12), rounds=[0, 1, 5, 100])
 coverage.check()
