@@ -1,9 +1,12 @@
 #!/usr/bin/env python3
-"""Checks how good the plans are for the example halls, with the default rounds."""
+"""Checks the plans for the example halls, with the default rounds."""
 import re
 import sys
+import textwrap
+from pathlib import Path
 
 sys.dont_write_bytecode = True
+from auditing import audit, saved
 from descriptions import example, with_fixed
 from harness import summary_of
 from model import mm
@@ -14,6 +17,15 @@ ALL_CLEAR = "No two courts run side by side within 0.3 m."
 
 def total_of(summary):
     return mm(re.search(r"^Total +(\S+)$", summary, re.MULTILINE)[1])
+
+
+def check_readme():
+    """The first plan in README.md is as it's shown there."""
+    readme = (Path(__file__).parent / "../README.md").read_text(encoding="utf-8")
+    audit(example("small"))
+    first_line_to_tape = saved("taping-white.txt").split("\n\n")[2]
+    for shown in example("small"), saved("summary.txt"), first_line_to_tape:
+        assert textwrap.indent(shown, "    ") in readme, f"README.md should show:\n{shown}"
 
 
 def check_school():
@@ -46,6 +58,7 @@ def check_four_courts():
     assert total_of(summary) + 6 * near <= mm(849.636) + 3 * mm(2.863), summary
 
 
+check_readme()
 check_school()
 check_school_around_a_fixed_court()
 check_school_without_basketball()
