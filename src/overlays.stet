@@ -1,10 +1,10 @@
 // Some courts on one floor, kept so that it's quick to say what another would add to their score.
-// That's what the search tries to lower. It's what the floor costs by the trade, less the paint
+// The score, which the search tries to lower, is what the floor costs by the trade, less the paint
 // that the courts would need if they lay apart.
 import ./halls { Hall }
+import ./parallels
 import ./parts { Part, close_to, unshared }
 import ./trade
-import ./parallels
 
 pub type Overlay {
   marks: List<Part> = [],               // All that the courts need.
