@@ -173,7 +173,7 @@ and those with the same one that are listed after it.
 
 Slants and arcs are measured in floating point, and those measurements are only tested: how far an arc
 reaches, how long a slanted or curved run is, and where a slant or an arc meets or comes too close to
-another line. The rules below take them on trust. So, for example, it isn't proved that an arc keeps
+another line. The proofs take them on trust. So, for example, it isn't proved that an arc keeps
 its margin, or that a slant breaks in the right place. No proof rules out a crash.
 
 These rules are proved:
